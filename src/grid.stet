@@ -1,0 +1,38 @@
+// The characters on the program's screen, addressed by row and column from 0.
+import unicode
+import extra/tui
+
+pub data Cell { char: Char = ' ', is_highlighted: Bool = false }
+pub data Position { row: u16, column: u16 }
+
+// A row may stop short of the right edge. `cursor` is none while the program hides it.
+pub data Grid { rows: List<List<Cell>>, cursor: Position? }
+
+// Returns one Char for each column that the text takes up, so a wide character is repeated.
+pub fn columns_of(text: Str) -> List<Char> {
+  var columns = List<Char>()
+  for grapheme in unicode.graphemes(text) {
+    columns.grow_by(tui.display_width(grapheme), grapheme.char_list()[0])
+  }
+
+  columns
+}
+
+pub fn Grid.of(pane: tui.Pane) -> Grid {
+  frame = pane.frame(0)
+  rows = frame.runs().map(runs => runs.flat_map(run => {
+    columns_of(run.text).map(char => Cell { char, is_highlighted: run.style.reverse })
+  }))
+
+  Grid { rows, cursor: frame.cursor.map(((x, y)) => Position { row: u16(y), column: u16(x) }) }
+}
+
+// Everything beyond what was drawn is blank.
+pub fn Grid.cell(self, row: Int, column: Int) -> Cell {
+  cells = @rows.get(row) else return Cell {}
+  cells.get(column) else Cell {}
+}
+
+pub fn Grid.chars(self, row: Int, column: u16, width: u16) -> List<Char> {
+  List.filled_by(width, offset => @cell(row, column + offset).char)
+}
