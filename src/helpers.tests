@@ -1,5 +1,6 @@
 import extra/tui
 import ./grid { Grid }
+import ./keys { Key }
 
 // Returns what a terminal shows after this output, with the cursor where the output left it.
 pub fn drawn(output: Str) -> Grid {
@@ -7,3 +8,9 @@ pub fn drawn(output: Str) -> Grid {
   _ = pane.push(output.replace("\n", "\r\n").bytes)
   Grid.of(pane)
 }
+
+pub fn keys_named(names: Str) -> List<Key> {
+  names.words().list().flat_map(name => keys.named(name) else panic("not a key"))
+}
+
+pub fn key(name: Str) -> Key { keys_named(name)[0] }
