@@ -1,10 +1,27 @@
 // The reasons to keep typing from the program, in words for the operator and the supervisor.
+import ./numbers { Range }
 
-pub type Refusal = unknown_screen | not_allowed(screen: Text)
+pub type Refusal =
+  | unknown_screen
+  | not_allowed(screen: Text)
+  | locked(field: Text)
+  | not_a_number(field: Text, value: Text)
+  | out_of_range(field: Text, value: Text, range: Range)
+  | unreadable(field: Text)
+  | full(field: Text)
+  | at_edge(field: Text)
 
 pub fn Refusal.explanation(self) -> Text {
   match self {
     :unknown_screen => "the screen isn't recognized"
     :not_allowed(screen) => "not allowed on {screen}"
+    :locked(field) => "{field} can't be changed at this station"
+    :not_a_number(field, value) => "{field} needs a number, not \"{value}\""
+    :out_of_range(field, value, range) => {
+      "{field} {value} is outside {numbers.format(range.low)} to {numbers.format(range.high)}"
+    }
+    :unreadable(field) => "{field} can't be read whole"
+    :full(field) => "{field} is full"
+    :at_edge(field) => "the cursor is at the edge of {field}"
   }
 }

@@ -1,0 +1,101 @@
+// Input fields. A value is read from the screen, and isn't worked out from the keys, so it doesn't
+// matter how it was edited. The rules for editing see to it that the screen shows all of it.
+import ./grid { Grid }
+import ./keys { Key }
+import ./landmarks { Row }
+import ./numbers { Range }
+import ./refusals { Refusal }
+
+pub type Width = u16 where it >= 1
+
+// What a station may put in a field.
+pub type Limit = locked | free | within(Range)
+
+pub data Field {
+  name: Text,
+  row: Row,
+  column: u16,
+  width: Width,
+  overtypes: Bool = false,  // A character replaces the one under the cursor, and pushes none along.
+  limit: Limit = :locked,
+}
+
+// Programs fill the unused part of a field with these.
+pub fn is_padding(char: Char) -> Bool { char is ' ' | '_' }
+
+fn without_padding(chars: [Char]) -> Text {
+  var text = ""
+  for char in chars {
+    text.push_char(if is_padding(char) { ' ' } else { char })
+  }
+
+  text.trim()
+}
+
+// The cursor is still in a field when it's just past the last cell, where filling it leaves it.
+pub fn Field.has_cursor(self, shown: Grid) -> Bool {
+  shown.cursor is some(cursor)
+    and @row.number(shown) == cursor.row
+    and 0 <= Int(cursor.column) - @column <= @width
+}
+
+// Returns what the field shows, or none if it can't be found or its number runs out of its box.
+pub fn Field.value(self, shown: Grid) -> Text? {
+  row = try @row.number(shown)
+  before = shown.cell(row, Int(@column) - 1).char
+  after = shown.cell(row, Int(@column) + @width).char
+  if before is '0'..='9' | '-' or after is '0'..='9' | '.' { return none }
+  without_padding(shown.chars(row, @column, @width))
+}
+
+pub fn Field.value_refusal(self, range: Range, value: Str) -> Refusal? {
+  claim (result is none) == (numbers.parse(value) is some(n) and range.low <= n <= range.high)
+
+  number = numbers.parse(value) else return :not_a_number(@name, value)
+  if range.low <= number <= range.high { none } else { :out_of_range(@name, value, range) }
+}
+
+// Returns why what the field shows mustn't be submitted.
+pub fn Field.submit_refusal(self, shown: Grid) -> Refusal? {
+  :within(range) = @limit else return none
+  value = @value(shown) else return :unreadable(@name)
+  @value_refusal(range, value)
+}
+
+fn Field.typing_refusal(self, range: Range, cells: [Char], offset: Size, char: Char) -> Refusal? {
+  require cells.size == @width
+
+  last = cells.size - 1
+  if not numbers.is_number_char(char) { return :not_a_number(@name, "{char}") }
+
+  // No digit may go, or be pushed, beyond the box, where the program has it and the screen doesn't.
+  if offset > last or not (@overtypes or is_padding(cells[last])) { return :full(@name) }
+
+  // Some programs submit a field as soon as it fills up.
+  fills = offset == last or (not @overtypes and not is_padding(cells[last - 1]))
+  if not fills { return none }
+  @value_refusal(range, without_padding(cells[..offset] + [char] + cells[offset..last]))
+}
+
+// Returns why an editing key mustn't go to this field.
+pub fn Field.edit_refusal(self, shown: Grid, key: Key) -> Refusal? {
+  require @has_cursor(shown)
+  claim if @limit is :locked { result is not none }
+
+  range = match @limit {
+    :locked => return :locked(@name)
+    :free => return none
+    :within(range) => range
+  }
+
+  cursor = shown.cursor else panic("the field has the cursor")
+  offset = Int(cursor.column) - @column
+  if keys.char_of(key) is some(char) {
+    return @typing_refusal(range, shown.chars(cursor.row, @column, @width), offset, char)
+  }
+
+  // Stepping over an edge takes some programs to the next field, which submits this one.
+  may_leave =
+    (offset == 0 and key.key is :left | :backspace) or (offset >= @width - 1 and key.key is :right)
+  if may_leave and @submit_refusal(shown) is not none { :at_edge(@name) } else { none }
+}

@@ -1,0 +1,61 @@
+import ./helpers { drawn, key }
+
+const range = Range { low: 150, high: 220 }
+const heat = Field { name: "heat", row: :fixed(0), column: 2, width: 4, limit: :within(range) }
+
+// Draws the field's line, with the cursor where the | is.
+fn form(line: Str) -> Grid {
+  (before, after) = line.cut('|')
+  drawn("{before}\u{1b}7{after else ""}\u{1b}8")
+}
+
+test "both ends of the range may be submitted, however they're padded" {
+  expect heat.submit_refusal(form(each("T[150 ]", "T[220_]", "T[ 180]", "T[0180]"))) is none
+}
+
+test "anything else may not" {
+  expect heat.submit_refusal(form("T[149 ]")) == :out_of_range("heat", "149", range)
+  expect heat.submit_refusal(form("T[221 ]")) == :out_of_range("heat", "221", range)
+  expect heat.submit_refusal(form("T[-180]")) == :out_of_range("heat", "-180", range)
+  expect heat.submit_refusal(form("T[____]")) == :not_a_number("heat", "")
+  expect heat.submit_refusal(form("T[18_0]")) == :not_a_number("heat", "18 0")
+}
+
+test "a number that runs out of its box isn't judged by the part that's inside" {
+  shown = form(each("T[01800", "T[0220.5", "T90180]", "T-180 ]"))
+  expect heat.submit_refusal(shown) == :unreadable("heat")
+}
+
+test "a value may be out of range while it's being typed" {
+  expect heat.edit_refusal(form(each("T[|", "T[9|", "T[99|", "T[|99")), key("9")) is none
+  expect heat.edit_refusal(form("T[999|"), key(each("backspace", "left", "home"))) is none
+  expect heat.edit_refusal(form("T[9|"), key("e")) == :not_a_number("heat", "e")
+}
+
+test "the key that fills a field has to leave it in range" {
+  expect heat.edit_refusal(form("T[180|"), key("0")) == :out_of_range("heat", "1800", range)
+  expect heat.edit_refusal(form("T[|180"), key("9")) == :out_of_range("heat", "9180", range)
+  expect heat.edit_refusal(form("T[018|"), key("0")) is none
+}
+
+test "no digit can be pushed out of sight" {
+  expect heat.edit_refusal(form(each("T[0180|", "T[|0180", "T[  |15")), key("1")) == :full("heat")
+}
+
+test "a field that overtypes can be changed while it's full" {
+  padded = Field { ..heat, overtypes: true }
+  expect padded.edit_refusal(form("T[0|180"), key("9")) is none
+  expect padded.edit_refusal(form("T[098|0"), key("5")) == :out_of_range("heat", "0985", range)
+  expect padded.edit_refusal(form("T[0180|"), key("5")) == :full("heat")
+}
+
+test "the cursor can only step over an edge if the value is in range" {
+  expect heat.edit_refusal(form("T[|999"), key(each("left", "backspace"))) == :at_edge("heat")
+  expect heat.edit_refusal(form("T[999|"), key("right")) == :at_edge("heat")
+  expect heat.edit_refusal(form("T[|180"), key("left")) is none
+}
+
+test "a locked field can't be edited, and a free one takes anything" {
+  expect Field { ..heat, limit: :locked }.edit_refusal(form("T[1|"), key("1")) == :locked("heat")
+  expect Field { ..heat, limit: :free }.edit_refusal(form("T[1|"), key("x")) is none
+}
