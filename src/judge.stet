@@ -1,11 +1,74 @@
 // Decides whether a key may go to the screen that's waiting for it.
+import ./fields { Field }
 import ./grid { Grid }
 import ./keys { Key }
+import ./numbers
 import ./refusals { Refusal }
 import ./stations { Screen, Station }
 
-fn screen_refusal(screen: Screen, _shown: Grid, key: Key) -> Refusal? {
-  if screen.submit_keys.has(key) { none } else { :not_allowed(screen.name) }
+type Role = edits | moves | submits | cancels
+
+// Returns what a key does on this screen, or none if the station isn't allowed it.
+fn role_of(screen: Screen, key: Key, is_in_field: Bool) -> Role? {
+  if is_in_field {
+    if screen.edit_keys.has(key) { return :edits }
+
+    // Whatever else it's listed as, this would change the value without the checks on editing.
+    if keys.char_of(key) is some(char)
+        and (numbers.is_number_char(char) or fields.is_padding(char)) {
+      return none
+    }
+  }
+
+  if screen.submit_keys.has(key) { return :submits }
+  if screen.move_keys.has(key) { return :moves }
+  if screen.cancel_keys.has(key) { :cancels } else { none }
+}
+
+fn field_refusal(field: Field, shown: Grid, key: Key, role: Role, is_in_field: Bool) -> Refusal? {
+  match role {
+    :edits => if field.has_cursor(shown) { field.edit_refusal(shown, key) } else { none }
+    // With the cursor hidden or parked elsewhere, any field may be the one that's being left.
+    :moves => if field.has_cursor(shown) or not is_in_field {
+      field.submit_refusal(shown)
+    } else {
+      none
+    }
+    :submits => field.submit_refusal(shown)
+    :cancels => none
+  }
+}
+
+fn screen_refusal(screen: Screen, shown: Grid, key: Key) -> Refusal? {
+  is_in_field = screen.fields.any(field => field.has_cursor(shown))
+  role = role_of(screen, key, is_in_field) else return :not_allowed(screen.name)
+  for field in screen.fields {
+    if field_refusal(field, shown, key, role, is_in_field) is some(found) { return found }
+  }
+
+  none
+}
+
+spec fn lists(screen: Screen, key: Key) -> Bool {
+  screen.edit_keys.has(key)
+    or screen.move_keys.has(key)
+    or screen.submit_keys.has(key)
+    or screen.cancel_keys.has(key)
+}
+
+// Whether the key may submit the field, going only by what the rules say that it doesn't do.
+spec fn may_submit(screen: Screen, key: Key, field: Field, shown: Grid) -> Bool {
+  not screen.edit_keys.has(key)
+    and not screen.cancel_keys.has(key)
+    and (field.has_cursor(shown) or not screen.move_keys.has(key))
+}
+
+spec fn is_in_range(field: Field, value: Text?) -> Bool {
+  if field.limit is :within(range) {
+    value is some(text) and numbers.parse(text) is some(n) and range.low <= n <= range.high
+  } else {
+    true
+  }
 }
 
 // Returns why the key mustn't be sent, or none if it may be.
@@ -15,6 +78,17 @@ pub fn refusal(station: Station, shown: Grid, key: Key) -> Refusal? {
     == (station.screens.any(screen => screen.matches(shown)) and station.screens.all(screen => {
       not screen.matches(shown) or screen_refusal(screen, shown, key) is none
     }))
+
+  // No key passes that a matching description leaves out, or that may submit a value out of range.
+  claim if result is none {
+    every screen in station.screens {
+      if screen.matches(shown) {
+        lists(screen, key) and every field in screen.fields {
+          if may_submit(screen, key, field, shown) { is_in_range(field, field.value(shown)) }
+        }
+      }
+    }
+  }
 
   if not station.screens.any(screen => screen.matches(shown)) { return :unknown_screen }
   for screen in station.screens {

@@ -1,5 +1,6 @@
 import ./helpers { drawn, key, keys_named }
 import ./landmarks { Landmark }
+import ./numbers { Range }
 
 fn titled(title: Str, allowed: Str) -> Screen {
   landmark = Landmark { row: none, column: 0, text: grid.columns_of(title) }
@@ -27,4 +28,56 @@ test "a screen that matches two descriptions gets only the keys that both allow"
   expect refusal(station, shown, key("1")) == :not_allowed("Alarm")
   expect refusal(station, shown, key("2")) is none
   expect refusal(station, shown, key("3")) == :not_allowed("Menu")
+}
+
+const heat_range = Range { low: 150, high: 220 }
+const speed_range = Range { low: 1, high: 9 }
+
+fn oven(heat: Range = heat_range) -> Screen {
+  Screen {
+    ..titled("Oven", "enter 0-9"),
+    fields: [
+      Field { name: "heat", row: :fixed(1), column: 0, width: 5, limit: :within(heat) },
+      Field { name: "speed", row: :fixed(2), column: 0, width: 5, limit: :within(speed_range) },
+    ],
+    edit_keys: keys_named("0-8 backspace"),
+    move_keys: keys_named("tab"),
+    cancel_keys: keys_named("esc"),
+  }
+}
+
+test "a key that submits needs every field in range" {
+  station = station_with([oven()])
+  expect refusal(station, drawn("Oven\n180\n5"), key("enter")) is none
+  expect refusal(station, drawn("Oven\n999\n5"), key("enter"))
+    == :out_of_range("heat", "999", heat_range)
+  expect refusal(station, drawn("Oven\n180\n10"), key("enter"))
+    == :out_of_range("speed", "10", speed_range)
+}
+
+test "a key that moves needs only the field that it leaves, if that's known" {
+  station = station_with([oven()])
+  expect refusal(station, drawn("Oven\n999\n5"), key("tab")) is none
+  expect refusal(station, drawn("Oven\n180\n10"), key("tab")) is some(:out_of_range(..))
+  expect refusal(station, drawn(each("Oven\n999\n5\n", "Oven\n999\n5\u{1b}[?25l")), key("tab"))
+    == :out_of_range("heat", "999", heat_range)
+}
+
+test "a bad value can be edited or canceled" {
+  shown = drawn("Oven\n999\n10")
+  expect refusal(station_with([oven()]), shown, key(each("backspace", "1", "esc"))) is none
+}
+
+test "editing keys only work in a field, and nothing else types digits there" {
+  station = station_with([oven()])
+  expect refusal(station, drawn("Oven\n180\n5\n"), key("backspace")) == :not_allowed("Oven")
+  expect refusal(station, drawn("Oven\n180\n5"), key("9")) == :not_allowed("Oven")
+}
+
+test "a value has to be in the range of every description that matches" {
+  gentle = Range { low: 100, high: 160 }
+  station = station_with([oven(), oven(gentle)])
+  expect refusal(station, drawn("Oven\n155\n5"), key("enter")) is none
+  expect refusal(station, drawn(each("Oven\n120\n5", "Oven\n180\n5")), key("enter"))
+    is some(:out_of_range(..))
 }

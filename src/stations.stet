@@ -1,10 +1,19 @@
 // What a station may do on each screen.
+import ./fields { Field }
 import ./grid { Grid }
 import ./keys { Key }
 import ./landmarks { Landmark }
 
 // One description of a screen, with what one station may do there.
-pub data Screen { name: Text, landmarks: List<Landmark>, submit_keys: List<Key> = [] }
+pub data Screen {
+  name: Text,
+  landmarks: List<Landmark>,
+  fields: List<Field> = [],
+  edit_keys: List<Key> = [],    // These change the field under the cursor, and submit nothing.
+  move_keys: List<Key> = [],    // These leave that field, which may submit it.
+  submit_keys: List<Key> = [],  // These may do anything, such as submit every field.
+  cancel_keys: List<Key> = [],  // These submit nothing.
+}
 
 pub data Station { name: Text, screens: List<Screen> }
 
