@@ -1,4 +1,5 @@
 // What a station may do on each screen.
+import extra/tui
 import ./fields { Field }
 import ./grid { Grid }
 import ./keys { Key }
@@ -16,6 +17,13 @@ pub data Screen {
 }
 
 pub data Station { name: Text, screens: List<Screen> }
+
+// All of a rules file. The size is that of the terminal that the program is given.
+pub data Rules {
+  columns: tui.Dimension = 80,
+  rows: tui.Dimension = 24,
+  stations: List<Station> = [],
+}
 
 pub fn Screen.matches(self, shown: Grid) -> Bool {
   @landmarks.all(landmark => landmark.is_on(shown))

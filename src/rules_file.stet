@@ -1,0 +1,202 @@
+// Reads a rules file, whose format README.md gives. Anything doubtful is a mistake, since a line
+// that was skipped or misread could leave a station with more than it should have.
+import shlex
+import ./fields { Field, Limit, Width }
+import ./grid
+import ./keys { Key }
+import ./landmarks { Landmark, Row }
+import ./numbers { Number, Range }
+import ./stations { Rules, Screen, Station }
+
+const max_dimension = 0xffff  // A terminal's size has 16 bits.
+
+pub data Mistake { line_number: Int, message: Text }
+
+// A Mistake that hasn't been given its line yet.
+data Problem { message: Text }
+
+fn problem(message: Str) -> Problem { Problem { message } }
+
+// Reads a row, a column or a size, all of which the file counts from 1.
+fn count(word: Str, what: Str, most: Int) -> Width {
+  if word.parse_digits(10) is some(n) and 1 <= n <= most { return Width(n) }
+  fail problem("the {what} has to be from 1 to {most}")
+}
+
+fn number(word: Str) -> Number {
+  numbers.parse(word) else fail problem("{word} isn't a number")
+}
+
+fn row_in(rules: Rules, word: Str) -> Row {
+  if word == "cursor" { :cursor } else { :fixed(count(word, "row", rules.rows) - 1) }
+}
+
+// Reads the column at which something of this width starts.
+fn column_in(rules: Rules, word: Str, width: Int) -> u16 {
+  column = count(word, "column", rules.columns) - 1
+  if column + width > rules.columns { fail problem("that runs off the right of the screen") }
+  column
+}
+
+fn has_flag(words: [Text], flag: Str) -> Bool {
+  if words.is_empty() { return false }
+  if words is [word] and word == flag { return true }
+  fail problem("only `{flag}` can come at the end of this line")
+}
+
+fn add_description(edit screen: Screen, rules: Rules, words: [Text]) {
+  match words {
+    ["landmark", row, column, text, ..] => {
+      if text.is_blank() { fail problem("a landmark can't be blank") }
+      chars = grid.columns_of(text)
+      screen.landmarks.push(Landmark {
+        row: if row == "any" { none } else { row_in(rules, row) },
+        column: column_in(rules, column, chars.size),
+        text: chars,
+        is_highlighted: has_flag(words[4..], "highlighted"),
+      })
+    }
+    ["field", name, row, column, size, ..] => {
+      if screen.fields.any(field => field.name == name) {
+        fail problem("{name} is already a field")
+      }
+
+      width = count(size, "width", rules.columns)
+      screen.fields.push(Field {
+        name,
+        row: row_in(rules, row),
+        column: column_in(rules, column, width),
+        width,
+        overtypes: has_flag(words[5..], "overtype"),
+      })
+    }
+    else => fail problem("expected `landmark ROW COLUMN TEXT` or `field NAME ROW COLUMN WIDTH`")
+  }
+}
+
+fn keys_in(words: [Text]) -> List<Key> {
+  words.flat_map(word => keys.named(word) else fail problem("{word} isn't a key"))
+}
+
+// Editing keys skip the range check, so the ones that usually submit can't be among them.
+fn edit_keys_in(words: [Text]) -> List<Key> {
+  listed = keys_in(words)
+  for key in listed {
+    can_edit = (key.mods is :plain
+        and key.key is :char(_) | :backspace | :delete | :left | :right | :home | :end)
+      or (key.mods is :ctrl and key.key is :char('a' | 'e' | 'k' | 'u' | 'w'))
+    if not can_edit { fail problem("{keys.name_of(key)} can't be an editing key") }
+  }
+
+  listed
+}
+
+fn unlisted_keys_in(screen: Screen, words: [Text]) -> List<Key> {
+  listed = keys_in(words)
+  for key in listed {
+    if screen.move_keys.has(key) or screen.submit_keys.has(key) or screen.cancel_keys.has(key) {
+      fail problem("{keys.name_of(key)} is already listed for this screen")
+    }
+  }
+
+  listed
+}
+
+fn set_limit(edit screen: Screen, name: Str, limit: Limit) {
+  edit field = screen.fields.first_where(each => each.name == name)
+    else fail problem("this screen has no field {name}")
+  if field.limit is not :locked { fail problem("{name} already has a limit") }
+  field.limit = limit
+}
+
+fn add_permission(edit screen: Screen, words: [Text]) {
+  match words {
+    ["allow", _, ..] => screen.submit_keys += unlisted_keys_in(screen, words[1..])
+    ["move", _, ..] => screen.move_keys += unlisted_keys_in(screen, words[1..])
+    ["cancel", _, ..] => screen.cancel_keys += unlisted_keys_in(screen, words[1..])
+    ["edit", _, ..] => screen.edit_keys += edit_keys_in(words[1..])
+    ["range", name, low, high] => {
+      range = Range { low: number(low), high: number(high) }
+      if range.low > range.high { fail problem("{low} is above {high}") }
+      set_limit(edit screen, name, :within(range))
+    }
+    ["free", name] => set_limit(edit screen, name, :free)
+    else =>
+      fail problem("expected `allow|move|cancel|edit KEYS`, `range FIELD LOW HIGH` or `free FIELD`")
+  }
+}
+
+// The screens are described first, and each station starts with its own copy of all of them.
+type Reader {
+  rules: Rules = Rules {},
+  screens: List<Screen> = [],
+  open_screen: Size? = none,  // The one that the last station's last `on` named.
+}
+
+fn Reader.add_setting(edit self, words: [Text]) {
+  match words {
+    ["size", columns, rows] => {
+      @rules.columns = count(columns, "width", max_dimension)
+      @rules.rows = count(rows, "height", max_dimension)
+    }
+    else => fail problem("expected a setting or `screen NAME`")
+  }
+}
+
+// A description with no landmark would match everything, and no screen would be unknown.
+fn Reader.end_description(self) {
+  if @screens.last() is some(screen) and screen.landmarks.is_empty() {
+    fail problem("the screen before this, {screen.name}, has no landmark")
+  }
+}
+
+fn Reader.add_line(edit self, words: [Text]) {
+  match words {
+    [] => {}
+    ["screen", name] => {
+      @end_description()
+      if not @rules.stations.is_empty() { fail problem("screens have to come before stations") }
+      if @screens.any(screen => screen.name == name) { fail problem("{name} is already a screen") }
+      @screens.push(Screen { name, landmarks: [] })
+    }
+    ["station", name] => {
+      @end_description()
+      if @rules.stations.any(each => each.name == name) {
+        fail problem("{name} is already a station")
+      }
+
+      @rules.stations.push(Station { name, screens: @screens })
+      @open_screen = none
+    }
+    ["on", name] if not @rules.stations.is_empty() => {
+      @open_screen = @screens.find_where(screen => screen.name == name)
+        else fail problem("there's no screen {name}")
+    }
+    else => {
+      if edit @rules.stations.last() is some(station) {
+        index = @open_screen else fail problem("expected `on SCREEN`")
+        add_permission(edit station.screens[index], words)
+      } else if edit @screens.last() is some(screen) {
+        add_description(edit screen, @rules, words)
+      } else {
+        @add_setting(words)
+      }
+    }
+  }
+}
+
+pub fn parse(text: Str) -> Rules {
+  var reader = Reader {}
+  lines = text.lines()
+  for index, line in lines {
+    words = shlex.split(line, skip_comments: true)
+      else fail Mistake { line_number: index + 1, message: "a quote is left open" }
+    reader.add_line(words) catch e { fail Mistake { line_number: index + 1, message: e.message } }
+  }
+
+  if reader.rules.stations.is_empty() {
+    fail Mistake { line_number: max(lines.size, 1), message: "there's no station" }
+  }
+
+  reader.rules
+}

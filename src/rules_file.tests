@@ -1,0 +1,97 @@
+import ./helpers { key, keys_named }
+
+const screens = """
+  size 40 8  # a comment
+  screen "Oven form"
+    landmark 1 3 OVEN
+    landmark any 1 Save highlighted
+    field heat 2 7 4
+    field note cursor 7 9 overtype
+  screen Service
+    landmark cursor 1 Service
+  """
+
+fn mistake_in(text: Str) -> Text {
+  _ = parse(text) catch e { return "{e.line_number}: {e.message}" }
+  "no mistake"
+}
+
+test "each station gets every description, and only its own permissions" {
+  rules = parse(
+    screens + """
+
+      station baker
+        on "Oven form"
+          edit 0-2 backspace
+          allow enter "#"
+          move tab
+          cancel esc
+          range heat -1.5 220
+          free note
+      station visitor
+      """
+  )
+
+  expect rules.columns == 40 and rules.rows == 8
+  [baker, visitor] = rules.stations else panic("there are two stations")
+  expect baker.screens[0] == Screen {
+    name: "Oven form",
+    landmarks: [
+      Landmark { row: :fixed(0), column: 2, text: "OVEN".char_list() },
+      Landmark { row: none, column: 0, text: "Save".char_list(), is_highlighted: true },
+    ],
+    fields: [
+      Field {
+        name: "heat",
+        row: :fixed(1),
+        column: 6,
+        width: 4,
+        limit: :within(Range { low: -1.5, high: 220 }),
+      },
+      Field { name: "note", row: :cursor, column: 6, width: 9, overtypes: true, limit: :free },
+    ],
+    edit_keys: keys_named("0 1 2 backspace"),
+    move_keys: [key("tab")],
+    submit_keys: keys_named("enter #"),
+    cancel_keys: [key("esc")],
+  }
+
+  expect baker.screens[1].submit_keys.is_empty()
+  expect visitor.screens.map(screen => screen.name) == ["Oven form", "Service"]
+  expect visitor.screens[0].submit_keys.is_empty()
+  expect visitor.screens[0].fields.all(field => field.limit is :locked)
+}
+
+test "mistakes in a description" {
+  expect mistake_in("") == "1: there's no station"
+  expect mistake_in("size 0 24") == "1: the width has to be from 1 to 65535"
+  expect mistake_in("screen \"A") == "1: a quote is left open"
+  expect mistake_in("screen A\nstation s") == "2: the screen before this, A, has no landmark"
+  expect mistake_in("screen A\nlandmark 25 1 x") == "2: the row has to be from 1 to 24"
+  expect mistake_in("screen A\nlandmark 1 80 xy") == "2: that runs off the right of the screen"
+  expect mistake_in("screen A\nlandmark 1 1 ' '") == "2: a landmark can't be blank"
+  expect mistake_in("screen A\nlandmark 1 1 MAIN MENU")
+    == "2: only `highlighted` can come at the end of this line"
+  expect mistake_in("{screens}\nscreen Service") == "9: Service is already a screen"
+  expect mistake_in("{screens}\nstation s\nscreen B") == "10: screens have to come before stations"
+}
+
+test "mistakes in a station" {
+  oven = "{screens}\nstation s\non 'Oven form'"
+  expect mistake_in("{oven}\non Oven") == "11: there's no screen Oven"
+  expect mistake_in("{oven}\nallow entre") == "11: entre isn't a key"
+  expect mistake_in("{oven}\nedit enter") == "11: enter can't be an editing key"
+  expect mistake_in("{oven}\nallow 1\ncancel 0-9") == "12: 1 is already listed for this screen"
+  expect mistake_in("{oven}\nrange heat 9 1") == "11: 9 is above 1"
+  expect mistake_in("{oven}\nrange heat 1 1e3") == "11: 1e3 isn't a number"
+  expect mistake_in("{oven}\nrange hot 1 9") == "11: this screen has no field hot"
+  expect mistake_in("{oven}\nrange heat 1 9\nfree heat") == "12: heat already has a limit"
+  expect mistake_in("{oven}\nstation t\nallow 1") == "12: expected `on SCREEN`"
+  expect mistake_in("{oven}\nstation s") == "11: s is already a station"
+}
+
+test "a damaged file is read or refused, without a panic" (position: u16, inserted: Text) {
+  var text = "{screens}\nstation s\non 'Oven form'\nrange heat 1 9\nallow a-z"
+  text.insert(Int(position) % text.size, inserted)
+  _ = mistake_in(text)
+}
