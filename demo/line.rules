@@ -1,0 +1,35 @@
+# Rules for demo/line.py. Rows and columns count from 1.
+size 80 24
+
+screen "Main menu"
+  landmark 1 19 "MAIN MENU"
+
+screen Oven
+  landmark 1 19 OVEN
+  field temperature 3 18 5
+  field speed 4 18 5
+
+screen Status
+  landmark 1 19 STATUS
+
+screen Maintenance
+  landmark 1 19 MAINTENANCE
+
+station baking
+  on "Main menu"
+    allow 1 2 q
+  on Oven
+    edit 0-9 . backspace left right
+    move tab
+    allow enter
+    cancel esc
+    range temperature 150 220
+    range speed 0.5 4
+  on Status
+    allow esc
+
+station packing
+  on "Main menu"
+    allow 2 q
+  on Status
+    allow 1 esc
