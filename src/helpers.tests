@@ -1,6 +1,8 @@
 import extra/tui
 import ./grid { Grid }
 import ./keys { Key }
+import ./rules_file
+import ./stations { Station }
 
 // Returns what a terminal shows after this output, with the cursor where the output left it.
 pub fn drawn(output: Str) -> Grid {
@@ -14,3 +16,6 @@ pub fn keys_named(names: Str) -> List<Key> {
 }
 
 pub fn key(name: Str) -> Key { keys_named(name)[0] }
+
+// Returns the first station in a rules file.
+pub fn station_in(rules: Str) -> Station { rules_file.parse(rules).stations[0] }

@@ -10,6 +10,9 @@ pub type Refusal =
   | unreadable(field: Text)
   | full(field: Text)
   | at_edge(field: Text)
+  | not_a_key
+  | after_escape
+  | typed_ahead
 
 pub fn Refusal.explanation(self) -> Text {
   match self {
@@ -23,5 +26,8 @@ pub fn Refusal.explanation(self) -> Text {
     :unreadable(field) => "{field} can't be read whole"
     :full(field) => "{field} is full"
     :at_edge(field) => "the cursor is at the edge of {field}"
+    :not_a_key => "the terminal sent something that isn't a key"
+    :after_escape => "together with Esc it would spell another key"
+    :typed_ahead => "typed on after a refusal"
   }
 }

@@ -1,0 +1,166 @@
+import ./helpers { drawn, key, keys_named, station_in }
+
+const rules = """
+  screen Menu
+    landmark 1 1 Menu
+  screen Heat
+    landmark 1 1 Heat
+    field heat 1 7 4
+  station oven
+    on Menu
+      allow 1 O [ esc
+    on Heat
+      edit 0-9 . - backspace delete left right home end
+      allow enter O
+      cancel esc
+      range heat 150 220
+  """
+
+fn gate_with(names: Str) -> Gate {
+  var gate = Gate.new()
+  for each in keys_named(names) { gate.press(each, Clock.monotonic()) }
+  gate
+}
+
+fn Gate.at(edit self, output: Str) -> Outcome {
+  @advance(station_in(rules), drawn(output), Clock.monotonic())
+}
+
+fn refused(typed: Str, refusal: Refusal) -> Outcome { :refuse(Refused { typed, refusal }) }
+
+test "keys come out in order, and each is judged at its own screen" {
+  var gate = gate_with("1 5 5")
+  expect gate.at("Menu") == :release(key("1"))
+  expect gate.at("Heat: ") == :release(key("5"))
+  expect gate.at("Menu") == refused("5", :not_allowed("Menu"))
+  expect gate.at("Menu") == :nothing
+}
+
+test "a refusal drops what follows it, until the typing has paused" {
+  var gate = gate_with("3 1")
+  expect gate.at("Menu") == refused("3", :not_allowed("Menu"))
+  later = Clock.monotonic() + 400ms
+  gate.press(key("1"), later)
+  expect gate.at("Menu") == :nothing
+  expect gate.dropping_until() == later + 500ms
+  expect gate.end_dropping() == Refused { typed: "2 more keys", refusal: :typed_ahead }
+  gate.press(key("1"), later + 500ms)
+  expect gate.at("Menu") == :release(key("1"))
+}
+
+test "keys typed at an unknown screen aren't kept for the next" {
+  var gate = gate_with("1 1")
+  expect gate.at("Alarm") == refused("1", :unknown_screen)
+  expect gate.at("Menu") == :nothing
+}
+
+test "input that isn't a key is refused" {
+  var gate = Gate.new()
+  gate.press(none, Clock.monotonic())
+  expect gate.at("Menu") == refused("unknown input", :not_a_key)
+}
+
+test "a Backspace too many is skipped, and typing goes on" {
+  var gate = gate_with("backspace 1")
+  expect gate.at("Heat: ") == :nothing
+  expect gate.at("Heat: ") == :release(key("1"))
+}
+
+test "a function key can't be spelled out after Esc" {
+  name = each("O", "[")
+  var gate = gate_with("esc {name}")
+  expect gate.at("Menu") == :release(key("esc"))
+  expect gate.at("Menu") == refused(name, :after_escape)
+
+  gate = gate_with("esc {name}")
+  expect gate.at("Heat: ") == :release(key("esc"))
+  expect gate.at("Menu") == :release(key(name))
+}
+
+// The ways in which a careless program's field may behave.
+data Habits {
+  hides_overflow: Bool,
+  submits_when_full: Bool,
+  submits_at_edges: Bool,
+  overtypes: Bool,
+}
+
+type Editor { habits: Habits, text: Text = "180", at: Int = 3, submitted: List<Text> = [] }
+
+fn Editor.output(self) -> Text {
+  visible = if @habits.hides_overflow { @text.first_bytes(4) } else { @text[..] }
+  "Heat: {visible}\u{1b}[1;{7 + if @habits.hides_overflow { min(@at, 4) } else { @at }}H"
+}
+
+fn Editor.receive(edit self, pressed: Key) {
+  match pressed.key {
+    :char(char) => {
+      rest = if @habits.overtypes { min(@at + 1, @text.size) } else { @at }
+      @text = "{@text[..@at]}{char}{@text[rest..]}"
+      @at += 1
+      if @habits.submits_when_full and @at == 4 { @submitted.push(@text) }
+    }
+    :left | :backspace if @at == 0 => if @habits.submits_at_edges { @submitted.push(@text) }
+    :right if @at >= 3 and @habits.submits_at_edges => @submitted.push(@text)
+    :backspace => {
+      @text = "{@text[..@at - 1]}{@text[@at..]}"
+      @at -= 1
+    }
+    :delete => @text = "{@text[..@at]}{@text[min(@at + 1, @text.size)..]}"
+    :left => @at -= 1
+    :right => @at = min(@at + 1, @text.size)
+    :home => @at = 0
+    :end => @at = @text.size
+    else => @submitted.push(@text)
+  }
+}
+
+table Press | label: Str {
+  zero      | "0"
+  one       | "1"
+  two       | "2"
+  nine      | "9"
+  point     | "."
+  minus     | "-"
+  space     | "space"
+  backspace | "backspace"
+  delete    | "delete"
+  left      | "left"
+  right     | "right"
+  home      | "home"
+  end       | "end"
+  enter     | "enter"
+  tab       | "tab"
+}
+
+fn submitted_by(habits: Habits, presses: [Key]) -> List<Text> {
+  station = station_in(rules)
+  var editor = Editor { habits }, gate = Gate.new()
+  for pressed in presses {
+    gate.press(pressed, Clock.monotonic())
+    if gate.advance(station, drawn(editor.output()), Clock.monotonic()) is :release(released) {
+      editor.receive(released)
+    }
+
+    _ = gate.end_dropping()
+  }
+
+  editor.submitted
+}
+
+test "however a field is edited, the program only gets values in range" (
+  habits: Habits,
+  presses: List<Press>,
+) {
+  // Trying Enter after every key finds each state in which a bad value would get through.
+  typed = presses.flat_map(press => keys_named("{press.label} enter"))
+  for value in submitted_by(habits, typed) {
+    expect value.to_float() is some(n) and 150 <= n <= 220
+  }
+}
+
+test "a value in range gets through, whatever the program's habits" (habits: Habits) {
+  typed =
+    keys_named("backspace backspace backspace backspace 9 9 enter backspace backspace 2 2 0 enter")
+  expect submitted_by(habits, typed) == ["220"]
+}
