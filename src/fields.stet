@@ -77,6 +77,13 @@ fn Field.typing_refusal(self, range: Range, cells: [Char], offset: Size, char: C
   @value_refusal(range, without_padding(cells[..offset] + [char] + cells[offset..last]))
 }
 
+// Returns why a whole line mustn't be given as this field's value.
+pub fn Field.line_refusal(self, line: Str) -> Refusal? {
+  if @limit is :locked { return :locked(@name) }
+  if line.char_count() > @width { return :full(@name) }
+  if @limit is :within(range) { @value_refusal(range, line) } else { none }
+}
+
 // Returns why an editing key mustn't go to this field.
 pub fn Field.edit_refusal(self, shown: Grid, key: Key) -> Refusal? {
   require @has_cursor(shown)

@@ -22,16 +22,18 @@ fn gate_with(names: Str) -> Gate {
   gate
 }
 
-fn Gate.at(edit self, output: Str) -> Outcome {
-  @advance(station_in(rules), drawn(output), Clock.monotonic())
+fn released(name: Str) -> Outcome { :release(:key(key(name))) }
+
+fn Gate.at(edit self, output: Str, mode: InputMode = :keys) -> Outcome {
+  @advance(station_in(rules), Prompt { shown: drawn(output), mode }, Clock.monotonic())
 }
 
 fn refused(typed: Str, refusal: Refusal) -> Outcome { :refuse(Refused { typed, refusal }) }
 
 test "keys come out in order, and each is judged at its own screen" {
   var gate = gate_with("1 5 5")
-  expect gate.at("Menu") == :release(key("1"))
-  expect gate.at("Heat: ") == :release(key("5"))
+  expect gate.at("Menu") == released("1")
+  expect gate.at("Heat: ") == released("5")
   expect gate.at("Menu") == refused("5", :not_allowed("Menu"))
   expect gate.at("Menu") == :nothing
 }
@@ -45,7 +47,7 @@ test "a refusal drops what follows it, until the typing has paused" {
   expect gate.dropping_until() == later + 500ms
   expect gate.end_dropping() == Refused { typed: "2 more keys", refusal: :typed_ahead }
   gate.press(key("1"), later + 500ms)
-  expect gate.at("Menu") == :release(key("1"))
+  expect gate.at("Menu") == released("1")
 }
 
 test "keys typed at an unknown screen aren't kept for the next" {
@@ -63,18 +65,48 @@ test "input that isn't a key is refused" {
 test "a Backspace too many is skipped, and typing goes on" {
   var gate = gate_with("backspace 1")
   expect gate.at("Heat: ") == :nothing
-  expect gate.at("Heat: ") == :release(key("1"))
+  expect gate.at("Heat: ") == released("1")
 }
 
 test "a function key can't be spelled out after Esc" {
   name = each("O", "[")
   var gate = gate_with("esc {name}")
-  expect gate.at("Menu") == :release(key("esc"))
+  expect gate.at("Menu") == released("esc")
   expect gate.at("Menu") == refused(name, :after_escape)
 
   gate = gate_with("esc {name}")
-  expect gate.at("Heat: ") == :release(key("esc"))
-  expect gate.at("Menu") == :release(key(name))
+  expect gate.at("Heat: ") == released("esc")
+  expect gate.at("Menu") == released(name)
+}
+
+test "a line is edited here, and sent whole" {
+  var gate = gate_with("9 backspace 1 8 0 enter")
+  for _ in 0..5 { expect gate.at("Heat: ", :lines) == :nothing }
+  expect gate.echo() == "180"
+  expect gate.at("Heat: ", :lines) == :release(:line("180"))
+  expect gate.echo() == ""
+}
+
+test "a line doesn't outlive its screen" {
+  var gate = gate_with("1 enter")
+  expect gate.at("Heat: ", :lines) == :nothing
+  outcome = if each(true, false) { gate.at("Menu", :lines) } else { gate.at("Heat: ", :keys) }
+  expect outcome == refused("the line \"1\"", :screen_changed)
+  expect gate.echo() == "" and not gate.has_keys()
+}
+
+test "a line can't have other keys in it, or begin on an unknown screen" {
+  var gate = gate_with("left")
+  expect gate.at("Heat: ", :lines) == refused("left", :needs_line)
+  gate = gate_with("1")
+  expect gate.at("Alarm", :lines) == refused("1", :unknown_screen)
+}
+
+test "a hidden line is neither shown nor recorded" {
+  var gate = gate_with("x enter")
+  expect gate.at("Heat: ", :hidden_lines) == :nothing
+  expect gate.echo() == ""
+  expect gate.at("Heat: ", :hidden_lines) == refused("a hidden line", :not_a_number("heat", "***"))
 }
 
 // The ways in which a careless program's field may behave.
@@ -138,8 +170,9 @@ fn submitted_by(habits: Habits, presses: [Key]) -> List<Text> {
   var editor = Editor { habits }, gate = Gate.new()
   for pressed in presses {
     gate.press(pressed, Clock.monotonic())
-    if gate.advance(station, drawn(editor.output()), Clock.monotonic()) is :release(released) {
-      editor.receive(released)
+    prompt = Prompt { shown: drawn(editor.output()), mode: :keys }
+    if gate.advance(station, prompt, Clock.monotonic()) is :release(:key(sent)) {
+      editor.receive(sent)
     }
 
     _ = gate.end_dropping()

@@ -8,6 +8,12 @@ pub data Position { row: u16, column: u16 }
 // A row may stop short of the right edge. `cursor` is none while the program hides it.
 pub data Grid { rows: List<List<Cell>>, cursor: Position? }
 
+// How the program is reading. In the two line modes, it gets nothing until Enter.
+pub type InputMode = keys | lines | hidden_lines
+
+// The screen at which the program is waiting for input.
+pub data Prompt { shown: Grid, mode: InputMode }
+
 // Returns one Char for each column that the text takes up, so a wide character is repeated.
 pub fn columns_of(text: Str) -> List<Char> {
   var columns = List<Char>()

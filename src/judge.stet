@@ -1,10 +1,13 @@
-// Decides whether a key may go to the screen that's waiting for it.
+// Decides whether a key or a line may go to the screen that's waiting for it.
 import ./fields { Field }
 import ./grid { Grid }
 import ./keys { Key }
 import ./numbers
 import ./refusals { Refusal }
 import ./stations { Screen, Station }
+
+// What's sent to the program in one go. A line is sent with an Enter after it.
+pub type Step = key(Key) | line(Text)
 
 type Role = edits | moves | submits | cancels
 
@@ -39,7 +42,7 @@ fn field_refusal(field: Field, shown: Grid, key: Key, role: Role, is_in_field: B
   }
 }
 
-fn screen_refusal(screen: Screen, shown: Grid, key: Key) -> Refusal? {
+fn key_refusal(screen: Screen, shown: Grid, key: Key) -> Refusal? {
   is_in_field = screen.fields.any(field => field.has_cursor(shown))
   role = role_of(screen, key, is_in_field) else return :not_allowed(screen.name)
   for field in screen.fields {
@@ -47,6 +50,39 @@ fn screen_refusal(screen: Screen, shown: Grid, key: Key) -> Refusal? {
   }
 
   none
+}
+
+// Returns the one key that a line amounts to, if it's as short as that.
+fn only_key(line: Str) -> Key? {
+  match line.char_list() {
+    [] => keys.enter
+    [char] => keys.of_char(char)
+    else => none
+  }
+}
+
+fn line_refusal(screen: Screen, shown: Grid, line: Str) -> Refusal? {
+  if role_of(screen, keys.enter, false) is none { return :not_allowed(screen.name) }
+  if not screen.fields.any(field => field.has_cursor(shown)) {
+    // A program may read a line by characters, and give the second one to its next screen.
+    key = only_key(line) else return :several_keys(screen.name)
+    return key_refusal(screen, shown, key)
+  }
+
+  if only_key(line) is some(key) and role_of(screen, key, true) is some(:cancels) { return none }
+  for field in screen.fields {
+    if field.has_cursor(shown) and field.line_refusal(line) is some(found) { return found }
+  }
+
+  is_listed = line.char_list().all(char => screen.edit_keys.has(keys.of_char(char)))
+  if is_listed { none } else { :not_allowed(screen.name) }
+}
+
+fn screen_refusal(screen: Screen, shown: Grid, step: Step) -> Refusal? {
+  match step {
+    :key(key) => key_refusal(screen, shown, key)
+    :line(line) => line_refusal(screen, shown, line)
+  }
 }
 
 spec fn lists(screen: Screen, key: Key) -> Bool {
@@ -71,16 +107,16 @@ spec fn is_in_range(field: Field, value: Text?) -> Bool {
   }
 }
 
-// Returns why the key mustn't be sent, or none if it may be.
-pub fn refusal(station: Station, shown: Grid, key: Key) -> Refusal? {
-  // A key passes exactly when the screen is known, and every description that matches allows it.
+// Returns why the step mustn't be sent, or none if it may be.
+pub fn refusal(station: Station, shown: Grid, step: Step) -> Refusal? {
+  // A step passes exactly when the screen is known, and every description that matches allows it.
   claim (result is none)
     == (station.screens.any(screen => screen.matches(shown)) and station.screens.all(screen => {
-      not screen.matches(shown) or screen_refusal(screen, shown, key) is none
+      not screen.matches(shown) or screen_refusal(screen, shown, step) is none
     }))
 
   // No key passes that a matching description leaves out, or that may submit a value out of range.
-  claim if result is none {
+  claim if result is none and step is :key(key) {
     every screen in station.screens {
       if screen.matches(shown) {
         lists(screen, key) and every field in screen.fields {
@@ -90,9 +126,20 @@ pub fn refusal(station: Station, shown: Grid, key: Key) -> Refusal? {
     }
   }
 
+  // A line that's given to a field is in its range, unless it's just a key that cancels.
+  claim if result is none and step is :line(line) {
+    every screen in station.screens {
+      every field in screen.fields {
+        if screen.matches(shown) and field.has_cursor(shown) {
+          is_in_range(field, line) or (only_key(line) is some(key) and screen.cancel_keys.has(key))
+        }
+      }
+    }
+  }
+
   if not station.screens.any(screen => screen.matches(shown)) { return :unknown_screen }
   for screen in station.screens {
-    if screen.matches(shown) and screen_refusal(screen, shown, key) is some(found) { return found }
+    if screen.matches(shown) and screen_refusal(screen, shown, step) is some(found) { return found }
   }
 
   none

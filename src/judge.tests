@@ -1,4 +1,4 @@
-import ./helpers { drawn, key, keys_named }
+import ./helpers { drawn, key, keys_named, station_in }
 import ./landmarks { Landmark }
 import ./numbers { Range }
 
@@ -7,17 +7,20 @@ fn titled(title: Str, allowed: Str) -> Screen {
   Screen { name: title, landmarks: [landmark], submit_keys: keys_named(allowed) }
 }
 
+fn press(name: Str) -> Step { :key(key(name)) }
+
 fn station_with(screens: [Screen]) -> Station { Station { name: "oven", screens: copy screens } }
 
 test "only the screen's own keys pass" {
   station = station_with([titled("Menu", "1 2"), titled("Status", "3")])
-  expect refusal(station, drawn("Menu"), key(each("1", "2"))) is none
-  expect refusal(station, drawn("Menu"), key(each("3", "ctrl+c", "alt+1"))) == :not_allowed("Menu")
+  expect refusal(station, drawn("Menu"), press(each("1", "2"))) is none
+  expect refusal(station, drawn("Menu"), press(each("3", "ctrl+c", "alt+1")))
+    == :not_allowed("Menu")
 }
 
 test "nothing passes on an unknown screen" {
   station = station_with([titled("Menu", "1")])
-  expect refusal(station, drawn(each("", "Service")), key("1")) == :unknown_screen
+  expect refusal(station, drawn(each("", "Service")), press("1")) == :unknown_screen
 }
 
 test "a screen that matches two descriptions gets only the keys that both allow" {
@@ -25,9 +28,9 @@ test "a screen that matches two descriptions gets only the keys that both allow"
   if each(false, true) { screens.reverse() }
   station = station_with(screens)
   shown = drawn("Menu\nAlarm")
-  expect refusal(station, shown, key("1")) == :not_allowed("Alarm")
-  expect refusal(station, shown, key("2")) is none
-  expect refusal(station, shown, key("3")) == :not_allowed("Menu")
+  expect refusal(station, shown, press("1")) == :not_allowed("Alarm")
+  expect refusal(station, shown, press("2")) is none
+  expect refusal(station, shown, press("3")) == :not_allowed("Menu")
 }
 
 const heat_range = Range { low: 150, high: 220 }
@@ -48,36 +51,82 @@ fn oven(heat: Range = heat_range) -> Screen {
 
 test "a key that submits needs every field in range" {
   station = station_with([oven()])
-  expect refusal(station, drawn("Oven\n180\n5"), key("enter")) is none
-  expect refusal(station, drawn("Oven\n999\n5"), key("enter"))
+  expect refusal(station, drawn("Oven\n180\n5"), press("enter")) is none
+  expect refusal(station, drawn("Oven\n999\n5"), press("enter"))
     == :out_of_range("heat", "999", heat_range)
-  expect refusal(station, drawn("Oven\n180\n10"), key("enter"))
+  expect refusal(station, drawn("Oven\n180\n10"), press("enter"))
     == :out_of_range("speed", "10", speed_range)
 }
 
 test "a key that moves needs only the field that it leaves, if that's known" {
   station = station_with([oven()])
-  expect refusal(station, drawn("Oven\n999\n5"), key("tab")) is none
-  expect refusal(station, drawn("Oven\n180\n10"), key("tab")) is some(:out_of_range(..))
-  expect refusal(station, drawn(each("Oven\n999\n5\n", "Oven\n999\n5\u{1b}[?25l")), key("tab"))
+  expect refusal(station, drawn("Oven\n999\n5"), press("tab")) is none
+  expect refusal(station, drawn("Oven\n180\n10"), press("tab")) is some(:out_of_range(..))
+  expect refusal(station, drawn(each("Oven\n999\n5\n", "Oven\n999\n5\u{1b}[?25l")), press("tab"))
     == :out_of_range("heat", "999", heat_range)
 }
 
 test "a bad value can be edited or canceled" {
   shown = drawn("Oven\n999\n10")
-  expect refusal(station_with([oven()]), shown, key(each("backspace", "1", "esc"))) is none
+  expect refusal(station_with([oven()]), shown, press(each("backspace", "1", "esc"))) is none
 }
 
 test "editing keys only work in a field, and nothing else types digits there" {
   station = station_with([oven()])
-  expect refusal(station, drawn("Oven\n180\n5\n"), key("backspace")) == :not_allowed("Oven")
-  expect refusal(station, drawn("Oven\n180\n5"), key("9")) == :not_allowed("Oven")
+  expect refusal(station, drawn("Oven\n180\n5\n"), press("backspace")) == :not_allowed("Oven")
+  expect refusal(station, drawn("Oven\n180\n5"), press("9")) == :not_allowed("Oven")
 }
 
 test "a value has to be in the range of every description that matches" {
   gentle = Range { low: 100, high: 160 }
   station = station_with([oven(), oven(gentle)])
-  expect refusal(station, drawn("Oven\n155\n5"), key("enter")) is none
-  expect refusal(station, drawn(each("Oven\n120\n5", "Oven\n180\n5")), key("enter"))
+  expect refusal(station, drawn("Oven\n155\n5"), press("enter")) is none
+  expect refusal(station, drawn(each("Oven\n120\n5", "Oven\n180\n5")), press("enter"))
     is some(:out_of_range(..))
+}
+
+const prompts = """
+  screen Menu
+    landmark cursor 1 Choice:
+  screen Heat
+    landmark cursor 1 Heat:
+    field heat cursor 7 4
+  screen Name
+    landmark cursor 1 Name:
+    field name cursor 7 4
+  station oven
+    on Menu
+      allow 1 2 enter
+    on Heat
+      edit 0-9
+      allow enter
+      cancel q
+      range heat 150 220
+    on Name
+      edit a-z
+      allow enter
+      free name
+  """
+
+fn answer(prompt: Str, line: Str) -> Refusal? {
+  refusal(station_in(prompts), drawn(prompt), :line(line))
+}
+
+test "outside a field, a line is one allowed key" {
+  expect answer("Choice: ", each("", "1", "2")) is none
+  expect answer("Choice: ", "3") == :not_allowed("Menu")
+  expect answer("Choice: ", "12") == :several_keys("Menu")
+}
+
+test "in a field, the line is the value, whatever the screen shows" {
+  expect answer("Heat: 999\u{1b}[3D", each("150", "220", "q")) is none
+  expect answer("Heat: 180\u{1b}[3D", "1") == :out_of_range("heat", "1", heat_range)
+  expect answer("Heat: 180\u{1b}[3D", "") == :not_a_number("heat", "")
+  expect answer("Heat: ", "q9") == :not_a_number("heat", "q9")
+  expect answer("Heat: ", "00180") == :full("heat")
+}
+
+test "a free field takes any line of its editing keys" {
+  expect answer("Name: ", "ann") is none
+  expect answer("Name: ", "a;b") == :not_allowed("Name")
 }

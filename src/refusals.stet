@@ -13,6 +13,9 @@ pub type Refusal =
   | not_a_key
   | after_escape
   | typed_ahead
+  | needs_line
+  | several_keys(screen: Text)
+  | screen_changed
 
 pub fn Refusal.explanation(self) -> Text {
   match self {
@@ -29,5 +32,17 @@ pub fn Refusal.explanation(self) -> Text {
     :not_a_key => "the terminal sent something that isn't a key"
     :after_escape => "together with Esc it would spell another key"
     :typed_ahead => "typed on after a refusal"
+    :needs_line => "this prompt takes only characters, Backspace and Enter"
+    :several_keys(screen) => "{screen} takes one key before Enter"
+    :screen_changed => "the screen changed before Enter"
+  }
+}
+
+// For a line that was typed unseen, and may be a password.
+pub fn Refusal.without_value(self) -> Refusal {
+  match self {
+    :not_a_number(field, _) => :not_a_number(field, "***")
+    :out_of_range(field, _, range) => :out_of_range(field, "***", range)
+    else => self
   }
 }
