@@ -1,0 +1,90 @@
+// Asks the kernel whether the program, which is every process in its session, is waiting for input.
+import io
+import ./waits { Thread, Wait }
+
+pub type Activity =
+  | busy       // It isn't asking for input, so a key would go to some later screen.
+  | listening  // It would take a key, but it may also be in the middle of something.
+  | waiting    // It can do nothing more until it gets a key.
+
+pub data Process { session: Int, terminal: Int }
+
+// Reads a /proc/PID/stat. The program's name comes first, and may hold any bytes.
+fn parse_stat(stat: [u8]) -> Process? {
+  (_, after_name) = stat.cut_last(')')
+  [_, _, _, session, terminal, ..] = (try after_name).words().list() else return none
+  Process { session: try session.to_int(), terminal: try terminal.to_int() }
+}
+
+// Returns none if the process has gone, or is another user's and hidden.
+pub fn process(id: Int) -> Process? {
+  parse_stat(io.read("/proc/{id}/stat") catch io.Error { reason: :missing | :denied, .. } {
+    return none
+  })
+}
+
+// `switches` grows each time that the thread goes to sleep.
+data Status { thread: Thread, state: u8, switches: Int }
+
+fn parse_status(id: Int, status: [u8]) -> Status? {
+  var state: u8? = none, slots: u32? = none, switches: Int? = none
+  for line in status.split('\n') {
+    match line.words().list() {
+      ["State:", letter, ..] => state = letter.first()
+      ["FDSize:", size] => slots = u32.of(try size.to_int())
+      ["voluntary_ctxt_switches:", count] => switches = count.to_int()
+      else => {}
+    }
+  }
+
+  Status {
+    thread: Thread { id, descriptor_slots: try slots },
+    state: try state,
+    switches: try switches,
+  }
+}
+
+// Lists the session's live threads, or returns none if one of them isn't asleep.
+fn sleepers(session: Int) -> List<Status>? {
+  members = io.list_names("/proc")
+    .filter_map(name => name.to_int())
+    .filter(id => process(id)?.session == session)
+  var found = List<Status>()
+  for member in members {
+    for id in io.list_names("/proc/{member}/task").filter_map(name => name.to_int()) {
+      status = try parse_status(id, io.read("/proc/{member}/task/{id}/status"))
+      match status.state {
+        'S' => found.push(status)
+        'Z' | 'X' => {}
+        else => return none
+      }
+    }
+  }
+
+  found
+}
+
+fn activity_of(all: [Wait]) -> Activity {
+  claim (result is :busy) == all.all(wait => wait is :child | :other)
+  claim if result is :waiting { all.all(wait => wait is :only_terminal | :child) }
+
+  if all.all(wait => wait is :child | :other) { return :busy }
+  is_alone = all.all(wait => wait is :only_terminal | :child)
+    and all.count(wait => wait is :only_terminal) == 1
+  if is_alone { :waiting } else { :listening }
+}
+
+fn survey(program: Process) -> Activity {
+  before = sleepers(program.session) else return :busy
+  found = activity_of(before.map(status => waits.wait_of(status.thread, program.terminal)))
+
+  // The files are read one by one, so they only describe a single moment if no thread has woken or
+  // started in the meantime.
+  if found is not :busy and sleepers(program.session) == before { found } else { :busy }
+}
+
+// A file in /proc fails in several ways as its thread ends. None of them shows that the program is
+// waiting, so each one holds the keys until the next look.
+pub fn observe(program: Process) -> Activity {
+  survey(program) catch _ { :busy }
+}

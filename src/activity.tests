@@ -1,0 +1,57 @@
+import system { FakeDisk }
+import ./inspect { Inspect }
+
+const program = Process { session: 10, terminal: 0x8803 }
+const reading = "0 0x0 0x0 0x1 0x0 0x0 0x0 0x0 0x0"
+const sleeping = "230 0x0 0x0 0x0 0x0 0x0 0x0 0x0 0x0"
+const reaping = "61 0xffffffff 0x0 0x0 0x0 0x0 0x0 0x0 0x0"
+
+type FakeInspect {}
+
+FakeInspect is Inspect {
+  fn memory(self, _thread: Int, _address: u64, _size: u32) -> List<u8>? { none }
+
+  fn device(self, _thread: Int, _descriptor: Int) -> Int? { program.terminal }
+}
+
+with Inspect = FakeInspect {}, Fs, Disk, FileInfo, FileControl = FakeDisk.new()
+
+fn add_thread(pid: Int, id: Int, call: Str, state: Str = "S", session: Int = 10) {
+  status = "State:\t{state} (x)\nFDSize:\t64\nvoluntary_ctxt_switches:\t1\n"
+  Fs.files["/proc/{pid}/stat"] = copy "{pid} (a) b) {state} 1 {pid} {session} 34819 0".bytes
+  Fs.files["/proc/{pid}/task/{id}/status"] = copy status.bytes
+  Fs.files["/proc/{id}/syscall"] = copy call.bytes
+}
+
+test "a lone reader is waiting, even under a shell and beside other sessions" {
+  add_thread(10, 10, reaping)
+  add_thread(11, 11, reading)
+  add_thread(12, 12, "", state: "Z")
+  add_thread(20, 20, "running", state: "R", session: 20)
+  expect process(11) == program
+  expect observe(program) == :waiting
+}
+
+test "a program with no reader is busy, whoever else is reading" {
+  add_thread(10, 10, each(sleeping, reaping))
+  add_thread(20, 20, reading, session: 20)
+  expect observe(program) == :busy
+}
+
+test "a reader isn't enough while another thread runs, is stopped or waits for a disk" {
+  add_thread(10, 10, reading)
+  add_thread(each(10, 11), 11, sleeping, state: each("R", "T", "D"))
+  expect observe(program) == :busy
+}
+
+test "a reader beside another sleeping thread is only listening" {
+  add_thread(10, 10, reading)
+  add_thread(10, 11, each(sleeping, reading))
+  expect observe(program) == :listening
+}
+
+test "a program that can't be examined is busy" {
+  add_thread(10, 10, reading)
+  _ = Fs.files.swap_remove("/proc/10/syscall")
+  expect observe(program) == :busy
+}
