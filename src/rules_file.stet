@@ -27,6 +27,11 @@ fn number(word: Str) -> Number {
   numbers.parse(word) else fail problem("{word} isn't a number")
 }
 
+fn duration(word: Str) -> Duration {
+  if word.strip_suffix("ms")?.parse_digits(10) is some(ms) { return Duration.from_ms(ms) }
+  fail problem("expected a time in milliseconds, such as 100ms")
+}
+
 fn row_in(rules: Rules, word: Str) -> Row {
   if word == "cursor" { :cursor } else { :fixed(count(word, "row", rules.rows) - 1) }
 }
@@ -139,6 +144,10 @@ fn Reader.add_setting(edit self, words: [Text]) {
       @rules.columns = count(columns, "width", max_dimension)
       @rules.rows = count(rows, "height", max_dimension)
     }
+    ["quiet", time] => @rules.pacing.quiet = duration(time)
+    ["pace", time] => @rules.pacing.pace = duration(time)
+    ["patience", time] => @rules.pacing.patience = duration(time)
+    ["timing-only"] => @rules.pacing.is_by_timing = true
     else => fail problem("expected a setting or `screen NAME`")
   }
 }

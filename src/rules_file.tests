@@ -1,4 +1,5 @@
 import ./helpers { key, keys_named }
+import ./pacing { Pacing }
 
 const screens = """
   size 40 8  # a comment
@@ -60,6 +61,12 @@ test "each station gets every description, and only its own permissions" {
   expect visitor.screens.map(screen => screen.name) == ["Oven form", "Service"]
   expect visitor.screens[0].submit_keys.is_empty()
   expect visitor.screens[0].fields.all(field => field.limit is :locked)
+}
+
+test "the pacing can be set" {
+  expect parse("quiet 5ms\npace 250ms\npatience 3000ms\ntiming-only\nstation s").pacing
+    == Pacing { quiet: 5ms, pace: 250ms, patience: 3s, is_by_timing: true }
+  expect mistake_in("pace 5") == "1: expected a time in milliseconds, such as 100ms"
 }
 
 test "mistakes in a description" {

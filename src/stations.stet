@@ -4,6 +4,7 @@ import ./fields { Field }
 import ./grid { Grid }
 import ./keys { Key }
 import ./landmarks { Landmark }
+import ./pacing { Pacing }
 
 // One description of a screen, with what one station may do there.
 pub data Screen {
@@ -22,6 +23,7 @@ pub data Station { name: Text, screens: List<Screen> }
 pub data Rules {
   columns: tui.Dimension = 80,
   rows: tui.Dimension = 24,
+  pacing: Pacing = Pacing {},
   stations: List<Station> = [],
 }
 
