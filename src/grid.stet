@@ -42,3 +42,10 @@ pub fn Grid.cell(self, row: Int, column: Int) -> Cell {
 pub fn Grid.chars(self, row: Int, column: u16, width: u16) -> List<Char> {
   List.filled_by(width, offset => @cell(row, column + offset).char)
 }
+
+// Returns the rows as text, as far as the last that isn't blank. A wide character is repeated, so
+// that the columns can be counted.
+pub fn Grid.lines(self) -> List<Text> {
+  end = (@rows.find_last_where(cells => not cells.is_empty()) else -1) + 1
+  @rows[..end].map(cells => cells.map(cell => "{cell.char}").join(""))
+}

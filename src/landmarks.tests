@@ -38,3 +38,5 @@ test "wide characters, accents and line drawing keep the columns right" {
     .is_on(drawn(each("温度 OK", "e\u{301}tat OK", "\u{1b}(0lqqk\u{1b}(B OK")))
   expect mark(:fixed(0), 0, "温度").is_on(drawn("温度"))
 }
+
+expect drawn("a\n\n  b\n").lines() == ["a", "", "  b"]

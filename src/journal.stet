@@ -1,0 +1,54 @@
+// The log of refusals: a file with a line of JSON for each, which several stations may share.
+import io
+import json { Json }
+
+// `screens` has the descriptions that matched. If none did, `picture` has the screen's rows.
+pub data Entry {
+  at: Moment,
+  station: Text,
+  screens: List<Text>,
+  typed: Text,
+  reason: Text,
+  picture: List<Text> = [],
+}
+
+pub Entry is Json { is_saved = true }
+
+// Another station holds the lock only while it writes. If that's stuck, this one mustn't be too.
+const lock_wait = 1s
+
+// A disk that fails doesn't stop the station. Its entries wait in `unsaved` for the next try.
+pub type Journal { path: Path, pub readonly unsaved: Text = "" }
+
+// Fails unless the file can be added to.
+pub fn Journal.open(path: Path) -> Journal {
+  _ = io.open_appender(path, wait: 10 * lock_wait)
+  Journal { path }
+}
+
+pub fn Journal.add(edit self, entry: Entry) { @unsaved += "{json.encode(entry)}\n" }
+
+pub fn Journal.save(edit self) {
+  // An entry is only forgotten once it's in the file.
+  claim if fails { @unsaved == old @unsaved }
+  claim if succeeds and not (old @unsaved).is_empty() { io.append_lines returned _ }
+
+  if @unsaved.is_empty() { return }
+  io.append_lines(@path, @unsaved, wait: lock_wait)
+  @unsaved.clear()
+}
+
+// A power cut can leave half a line, so `damaged_lines` has the numbers of those that can't be
+// read.
+pub data Contents { entries: List<Entry> = [], damaged_lines: List<Int> = [] }
+
+pub fn load(path: Path, is_wanted: fn(Entry) -> Bool) -> Contents {
+  var contents = Contents {}, line_number = 0
+  io.reader(path).each_line(line => {
+    line_number += 1
+    entry = json.decode<Entry>(line) catch _ { return contents.damaged_lines.push(line_number) }
+    if is_wanted(entry) { contents.entries.push(entry) }
+  })
+
+  contents
+}

@@ -1,0 +1,51 @@
+import system { FakeDisk }
+import tasks
+
+with Fs, Disk, FileInfo, FileControl = FakeDisk.new()
+
+fn entry(station: Str, typed: Str) -> Entry {
+  Entry { at: Moment.epoch(), station, screens: ["Menu"], typed, reason: "no" }
+}
+
+fn logged() -> List<Text> { load("log", _ => true).entries.map(each => each.typed) }
+
+test "any entry reads back" (typed: Text, picture: List<Text>) {
+  saved = Entry { ..entry("oven", typed), picture }
+  var journal = Journal.open("log")
+  journal.add(saved)
+  journal.save()
+  expect load("log", _ => true) == Contents { entries: [saved] }
+}
+
+test "entries that couldn't be saved are saved later, in order" {
+  var journal = Journal.open("log")
+  journal.add(entry("oven", "1"))
+  stuck = io.open_appender("log")
+  expect journal.save() fails io.Error { reason: :busy, .. }
+  journal.add(entry("oven", "2"))
+  _ = take stuck
+  journal.save()
+  journal.save()
+  expect logged() == ["1", "2"]
+}
+
+test "stations that share a log lose nothing" {
+  _ = tasks.map(["a", "b", "c"], station => {
+    var journal = Journal.open("log")
+    for n in 1..=2 {
+      journal.add(entry(station, "{station}{n}"))
+      journal.save()
+      _ = tasks.yield_now()
+    }
+  })
+
+  expect logged().sorted() == ["a1", "a2", "b1", "b2", "c1", "c2"]
+}
+
+test "half a line doesn't spoil the next entry" {
+  io.save("log", `{"at":"19`)
+  var journal = Journal.open("log")
+  journal.add(entry("oven", "1"))
+  journal.save()
+  expect load("log", _ => true) == Contents { entries: [entry("oven", "1")], damaged_lines: [1] }
+}
