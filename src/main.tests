@@ -20,3 +20,51 @@ test "check lists the stations, or says what's wrong" with scenarios {
     expect run_command("check x") == failure("\"x\": no such file or folder")
   })
 }
+
+const log = """
+  \{"at":"2027-01-06T08:00:00Z","station":"packing","screens":[],"typed":"y","reason":"unknown","picture":["","ALARM: door open"]}
+  \{"at":"2027-01-07T09:30:00Z","station":"baking","screens":["Oven","Hot"],"typed":"enter","reason":"too hot"}
+  \{"at":"2027-01-07T09:00:00Z","station":"baking","screens":["Oven","Hot"],"typed":"f9","reason":"no"}
+
+  """
+
+test "the report lists refusals in order, counts them and shows unknown screens" with scenarios {
+  with_tool(() => {
+    write_file("log", log)
+    expected = """
+      When                 Station  Screen      Typed  Why it was refused
+      2027-01-06 08:00:00  packing  unknown 1   y      unknown
+      2027-01-07 09:00:00  baking   Oven + Hot  f9     no
+      2027-01-07 09:30:00  baking   Oven + Hot  enter  too hot
+
+      Refusals  Station  Screen
+             2  baking   Oven + Hot
+             1  packing  unknown 1
+
+      Unknown screen 1:
+          ....+....1....+.
+        1
+        2 ALARM: door open
+
+      """
+    expect run_command("report log") == CommandResult { stdout: expected }
+  })
+}
+
+test "the report can be narrowed to a station or a day" with scenarios {
+  with_tool(() => {
+    write_file("log", log)
+    shown = run_command("report log {each("--station baking", "--since 2027-01-07")}").stdout
+    expect shown.count("Oven + Hot") == 3 and not shown.contains("packing")
+    expect run_command("report log --since 2027-01-08").stdout == "Nothing was refused.\n"
+  })
+}
+
+test "a damaged line is reported, along with the rest" with scenarios {
+  with_tool(() => {
+    write_file("log", "\{\"at\n{log}")
+    result = run_command("report log")
+    expect result.exit_code == 1 and result.stdout.contains("too hot")
+    expect result.stderr == "operator-screens: log:1: this line is damaged\n"
+  })
+}
