@@ -25,6 +25,7 @@ station baking
     cancel esc
     range temperature 150 220
     range speed 0.5 4
+    hide 6 2 78  # the recipe limits
   on Status
     allow esc
 

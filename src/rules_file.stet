@@ -6,7 +6,7 @@ import ./grid
 import ./keys { Key }
 import ./landmarks { Landmark, Row }
 import ./numbers { Number, Range }
-import ./stations { Rules, Screen, Station }
+import ./stations { Region, Rules, Screen, Station }
 
 const max_dimension = 0xffff  // A terminal's size has 16 bits.
 
@@ -114,7 +114,7 @@ fn set_limit(edit screen: Screen, name: Str, limit: Limit) {
   field.limit = limit
 }
 
-fn add_permission(edit screen: Screen, words: [Text]) {
+fn add_permission(edit screen: Screen, rules: Rules, words: [Text]) {
   match words {
     ["allow", _, ..] => screen.submit_keys += unlisted_keys_in(screen, words[1..])
     ["move", _, ..] => screen.move_keys += unlisted_keys_in(screen, words[1..])
@@ -126,8 +126,19 @@ fn add_permission(edit screen: Screen, words: [Text]) {
       set_limit(edit screen, name, :within(range))
     }
     ["free", name] => set_limit(edit screen, name, :free)
-    else =>
-      fail problem("expected `allow|move|cancel|edit KEYS`, `range FIELD LOW HIGH` or `free FIELD`")
+    ["hide", "all"] => screen.is_covered = true
+    ["hide", row, column, size] => {
+      width = count(size, "width", rules.columns)
+      screen.hidden.push(Region {
+        row: count(row, "row", rules.rows) - 1,
+        column: column_in(rules, column, width),
+        width,
+      })
+    }
+    else => fail problem(
+      "expected `allow|move|cancel|edit KEYS`, `range FIELD LOW HIGH`, "
+        + "`free FIELD`, `hide ROW COLUMN WIDTH` or `hide all`"
+    )
   }
 }
 
@@ -135,7 +146,8 @@ fn add_permission(edit screen: Screen, words: [Text]) {
 type Reader {
   rules: Rules = Rules {},
   screens: List<Screen> = [],
-  open_screen: Size? = none,  // The one that the last station's last `on` named.
+  stations: List<Station> = [],
+  opened: List<Size> = [],  // The screens that the last station has named with `on`, in order.
 }
 
 fn Reader.add_setting(edit self, words: [Text]) {
@@ -164,27 +176,29 @@ fn Reader.add_line(edit self, words: [Text]) {
     [] => {}
     ["screen", name] => {
       @end_description()
-      if not @rules.stations.is_empty() { fail problem("screens have to come before stations") }
+      if not @stations.is_empty() { fail problem("screens have to come before stations") }
       if @screens.any(screen => screen.name == name) { fail problem("{name} is already a screen") }
       @screens.push(Screen { name, landmarks: [] })
     }
     ["station", name] => {
       @end_description()
-      if @rules.stations.any(each => each.name == name) {
-        fail problem("{name} is already a station")
-      }
+      if @stations.any(each => each.name == name) { fail problem("{name} is already a station") }
 
-      @rules.stations.push(Station { name, screens: @screens })
-      @open_screen = none
+      @stations.push(Station { name, screens: @screens })
+      @opened.clear()
     }
-    ["on", name] if not @rules.stations.is_empty() => {
-      @open_screen = @screens.find_where(screen => screen.name == name)
+    ["on", name] => {
+      edit station = @stations.last() else fail problem("expected `station NAME` first")
+      index = @screens.find_where(screen => screen.name == name)
         else fail problem("there's no screen {name}")
+      if @opened.has(index) { fail problem("this station already has {name}") }
+      @opened.push(index)
+      station.screens[index].is_covered = false
     }
     else => {
-      if edit @rules.stations.last() is some(station) {
-        index = @open_screen else fail problem("expected `on SCREEN`")
-        add_permission(edit station.screens[index], words)
+      if edit @stations.last() is some(station) {
+        index = @opened.last() else fail problem("expected `on SCREEN`")
+        add_permission(edit station.screens[index], @rules, words)
       } else if edit @screens.last() is some(screen) {
         add_description(edit screen, @rules, words)
       } else {
@@ -203,9 +217,9 @@ pub fn parse(text: Str) -> Rules {
     reader.add_line(words) catch e { fail Mistake { line_number: index + 1, message: e.message } }
   }
 
-  if reader.rules.stations.is_empty() {
+  if reader.stations.is_empty() {
     fail Mistake { line_number: max(lines.size, 1), message: "there's no station" }
   }
 
-  reader.rules
+  Rules { ..reader.rules, stations: reader.stations }
 }

@@ -29,6 +29,7 @@ test "each station gets every description, and only its own permissions" {
           cancel esc
           range heat -1.5 220
           free note
+          hide 3 2 10
       station visitor
       """
   )
@@ -55,6 +56,8 @@ test "each station gets every description, and only its own permissions" {
     move_keys: [key("tab")],
     submit_keys: keys_named("enter #"),
     cancel_keys: [key("esc")],
+    is_covered: false,
+    hidden: [Region { row: 2, column: 1, width: 10 }],
   }
 
   expect baker.screens[1].submit_keys.is_empty()
@@ -86,6 +89,7 @@ test "mistakes in a description" {
 test "mistakes in a station" {
   oven = "{screens}\nstation s\non 'Oven form'"
   expect mistake_in("{oven}\non Oven") == "11: there's no screen Oven"
+  expect mistake_in("{oven}\non 'Oven form'") == "11: this station already has Oven form"
   expect mistake_in("{oven}\nallow entre") == "11: entre isn't a key"
   expect mistake_in("{oven}\nedit enter") == "11: enter can't be an editing key"
   expect mistake_in("{oven}\nallow 1\ncancel 0-9") == "12: 1 is already listed for this screen"

@@ -6,6 +6,8 @@ import ./keys { Key }
 import ./landmarks { Landmark }
 import ./pacing { Pacing }
 
+pub data Region { row: u16, column: u16, width: u16 }
+
 // One description of a screen, with what one station may do there.
 pub data Screen {
   name: Text,
@@ -15,6 +17,8 @@ pub data Screen {
   move_keys: List<Key> = [],    // These leave that field, which may submit it.
   submit_keys: List<Key> = [],  // These may do anything, such as submit every field.
   cancel_keys: List<Key> = [],  // These submit nothing.
+  is_covered: Bool = true,      // The operator sees none of it.
+  hidden: List<Region> = [],    // The operator doesn't see these parts.
 }
 
 pub data Station { name: Text, screens: List<Screen> }

@@ -1,0 +1,43 @@
+// What the operator sees: the program's screen, less what's hidden from the station, and a bar.
+import extra/tui { Frame, Style }
+import ./grid { Grid }
+import ./stations { Station }
+
+// Returns the program's screen as this station may see it, with `echo` as the line being typed.
+pub fn picture(station: Station, pane: tui.Pane, echo: Str) -> Frame {
+  shown = Grid.of(pane)
+  matching = station.screens.filter(screen => screen.matches(shown))
+  if matching.first_where(screen => screen.is_covered) is some(covered) {
+    var cover = Frame.new((pane.columns, pane.rows))
+    cover.put(2, 1, "{covered.name} isn't available at this station.", Style {})
+    return cover
+  }
+
+  var frame = pane.frame(0)
+  if frame.cursor is some((column, row)) {
+    frame.put(column, row, echo, Style {})
+    frame.cursor = (min(column + tui.display_width(echo), pane.columns - 1), row)
+  }
+
+  for region in matching.flat_map(screen => screen.hidden) {
+    frame.put(region.column, region.row, " ".repeat(region.width), Style {})
+  }
+
+  frame
+}
+
+// `alert` is shown briefly, and `status` the rest of the time.
+pub data Bar { status: Text, alert: Text? }
+
+// The bar is the terminal's last row. If the program needs that row, only an alert may borrow it.
+pub fn with_bar(shown: Frame, bar: Bar, size: (Int, Int)) -> Frame {
+  var frame = Frame.new(size)
+  frame.put_frame(0, 0, shown)
+  frame.cursor = shown.cursor
+  if bar.alert is not none or frame.rows > shown.rows {
+    style = Style { reverse: true, bold: bar.alert is not none }
+    frame.put(0, frame.rows - 1, " {bar.alert else bar.status}".pad_end(frame.columns), style)
+  }
+
+  frame
+}
