@@ -2,7 +2,11 @@ stet 55 sha384:26ddffcae810c9e652173bd82c143449b901fbec22662ef3d37be99e9c436ea6b
 
 // All that this program may access. If its code needs more, stet check says what to add.
 limits src/main.stet
-  may read args, /etc/localtime, /usr/share/zoneinfo
+  may read args, /proc, /etc/localtime, /usr/share/zoneinfo
+  may edit $--log, /dev/pts
+  may run anything  // The line program is whatever the command line names.
+  only src/main may use exec.any_program
+  only src/program may use system.any_setting
 
 // It has to be in this process, since Linux may let only a parent inspect its children.
 foreign src/inspect trusted

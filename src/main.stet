@@ -1,21 +1,34 @@
+// operator-screens run --rules FILE --station NAME --log FILE PROGRAM [ARGUMENT...]
 // operator-screens check RULES
 // operator-screens report LOG [--station NAME] [--since DATE]
 import cli
+import exec
 import io
 import system
+import terminal
 import time
+import unix { Process }
 import zone
-import ./journal
+import ./journal { Journal }
+import ./program { Program }
 import ./report
 import ./rules_file
+import ./session { Session }
 import ./stations { Rules }
 
 const program_name = "operator-screens"
 
 // Confines a terminal program to the screens, keys and values that a station is allowed.
 type Invocation =
-  | check(rules: cli.File)                // look for mistakes in a rules file
-  | report(log: cli.File, ReportOptions)  // list what was refused, and why
+  | run(program: cli.Setting, arguments: cli.Rest, RunOptions)  // run a program for a station
+  | check(rules: cli.File)                                      // look for mistakes in a rules file
+  | report(log: cli.File, ReportOptions)                        // list what was refused, and why
+
+data RunOptions {
+  rules: cli.File,  // the screens, and what each station may do on them
+  station: Text,    // which station this is
+  log: cli.File,    // where to record refusals
+}
 
 data ReportOptions {
   station: Text?,     // only this station
@@ -23,6 +36,7 @@ data ReportOptions {
 }
 
 Invocation is cli.Cli
+RunOptions is cli.Cli { station as "--station NAME" }
 ReportOptions is cli.Cli { station as "--station NAME", since as "--since DATE" }
 
 // A reason that a command can't start, in words for its user.
@@ -37,6 +51,45 @@ fn read_rules(path: Path) -> Rules {
   rules_file.parse(text) catch e {
     fail CannotStart { message: "{path.display()}:{e.line_number}: {e.message}" }
   }
+}
+
+fn start_session(command: Command, rules: Rules, station_name: Str, log: Path) -> Session {
+  station = rules.stations.first_where(each => each.name == station_name)
+    else fail CannotStart { message: "the rules have no station {station_name}" }
+  if not Terminal.is_terminal(:input) or not Terminal.is_terminal(:output) {
+    fail CannotStart { message: "input and output have to be a terminal" }
+  }
+
+  if not rules.pacing.is_by_timing and Process.uname(:machine) != :ok("x86_64") {
+    fail CannotStart { message: "only x86-64 programs can be watched, so use `timing-only`" }
+  }
+
+  opened = Journal.open(log) catch e { fail CannotStart { message: "{e}" } }
+  started = Program.start(command, rules) catch e {
+    fail CannotStart { message: "the program can't be run: {e.reason}" }
+  }
+
+  Session.new(station, started, opened)
+}
+
+fn run_session(edit running: Session) -> u8 {
+  palette = terminal.palette(:output)
+  (_, signal) = terminal.full_screen(10s, screen => running.run(screen, palette)) catch e {
+    _ = running.finish()
+    return complain(1, "the terminal failed: {e}")
+  }
+
+  exit_code = running.finish()
+  last_screen = running.picture.text().trim_end()
+  if signal is some(received) {
+    Signals.exit_with_signal(received)
+  } else if not last_screen.is_empty() {
+    Console.print(last_screen)  // It may say why the program ended.
+  }
+
+  if running.journal.unsaved.is_empty() { return exit_code }
+  io.print_error(running.journal.unsaved.trim_end())
+  complain(3, "those refusals couldn't be written to the log")
 }
 
 fn check_rules(path: Path) -> u8 {
@@ -65,6 +118,12 @@ fn print_report(path: Path, options: ReportOptions) -> u8 {
 fn main() -> u8 {
   invocation = cli.read<Invocation>(program_name) catch e { return cli.report(e) }
   match invocation {
+    :run(name, arguments, options) => {
+      command = exec.any_program(name.setting(), arguments.texts())
+      rules = read_rules(options.rules.path())
+      var running = start_session(command, rules, options.station, options.log.path())
+      run_session(edit running)
+    }
     :check(rules) => check_rules(rules.path())
     :report(log, options) => print_report(log.path(), options)
   } catch e {

@@ -68,3 +68,12 @@ test "a damaged line is reported, along with the rest" with scenarios {
     expect result.stderr == "operator-screens: log:1: this line is damaged\n"
   })
 }
+
+test "run says why it can't start" with scenarios {
+  with_tool(() => {
+    expect run_command("run --rules rules --station mixing --log log line")
+      == failure("the rules have no station mixing")
+    expect run_command("run --rules rules --station baking --log log line")
+      == failure("input and output have to be a terminal")
+  })
+}

@@ -1,0 +1,161 @@
+// The line program, running on a pseudo-terminal.
+import exec
+import net
+import system
+import extra/tui
+import ./activity { Activity, Process }
+import ./grid { Grid, InputMode, Prompt }
+import ./judge { Step }
+import ./keys
+import ./pacing { Elapsed, Pacing }
+import ./stations { Rules }
+
+const chunk_bytes = 64 << 10
+
+pub data CannotRun { reason: Text }
+
+// The program's own side of the terminal is kept open, to see whether it has read its input.
+type Inside { process: Process, input: net.Conn }
+
+pub type Program {
+  child: exec.Child,
+  master: net.ConnId,
+  inside: Inside?,  // This is none if the program ended as soon as it began.
+  pub readonly pacing: Pacing,
+  pub readonly pane: tui.Pane,
+  unsent: List<u8> = [],
+  pub readonly last_output: MonotonicTime,
+  pub readonly last_step: MonotonicTime,
+  is_answered: Bool = false,
+  was_escape: Bool = false,
+}
+
+fn open_inside(child: exec.Child) -> Inside? {
+  process = try (activity.process(Exec.pid(child)) catch e { fail CannotRun { reason: "{e}" } })
+  if process.terminal == 0 { return none }
+  minor = (process.terminal & 0xff) | ((process.terminal >> 12) & 0xfff00)
+  name = system.any_setting("{minor}")  // The kernel chose it, so it's no outsider's data.
+  match Exec.open_stream("/dev/pts/{name}", :reads) {
+    :ok(input) => Inside { process, input }
+    :failed(cause) => fail CannotRun { reason: "its terminal can't be opened: {cause}" }
+  }
+}
+
+pub fn Program.start(command: Command, rules: Rules) -> Program {
+  options = exec.Start {
+    input: :terminal,
+    output: :terminal,
+    error: :terminal,
+    rows: rules.rows,
+    columns: rules.columns,
+    settings: [
+      exec.EnvVar { name: "TERM", value: "xterm" },
+      exec.unset("LINES"),
+      exec.unset("COLUMNS"),
+    ],
+    parent_death_signal: :hup,
+  }
+
+  child = match exec.start(command, options) {
+    :started(started) => started
+    :not_runnable => fail CannotRun { reason: "it isn't a program" }
+    :failed(cause) => fail CannotRun { reason: "{cause}" }
+  }
+
+  master = Exec.stream(child, :input) else panic("its input is a terminal")
+  inside = open_inside(child)
+  pane = tui.Pane.new(rules.columns, rules.rows, 0)
+  now = Clock.monotonic()
+  Program { child, master, inside, pacing: rules.pacing, pane, last_output: now, last_step: now }
+}
+
+// This never waits, or a program that asks questions and reads no replies could stall both sides.
+fn Program.write(edit self, bytes: [u8]) {
+  @unsent.extend(bytes)
+  if not @unsent.is_empty() and Net.write_some(@master, @unsent) is :sent(count) {
+    @unsent.remove_range(0, count)
+  }
+}
+
+fn Program.absorb(edit self, output: [u8]) {
+  if output.is_empty() { return }
+  @last_output = Clock.monotonic()
+  @is_answered = true
+  replies = @pane.push(output)
+  @write(replies)
+}
+
+// Returns false if the wait ended without any.
+pub fn Program.wait_for_output(edit self) -> Bool {
+  var output = List<u8>()
+  _ = Net.read(@master, edit output, chunk_bytes)
+  @absorb(output)
+  not output.is_empty()
+}
+
+// `is_ready` means that a step sent now will be read at this prompt.
+pub data Look { prompt: Prompt, is_ready: Bool }
+
+fn mode_of(modes: exec.TerminalModes) -> InputMode {
+  if not modes.has(:icanon) { :keys } else if modes.has(:echo) { :lines } else { :hidden_lines }
+}
+
+// Returns the screen, unless the program is still working on it.
+pub fn Program.look(edit self) -> Look? {
+  @write([])
+  inside = try @inside
+  shown = Grid.of(@pane)
+
+  // The order matters. The program has taken all its input, then it's seen to be asleep and asking
+  // for more, and then there's no output left that `shown` lacks. Each peek also makes the kernel
+  // finish delivering whatever is on its way through the terminal.
+  if not @unsent.is_empty() or Net.peek(inside.input) is not :quiet { return none }
+  var found: Activity = if @pacing.is_by_timing {
+    :listening
+  } else {
+    activity.observe(inside.process)
+  }
+
+  :ok(modes) = Exec.modes(@master) else return none
+  if Net.peek(@master) is not :quiet { return none }
+
+  // In this mode a read gives up after a time.
+  is_timed = not modes.has(:icanon) and modes.character(:min) == 0
+  if found is :waiting and is_timed { found = :listening }
+
+  // The kernel's echo is no answer. And after Esc, a program waits a while for the rest of a
+  // sequence, whatever else it draws meanwhile.
+  is_answered = @is_answered and not modes.has(:echo) and not @was_escape
+  now = Clock.monotonic()
+  elapsed = Elapsed { since_output: now - @last_output, since_step: now - @last_step, is_answered }
+  if not @pacing.is_drawn(found, elapsed) { return none }
+  Look {
+    prompt: Prompt { shown, mode: mode_of(modes) },
+    is_ready: @pacing.is_ready(found, elapsed),
+  }
+}
+
+pub fn Program.send(edit self, step: Step) {
+  @write(match step {
+    :key(key) => @pane.encode_event(:key(key.key, key.mods), 0, 0)
+    :line(line) => concat([line, "\n"])
+  })
+
+  @last_step = Clock.monotonic()
+  @is_answered = false
+  @was_escape = step == :key(keys.escape)
+}
+
+pub fn Program.has_ended(self) -> Bool { Exec.has_ended(@child) }
+
+// Hangs up on the program if it's still running, and returns its exit code as a shell gives it.
+pub fn Program.finish(edit self) -> u8 {
+  var last_words = List<u8>()
+  _ = Net.read_some(@master, edit last_words, chunk_bytes)
+  @absorb(last_words)
+  match exec.stop(@child, :hup, 2s) {
+    :exited(code) => u8(code)
+    :killed(signal) => u8(128 + signal)
+    :gone | :timed_out => 1
+  }
+}

@@ -1,0 +1,213 @@
+// One station's session: the loop between the operator's terminal and the program's.
+import colors
+import io
+import tasks
+import terminal
+import extra/tui
+import ./display { Bar }
+import ./gate { Gate, Outcome, Refused }
+import ./grid { Grid }
+import ./journal { Entry, Journal }
+import ./judge
+import ./keyboard { Keyboard }
+import ./program { Look, Program }
+import ./stations { Station }
+
+const shortest_tick = 1ms
+const longest_tick = 100ms
+const alert_time = 4s
+const save_retry_time = 5s
+
+// A half-drawn screen may lack the landmarks that would hide it, so it's only shown after this
+// long.
+const display_delay = 500ms
+
+type Alert { text: Text, until: MonotonicTime }
+
+pub type Session {
+  station: Station,
+  program: Program,
+  pub readonly journal: Journal,
+  keyboard: Keyboard = Keyboard.new(),
+  gate: Gate = Gate.new(),
+  pub readonly picture: tui.Frame,
+  status: Text = "starting",
+  alert: Alert? = none,
+  last_refusal: Entry? = none,
+  next_look: MonotonicTime?,         // none while the program is ready and no key is waiting
+  next_save: MonotonicTime? = none,  // none unless a save has failed
+  stale_since: MonotonicTime?,       // none while `picture` has all of the program's output
+}
+
+pub fn Session.new(take station: Station, take program: Program, take journal: Journal) -> Session {
+  now = Clock.monotonic()
+  picture = tui.Frame.new((program.pane.columns, program.pane.rows))
+  Session { station, program, journal, picture, next_look: now, stale_since: now }
+}
+
+// Looks at the program, and if it's ready, judges one step and sends it. Nothing comes between the
+// look and the send that could wait, so the screen has had no time to change.
+fn take_step(edit program: Program, edit gate: Gate, station: Station) -> (Look, Outcome)? {
+  claim Program.send.calls.size <= 1
+  claim before Program.send(_, step) {
+    last Program.look returned some(look)
+      and look.is_ready
+      and judge.refusal(station, look.prompt.shown, step) is none
+  }
+
+  look = try program.look()
+  if not look.is_ready { return (look, :nothing) }
+  outcome = gate.advance(station, look.prompt, Clock.monotonic())
+  if outcome is :release(step) { program.send(step) }
+  (look, outcome)
+}
+
+fn Session.save_journal(edit self) {
+  @next_save = none
+  @journal.save() catch _ { @next_save = Clock.monotonic() + save_retry_time }
+}
+
+fn Session.record(edit self, refused: Refused, shown: Grid) {
+  screens = @station.screen_names(shown)
+  reason = refused.refusal.explanation()
+  picture = if screens.is_empty() { shown.lines() } else { [] }
+  entry = Entry {
+    at: Clock.now(),
+    station: @station.name,
+    screens,
+    typed: refused.typed,
+    reason,
+    picture,
+  }
+
+  @journal.add(entry)
+  @last_refusal = entry
+  @alert = Alert {
+    text: "Refused {refused.typed}: {reason}",
+    until: Clock.monotonic() + alert_time,
+  }
+
+  Stdout.write("\u{7}")
+}
+
+// The dropped keys are listed under the screen of the refusal that they followed.
+fn Session.end_dropping(edit self) {
+  dropped = @gate.end_dropping() else return
+  cause = @last_refusal.take() else panic("keys are only dropped after a refusal")
+  reason = dropped.refusal.explanation()
+  @journal.add(Entry { ..cause, at: Clock.now(), typed: dropped.typed, reason })
+}
+
+fn Session.update_picture(edit self) {
+  @picture = display.picture(@station, @program.pane, @gate.echo())
+  @stale_since = none
+}
+
+// The longer the program has been silent, the less often it's looked at.
+fn Session.look_again_later(edit self, now: MonotonicTime) {
+  silence = now - max(@program.last_output, @program.last_step)
+  @next_look = now + min(max(silence / 4, shortest_tick), longest_tick)
+}
+
+fn Session.step(edit self) {
+  found = take_step(edit @program, edit @gate, @station)
+  now = Clock.monotonic()
+  @look_again_later(now)
+  (look, outcome) = found else {
+    if now - @program.last_step > display_delay { @status = "waiting for the program" }
+    return
+  }
+
+  match outcome {
+    :release(_) => @alert = none
+    :refuse(refused) => @record(refused, look.prompt.shown)
+    :nothing => {}
+  }
+
+  // A line that was just sent stays on show until the program has taken it.
+  if outcome is :release(_) { @stale_since = now } else { @update_picture() }
+  if look.is_ready and outcome is not :release(_) {
+    @next_look = if @gate.has_keys() { now } else { none }
+  }
+
+  screens = @station.screen_names(look.prompt.shown)
+  @status = if screens.is_empty() {
+    "input is paused, as this screen isn't recognized"
+  } else {
+    screens.join(" + ")
+  }
+}
+
+fn Session.handle(edit self, typed: [u8], has_output: Bool) {
+  now = Clock.monotonic()
+  if has_output {
+    @stale_since = @stale_since else now
+    @next_look = now + if @gate.has_keys() { shortest_tick } else { @program.pacing.quiet }
+  }
+
+  for key in @keyboard.decode(typed, now) {
+    @gate.press(key, now)
+    @next_look = now
+  }
+
+  if is_due(@gate.dropping_until(), now) { @end_dropping() }
+  if is_due(@alert?.until, now) { @alert = none }
+  if is_due(@next_look, now) { @step() }
+  if is_due(@stale_since.map(since => since + display_delay), now) { @update_picture() }
+  if @next_save is none or is_due(@next_save, now) { @save_journal() }
+}
+
+fn is_due(time: MonotonicTime?, now: MonotonicTime) -> Bool { time is some(due) and due <= now }
+
+fn Session.time_to_wait(self) -> Duration {
+  now = Clock.monotonic()
+  var wait = longest_tick
+  for time in [@next_look, @keyboard.deadline, @gate.dropping_until()] {
+    if time is some(due) { wait = min(wait, due - now) }
+  }
+
+  wait
+}
+
+fn Session.bar(self) -> Bar {
+  warning = if @next_save is none { "" } else { "[the log can't be written] " }
+  Bar {
+    status: "{warning}{@station.name}: {@status}",
+    alert: @alert.map(alert => "{warning}{alert.text}"),
+  }
+}
+
+// Runs until the program ends, the operator's terminal goes away or the task is canceled.
+pub fn Session.run(edit self, screen: terminal.Screen, palette: colors.ColorSupport) {
+  var output = tui.Display.new(tui.Modes { paste: false, palette })
+  while not tasks.is_canceled() and not @program.has_ended() {
+    io.write_stdout(output.draw(display.with_bar(@picture, @bar(), screen.size()))) catch _ {
+      return
+    }
+
+    wait = @time_to_wait()
+    (has_output, input, is_resized, _) = tasks.race(
+      () => @program.wait_for_output(),
+      () => Stdin.read(64 << 10),
+      () => screen.wait_for_resize(),
+      () => tasks.sleep(wait),
+    )
+
+    if is_resized { output.invalidate() }
+    match input {
+      :ok(typed) => @handle(typed, has_output)
+      :timed_out | :canceled => @handle([], has_output)
+      :closed | :failed(_) | :malformed => return
+    }
+  }
+}
+
+// Stops the program if need be, makes a last try to save the log, and returns the program's exit
+// code.
+pub fn Session.finish(edit self) -> u8 {
+  @end_dropping()
+  @save_journal()
+  exit_code = @program.finish()
+  @update_picture()
+  exit_code
+}

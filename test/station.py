@@ -1,0 +1,98 @@
+"""Runs the built program, $PROGRAM, on a real pseudo-terminal, for the scripts in this folder."""
+import fcntl
+import json
+import os
+import select
+import struct
+import subprocess
+import tempfile
+import termios
+import time
+
+PROGRAM = os.path.abspath(os.environ["PROGRAM"])
+HERE = os.path.dirname(os.path.abspath(__file__))
+
+
+class Station:
+    """A session in a new folder of its own. Use it in a `with`, so that it's always stopped."""
+
+    def __init__(self, rules, command, name="test", log="log"):
+        self.folder = tempfile.mkdtemp(dir=os.getcwd())
+        self.log = os.path.join(self.folder, log)
+        self.output = b""
+        with open(os.path.join(self.folder, "rules"), "w") as file:
+            file.write(rules)
+        self.terminal, inside = os.openpty()
+        fcntl.ioctl(inside, termios.TIOCSWINSZ, struct.pack("4H", 25, 80, 0, 0))
+        self.process = subprocess.Popen(
+            [PROGRAM, "run", "--rules", "rules", "--station", name, "--log", log, *command],
+            stdin=inside, stdout=inside, stderr=inside, cwd=self.folder, start_new_session=True,
+            env={**os.environ, "TERM": "xterm"},
+            preexec_fn=lambda: fcntl.ioctl(0, termios.TIOCSCTTY, 0))
+        os.close(inside)
+
+    def __enter__(self):
+        return self
+
+    def __exit__(self, *failure):
+        self.process.kill()
+        self.process.wait()
+        self.hang_up()
+
+    def hang_up(self):
+        if self.terminal is not None:
+            os.close(self.terminal)
+            self.terminal = None
+
+    def type(self, keys):
+        os.write(self.terminal, keys.encode())
+
+    def pause(self, seconds):
+        end = time.monotonic() + seconds
+        while (left := end - time.monotonic()) > 0:
+            try:
+                if self.terminal is None:
+                    time.sleep(left)
+                elif select.select([self.terminal], [], [], left)[0]:
+                    self.output += os.read(self.terminal, 65536)
+            except OSError:  # The session has ended.
+                time.sleep(left)
+
+    def wait_until(self, condition, seconds=60):
+        end = time.monotonic() + seconds
+        while not condition():
+            assert time.monotonic() < end, (self.received(), self.refusals(), self.output[-600:])
+            self.pause(0.02)
+
+    def wait_for(self, text):
+        self.wait_until(lambda: text.encode() in self.output)
+
+    def exit_code(self):
+        self.wait_until(lambda: self.process.poll() is not None)
+        self.pause(0.05)
+        return self.process.returncode
+
+    def lines_of(self, name):
+        try:
+            with open(os.path.join(self.folder, name)) as file:
+                return file.read().split("\n")[:-1]
+        except (FileNotFoundError, IsADirectoryError):
+            return []
+
+    def received(self):
+        """What the line program says that it got."""
+        return self.lines_of("received")
+
+    def refusals(self):
+        return [(entry["typed"], entry["reason"]) for entry in map(json.loads, self.lines_of(self.log))]
+
+    def type_and_be_refused(self, keys):
+        """Types keys that end in a dropped one, and waits until typing is taken again."""
+        before = len(self.refusals())
+        self.type(keys)
+        self.wait_until(lambda: len(self.refusals()) == before + 2)
+        return self.refusals()[before]
+
+
+def same(actual, expected):
+    assert actual == expected, f"expected {expected!r}, but got {actual!r}"
