@@ -5,6 +5,7 @@ import os
 import select
 import struct
 import subprocess
+import sys
 import tempfile
 import termios
 import time
@@ -96,3 +97,20 @@ class Station:
 
 def same(actual, expected):
     assert actual == expected, f"expected {expected!r}, but got {actual!r}"
+
+
+LINE_RULES = """
+screen Menu
+  landmark 1 1 Menu
+screen Status
+  landmark 1 1 Status
+station test
+  on Menu
+    allow 1 2 x q
+  on Status
+    allow b
+"""
+
+
+def line_program(reader="read", stall="none"):
+    return [sys.executable, f"{HERE}/line_program.py", reader, stall]
