@@ -5,8 +5,8 @@ fn Keyboard.names(edit self, input: Str, elapsed: Duration = 0s) -> Text {
 
 test "a burst is split into keys" {
   var keyboard = Keyboard.new()
-  expect keyboard.names("1Q\r\u{8}\u{7f}\u{3}\u{1b}[D\u{1b}OP\u{1b}3")
-    == "1 Q enter backspace backspace ctrl+c left f1 escape 3"
+  expect keyboard.names("1Q\r\n\u{8}\u{7f}\u{3}\u{1b}[D\u{1b}OP\u{1b}3")
+    == "1 Q enter enter backspace backspace ctrl+c left f1 escape 3"
 }
 
 test "a lone Esc waits briefly for the rest of a sequence" {

@@ -14,9 +14,14 @@ pub fn char_of(key: Key) -> Char? {
   if key.mods is :plain and key.key is :char(char) { char } else { none }
 }
 
-// Old terminals send Ctrl-H for Backspace.
+// Old terminals send Ctrl-H for Backspace. Enter arrives as Ctrl-J from some scanners, and when
+// it's typed while the session is still starting.
 pub fn canonical(key: Key) -> Key {
-  if key.mods is :ctrl and key.key is :char('h') { backspace } else { key }
+  match (key.mods, key.key) {
+    (:ctrl, :char('h')) => backspace
+    (:ctrl, :char('j' | 'm')) => enter
+    else => key
+  }
 }
 
 // Returns the keys that a word stands for: one, as in "f5", or a span, as in "0-9".
@@ -35,5 +40,6 @@ pub fn name_of(key: Key) -> Text {
 expect named("a-c") == [of_char('a'), of_char('b'), of_char('c')]
 expect named("-") == [of_char('-')]
 expect named("ctrl+h") == [backspace]
+expect named(each("ctrl+j", "ctrl+m")) == [enter]
 expect named(each("9-0", "entre", "")) is none
 expect name_of(of_char('Q')) == "Q"
