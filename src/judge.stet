@@ -11,16 +11,16 @@ pub type Step = key(Key) | line(Text)
 
 type Role = edits | moves | submits | cancels
 
+// Unless it's an editing key, such a key would change a value without the checks on editing.
+fn changes_a_number(key: Key) -> Bool {
+  keys.char_of(key) is some(char) and (numbers.is_number_char(char) or fields.is_padding(char))
+}
+
 // Returns what a key does on this screen, or none if the station isn't allowed it.
 fn role_of(screen: Screen, key: Key, is_in_field: Bool) -> Role? {
   if is_in_field {
     if screen.edit_keys.has(key) { return :edits }
-
-    // Whatever else it's listed as, this would change the value without the checks on editing.
-    if keys.char_of(key) is some(char)
-        and (numbers.is_number_char(char) or fields.is_padding(char)) {
-      return none
-    }
+    if changes_a_number(key) { return none }
   }
 
   if screen.submit_keys.has(key) { return :submits }
@@ -43,6 +43,11 @@ fn field_refusal(field: Field, shown: Grid, key: Key, role: Role, is_in_field: B
 }
 
 fn key_refusal(screen: Screen, shown: Grid, key: Key) -> Refusal? {
+  // With the cursor hidden, there's no telling which field a digit would go to.
+  if shown.cursor is none and not screen.fields.is_empty() and changes_a_number(key) {
+    return :not_allowed(screen.name)
+  }
+
   is_in_field = screen.fields.any(field => field.has_cursor(shown))
   role = role_of(screen, key, is_in_field) else return :not_allowed(screen.name)
   for field in screen.fields {

@@ -75,6 +75,7 @@ test "editing keys only work in a field, and nothing else types digits there" {
   station = station_with([oven()])
   expect refusal(station, drawn("Oven\n180\n5\n"), press("backspace")) == :not_allowed("Oven")
   expect refusal(station, drawn("Oven\n180\n5"), press("9")) == :not_allowed("Oven")
+  expect refusal(station, drawn("Oven\n180\n5\u{1b}[?25l"), press("1")) == :not_allowed("Oven")
 }
 
 test "a value has to be in the range of every description that matches" {
