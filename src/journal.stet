@@ -26,12 +26,19 @@ pub fn Journal.open(path: Path) -> Journal {
   Journal { path }
 }
 
-pub fn Journal.add(edit self, entry: Entry) { @unsaved += "{json.encode(entry)}\n" }
+pub fn Journal.add(edit self, entry: Entry) {
+  claim @unsaved.bytes == (old @unsaved).bytes + json.encode(entry).bytes + ['\n']
+
+  @unsaved += json.encode(entry)
+  @unsaved.push('\n')
+}
 
 pub fn Journal.save(edit self) {
   // An entry is only forgotten once it's in the file.
   claim if fails { @unsaved == old @unsaved }
-  claim if succeeds and not (old @unsaved).is_empty() { io.append_lines returned _ }
+  claim if succeeds and not (old @unsaved).is_empty() {
+    any io.append_lines(lines: written) returned _ { written == (old @unsaved).bytes }
+  }
 
   if @unsaved.is_empty() { return }
   io.append_lines(@path, @unsaved, wait: lock_wait)

@@ -99,7 +99,7 @@ spec fn lists(screen: Screen, key: Key) -> Bool {
 
 // Whether the key may submit the field, going only by what the rules say that it doesn't do.
 spec fn may_submit(screen: Screen, key: Key, field: Field, shown: Grid) -> Bool {
-  not screen.edit_keys.has(key)
+  not (screen.edit_keys.has(key) and screen.fields.any(each => each.has_cursor(shown)))
     and not screen.cancel_keys.has(key)
     and (field.has_cursor(shown) or not screen.move_keys.has(key))
 }

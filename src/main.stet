@@ -16,6 +16,9 @@ import ./rules_file
 import ./session { Session }
 import ./stations { Rules }
 
+// Typing only reaches the program through the one function that's proved to judge it first.
+claim never uses Program.send except [session.take_step]
+
 const program_name = "operator-screens"
 
 // Confines a terminal program to the screens, keys and values that a station is allowed.
