@@ -15,3 +15,35 @@
 4. Nothing that I type reaches a screen that nobody has described.
 5. Once a key is refused, the keys that I typed after it don't land on the wrong screen.
 6. The supervisor can see everything that was refused, and why.
+
+## Other rules that a user would notice
+- After a refusal, the terminal beeps, and keys are dropped until typing has stopped for half a
+  second. The log gets their number, and not the keys.
+- Keys that are typed while the program is busy wait for it, however long, and are judged at the
+  screen where it next asks for input. Those still waiting when the session ends aren't logged.
+- A number is digits, with an optional minus and up to six places. Leading zeros count for nothing.
+  A blank field is out of range, and spaces and `_` around a number are padding.
+- A field that touches a digit outside its box, or has `-` before it or `.` after it, can't be read,
+  so it can't be submitted.
+- The character that fills a ranged field has to leave it in range, since some programs submit then.
+  A full field takes no more until something is deleted, unless it overtypes. So a field that fills
+  from the right, as a calculator's does, takes only one digit.
+- Left, Right or Backspace at the edge of a field whose value is out of range is skipped, and isn't
+  logged.
+- In a field, or on a form whose cursor is hidden, digits, `.`, `-`, `_` and Space pass only as
+  `edit` keys.
+- Straight after Esc, `[` and `O` are refused unless the screen has become another, as they could
+  spell a function key.
+- Ctrl-H is Backspace, and Ctrl-J is Enter. Ctrl-C and Ctrl-Z are keys like any other. Alt with a key
+  is Esc and then that key. The mouse doesn't work.
+- At a line prompt only characters, Backspace and Enter work, and a change of screen discards the
+  unfinished line. A line that's typed unseen isn't logged.
+- Hiding goes by landmarks, so a screen that takes over half a second to draw may be seen until its
+  landmarks are there.
+- A bar shows the station and its screen if the terminal has a spare row. A refusal is shown there,
+  or over the last row, for four seconds or until a key passes. A smaller terminal crops the screen.
+- If the log fails during a session, the station works on with a warning, and the log is tried again
+  every five seconds. What's still unsaved at the end is printed on standard error.
+- When the session ends, the program gets SIGHUP, and SIGKILL two seconds later. Its last screen is
+  printed, as the station may see it, unless a signal ended the session.
+- The rules are read once, at the start. The report's times are local.
