@@ -67,7 +67,7 @@ fn only_key(line: Str) -> Key? {
 }
 
 fn line_refusal(screen: Screen, shown: Grid, line: Str) -> Refusal? {
-  if role_of(screen, keys.enter, false) is none { return :not_allowed(screen.name) }
+  enter_role = role_of(screen, keys.enter, false) else return :not_allowed(screen.name)
   if not screen.fields.any(field => field.has_cursor(shown)) {
     // A program may read a line by characters, and give the second one to its next screen.
     key = only_key(line) else return :several_keys(screen.name)
@@ -77,6 +77,13 @@ fn line_refusal(screen: Screen, shown: Grid, line: Str) -> Refusal? {
   if only_key(line) is some(key) and role_of(screen, key, true) is some(:cancels) { return none }
   for field in screen.fields {
     if field.has_cursor(shown) and field.line_refusal(line) is some(found) { return found }
+  }
+
+  // The Enter after a value may submit the whole form, unless it's known just to leave the field.
+  if enter_role is not :moves {
+    for field in screen.fields {
+      if not field.has_cursor(shown) and field.submit_refusal(shown) is some(found) { return found }
+    }
   }
 
   is_listed = line.char_list().all(char => screen.edit_keys.has(keys.of_char(char)))

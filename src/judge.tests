@@ -131,3 +131,38 @@ test "a free field takes any line of its editing keys" {
   expect answer("Name: ", "ann") is none
   expect answer("Name: ", "a;b") == :not_allowed("Name")
 }
+
+// The cursor is in the second of two fields, on a form that's read by lines.
+fn answer_on_form(enter_rule: Str, heat: Str, line: Str) -> Refusal? {
+  form = """
+    screen Form
+      landmark 1 1 Form
+      field heat 2 1 5
+      field speed 3 1 5
+    station oven
+      on Form
+        edit 0-9
+        {enter_rule} enter
+        cancel q
+        range heat 150 220
+        range speed 1 9
+    """
+  refusal(station_in(form), drawn("Form\n{heat}\n"), :line(line))
+}
+
+test "a line that may submit a form needs the other fields in range too" {
+  enter_rule = each("allow", "cancel")
+  expect answer_on_form(enter_rule, "180", "5") is none
+  expect answer_on_form(enter_rule, "999", "5") == :out_of_range("heat", "999", heat_range)
+  expect answer_on_form(enter_rule, "", "5") == :not_a_number("heat", "")
+  expect answer_on_form(enter_rule, "999", "q") is none
+}
+
+test "a line whose Enter only moves needs just its own value in range" {
+  expect answer_on_form("move", "999", "5") is none
+  expect answer_on_form("move", "180", "10") == :out_of_range("speed", "10", speed_range)
+}
+
+test "an empty line whose Enter cancels passes whatever the form holds" {
+  expect answer_on_form("cancel", "999", "") is none
+}
