@@ -21,8 +21,8 @@
   second. The log gets their number, and not the keys.
 - Keys that are typed while the program is busy wait for it, however long, and are judged at the
   screen where it next asks for input. Those still waiting when the session ends aren't logged.
-- A number is digits, with an optional minus and up to six places. Leading zeros count for nothing.
-  A blank field is out of range, and spaces and `_` around a number are padding.
+- A number is digits, with an optional minus and up to six places. Zeros at either end count for
+  nothing. A blank field is out of range, and spaces and `_` around a number are padding.
 - A field that touches a digit outside its box, or has `-` before it or `.` after it, can't be read,
   so it can't be submitted.
 - The character that fills a ranged field has to leave it in range, since some programs submit then.

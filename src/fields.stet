@@ -20,12 +20,53 @@ pub data Field {
   limit: Limit = :locked,
 }
 
+// The spec functions say what the rules mean, for the claims here and in judge.stet. They call none
+// of the code, so that a slip in it can't change them too.
+
+pub spec fn Field.is_entered(self, shown: Grid) -> Bool {
+  shown.cursor is some(cursor)
+    and @row.is_at(shown, cursor.row)
+    and @column <= cursor.column <= @column + @width
+}
+
+spec fn Field.box(self, shown: Grid, row: Int) -> [Char] {
+  range_list(0, @width).map(offset => shown.drawn_at(row, @column + offset).char)
+}
+
+// Whether the number goes on outside the box.
+spec fn Field.spills(self, shown: Grid, row: Int) -> Bool {
+  before = shown.drawn_at(row, @column - 1).char
+  after = shown.drawn_at(row, @column + @width).char
+  '0' <= before <= '9' or before == '-' or '0' <= after <= '9' or after == '.'
+}
+
+spec fn spaced(cells: [Char]) -> [u8] {
+  cells.flat_map(char => if char == '_' { " ".bytes } else { "{char}".bytes })
+}
+
+spec fn Field.shows_within(self, shown: Grid, row: Int, range: Range) -> Bool {
+  not @spills(shown, row) and range.holds(spaced(@box(shown, row)).trim())
+}
+
+// Whether the field has no range, or shows a number that's in it.
+pub spec fn Field.is_in_range(self, shown: Grid) -> Bool {
+  :within(range) = @limit else return true
+  match @row {
+    :fixed(row) => @shows_within(shown, row, range)
+    :cursor => shown.cursor is some(cursor) and @shows_within(shown, cursor.row, range)
+  }
+}
+
 // Programs fill the unused part of a field with these.
 pub fn is_padding(char: Char) -> Bool { char is ' ' | '_' }
 
 fn without_padding(chars: [Char]) -> Text {
+  claim result.bytes == spaced(chars).trim()
+
   var text = ""
-  for char in chars {
+  for at, char in chars {
+    invariant text.bytes == spaced(chars[..at])
+
     text.push_char(if is_padding(char) { ' ' } else { char })
   }
 
@@ -34,6 +75,8 @@ fn without_padding(chars: [Char]) -> Text {
 
 // The cursor is still in a field when it's just past the last cell, where filling it leaves it.
 pub fn Field.has_cursor(self, shown: Grid) -> Bool {
+  claim result == @is_entered(shown)
+
   shown.cursor is some(cursor)
     and @row.number(shown) == cursor.row
     and 0 <= Int(cursor.column) - @column <= @width
@@ -49,7 +92,7 @@ pub fn Field.value(self, shown: Grid) -> Text? {
 }
 
 pub fn Field.value_refusal(self, range: Range, value: Str) -> Refusal? {
-  claim (result is none) == (numbers.parse(value) is some(n) and range.low <= n <= range.high)
+  claim (result is none) == range.holds(value)
 
   number = numbers.parse(value) else return :not_a_number(@name, value)
   if range.low <= number <= range.high { none } else { :out_of_range(@name, value, range) }
@@ -57,6 +100,8 @@ pub fn Field.value_refusal(self, range: Range, value: Str) -> Refusal? {
 
 // Returns why what the field shows mustn't be submitted.
 pub fn Field.submit_refusal(self, shown: Grid) -> Refusal? {
+  claim (result is none) == @is_in_range(shown)
+
   :within(range) = @limit else return none
   value = @value(shown) else return :unreadable(@name)
   @value_refusal(range, value)

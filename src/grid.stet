@@ -33,8 +33,19 @@ pub fn Grid.of(pane: tui.Pane) -> Grid {
   Grid { rows, cursor: frame.cursor.map(((x, y)) => Position { row: u16(y), column: u16(x) }) }
 }
 
+// What claims take a cell to hold. It's kept apart from `cell`, so that a slip there is caught.
+pub spec fn Grid.drawn_at(self, row: Int, column: Int) -> Cell {
+  if 0 <= row < @rows.size and 0 <= column < @rows[row].size {
+    @rows[row][column]
+  } else {
+    Cell { char: ' ', is_highlighted: false }
+  }
+}
+
 // Everything beyond what was drawn is blank.
 pub fn Grid.cell(self, row: Int, column: Int) -> Cell {
+  claim result == @drawn_at(row, column)
+
   cells = @rows.get(row) else return Cell {}
   cells.get(column) else Cell {}
 }

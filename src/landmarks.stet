@@ -4,6 +4,13 @@ import ./grid { Grid }
 // A program that scrolls has no fixed rows, so its prompts are found on the cursor's.
 pub type Row = fixed(u16) | cursor
 
+pub spec fn Row.is_at(self, shown: Grid, row: Int) -> Bool {
+  match self {
+    :fixed(fixed) => row == fixed
+    :cursor => shown.cursor is some(cursor) and row == cursor.row
+  }
+}
+
 pub fn Row.number(self, shown: Grid) -> u16? {
   match self {
     :fixed(row) => row
@@ -14,7 +21,25 @@ pub fn Row.number(self, shown: Grid) -> u16? {
 // `row` is none for a text that may be on any row. `text` has one Char for each column.
 pub data Landmark { row: Row?, column: u16, text: List<Char>, is_highlighted: Bool = false }
 
+spec fn Landmark.is_spelled(self, shown: Grid, row: Int) -> Bool {
+  every offset in 0..@text.size {
+    cell = shown.drawn_at(row, @column + offset)
+    cell.char == @text[offset] and (cell.is_highlighted or not @is_highlighted)
+  }
+}
+
+// What README.md means by a landmark being there.
+pub spec fn Landmark.is_there(self, shown: Grid) -> Bool {
+  match @row {
+    some(:fixed(row)) => @is_spelled(shown, row)
+    some(:cursor) => shown.cursor is some(cursor) and @is_spelled(shown, cursor.row)
+    none => any row in 0..shown.rows.size { @is_spelled(shown, row) }
+  }
+}
+
 fn Landmark.is_on_row(self, shown: Grid, row: Int) -> Bool {
+  claim result == @is_spelled(shown, row)
+
   for offset, char in @text {
     cell = shown.cell(row, @column + offset)
     if cell.char != char or (@is_highlighted and not cell.is_highlighted) { return false }
@@ -24,6 +49,8 @@ fn Landmark.is_on_row(self, shown: Grid, row: Int) -> Bool {
 }
 
 pub fn Landmark.is_on(self, shown: Grid) -> Bool {
+  claim result == @is_there(shown)
+
   if @row is some(row) {
     return row.number(shown) is some(number) and @is_on_row(shown, number)
   }

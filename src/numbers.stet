@@ -7,21 +7,54 @@ pub data Range { low: Number, high: Number }
 
 pub fn is_number_char(char: Char) -> Bool { char is '0'..='9' | '.' | '-' }
 
-fn is_digits(text: Str) -> Bool {
-  not text.is_empty() and text.bytes.all(byte => byte.is_digit())
+spec fn is_numeral(text: [u8]) -> Bool {
+  text.size > 0 and every byte in text { '0' <= byte <= '9' }
+}
+
+// The exact value, in millionths, of digits with an optional minus and up to six places.
+spec fn millionths(text: [u8]) -> Int? {
+  is_negative = text.size > 0 and text[0] == '-'
+  (whole, after_point) = (if is_negative { text[1..] } else { text }).cut('.')
+  if not is_numeral(whole) { return none }
+  var magnitude = value_of_digits(whole, 10) * 1_000_000
+  if after_point is some(fraction) {
+    if not is_numeral(fraction) or any at in 6..fraction.size { fraction[at] != '0' } {
+      return none
+    }
+
+    count = min(fraction.size, 6)
+    magnitude += value_of_digits(fraction[..count], 10) * pow10(6 - count)
+  }
+
+  if is_negative { -magnitude } else { magnitude }
+}
+
+pub spec fn Range.holds(self, text: [u8]) -> Bool {
+  millionths(text) is some(exact) and @low.units <= exact <= @high.units
 }
 
 // Reads only plain spellings such as 12 and -0.5, since programs disagree about 1e2, 1,5 and .5.
 pub fn parse(text: Str) -> Number? {
-  (whole, fraction) = text.trim_prefix("-").cut('.')
-  if not is_digits(whole) or (fraction is some(digits) and not is_digits(digits)) { return none }
-  Number.read(text)
+  claim if result is some(number) { millionths(text) == number.units }
+  claim if millionths(text) is some(exact) and Int.min_value() <= exact <= Int.max_value() {
+    result is not none
+  }
+
+  (whole, after_point) = text.trim_prefix("-").bytes.cut('.')
+  var magnitude = i128(try whole.parse_digits(10)) * 1_000_000
+  if after_point is some(fraction) {
+    count = min(fraction.size, Number.places)
+    if fraction[count..].any(digit => digit != '0') { return none }
+    magnitude += i128(try fraction[..count].parse_digits(10)) * Int(10).pow(Number.places - count)
+  }
+
+  Number.units(try Int.of(if text.starts_with("-") { -magnitude } else { magnitude }))
 }
 
 pub fn format(number: Number) -> Text { number.text().without_trailing_zeros() }
 
 expect parse("-0.5") == -0.5
-expect parse("0150") == 150
+expect parse(each("0150", "150.0", "150.00000000")) == 150
 
 expect parse(each("", "-", "--1", "1-", "+1", "1e2", "1,5", ".5", "5.", "1.2.3", "1 5", "٣"))
   is none

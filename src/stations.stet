@@ -31,7 +31,13 @@ pub data Rules {
   stations: List<Station> = [],
 }
 
+pub spec fn Screen.describes(self, shown: Grid) -> Bool {
+  every landmark in @landmarks { landmark.is_there(shown) }
+}
+
 pub fn Screen.matches(self, shown: Grid) -> Bool {
+  claim result == @describes(shown)
+
   @landmarks.all(landmark => landmark.is_on(shown))
 }
 
