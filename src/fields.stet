@@ -1,6 +1,6 @@
 // Input fields. A value is read from the screen, and isn't worked out from the keys, so it doesn't
 // matter how it was edited. The rules for editing see to it that the screen shows all of it.
-import ./grid { Grid }
+import ./grid { Grid, Position }
 import ./keys { Key }
 import ./landmarks { Row }
 import ./numbers { Range }
@@ -57,6 +57,51 @@ pub spec fn Field.is_in_range(self, shown: Grid) -> Bool {
   }
 }
 
+// Whether a line may be this field's value.
+pub spec fn Field.takes_line(self, line: Str) -> Bool {
+  match @limit {
+    :locked => false
+    :free => line.char_count() <= @width
+    :within(range) => line.char_count() <= @width and range.holds(line)
+  }
+}
+
+// Whether a character may be typed at this offset in a field that has a range.
+spec fn Field.takes_char(
+  self,
+  shown: Grid,
+  row: Int,
+  offset: Int,
+  char: Char,
+  range: Range,
+) -> Bool {
+  cells = @box(shown, row)
+  if not 0 <= offset < cells.size or char is not '0'..='9' | '.' | '-' { return false }
+  if not @overtypes and cells[cells.size - 1] is not ' ' | '_' { return false }
+  typed = if @overtypes {
+    cells.with_item_at(offset, char)
+  } else {
+    cells[..offset] + [char] + cells[offset..cells.size - 1]
+  }
+
+  is_filled =
+    offset == cells.size - 1 or (not @overtypes and typed[cells.size - 1] is not ' ' | '_')
+  not is_filled or (not @spills(shown, row) and range.holds(spaced(typed).trim()))
+}
+
+// Whether an editing key may go to this field, which has the cursor.
+pub spec fn Field.takes_edit(self, shown: Grid, key: Key) -> Bool {
+  :within(range) = @limit else return @limit is :free
+  cursor = shown.cursor else return false
+  offset = cursor.column - @column
+  match key.key {
+    :char(char) if key.mods is :plain => @takes_char(shown, cursor.row, offset, char, range)
+    :left | :backspace => offset > 0 or @is_in_range(shown)
+    :right => offset < @width - 1 or @is_in_range(shown)
+    else => true
+  }
+}
+
 // Programs fill the unused part of a field with these.
 pub fn is_padding(char: Char) -> Bool { char is ' ' | '_' }
 
@@ -107,9 +152,12 @@ pub fn Field.submit_refusal(self, shown: Grid) -> Refusal? {
   @value_refusal(range, value)
 }
 
-fn Field.typing_refusal(self, range: Range, cells: [Char], offset: Size, char: Char) -> Refusal? {
-  require cells.size == @width
+fn Field.typing_refusal(self, shown: Grid, cursor: Position, char: Char, range: Range) -> Refusal? {
+  require shown.cursor == cursor and @has_cursor(shown)
+  claim (result is none) == @takes_char(shown, cursor.row, cursor.column - @column, char, range)
 
+  cells = shown.chars(cursor.row, @column, @width)
+  offset = Int(cursor.column) - @column
   last = cells.size - 1
   if not numbers.is_number_char(char) { return :not_a_number(@name, "{char}") }
 
@@ -119,11 +167,14 @@ fn Field.typing_refusal(self, range: Range, cells: [Char], offset: Size, char: C
   // Some programs submit a field as soon as it fills up.
   fills = offset == last or (not @overtypes and not is_padding(cells[last - 1]))
   if not fills { return none }
+  if @value(shown) is none { return :unreadable(@name) }
   @value_refusal(range, without_padding(cells[..offset] + [char] + cells[offset..last]))
 }
 
 // Returns why a whole line mustn't be given as this field's value.
 pub fn Field.line_refusal(self, line: Str) -> Refusal? {
+  claim (result is none) == @takes_line(line)
+
   if @limit is :locked { return :locked(@name) }
   if line.char_count() > @width { return :full(@name) }
   if @limit is :within(range) { @value_refusal(range, line) } else { none }
@@ -132,6 +183,7 @@ pub fn Field.line_refusal(self, line: Str) -> Refusal? {
 // Returns why an editing key mustn't go to this field.
 pub fn Field.edit_refusal(self, shown: Grid, key: Key) -> Refusal? {
   require @has_cursor(shown)
+  claim (result is none) == @takes_edit(shown, key)
   claim if @limit is :locked { result is not none }
 
   range = match @limit {
@@ -141,12 +193,10 @@ pub fn Field.edit_refusal(self, shown: Grid, key: Key) -> Refusal? {
   }
 
   cursor = shown.cursor else panic("the field has the cursor")
-  offset = Int(cursor.column) - @column
-  if keys.char_of(key) is some(char) {
-    return @typing_refusal(range, shown.chars(cursor.row, @column, @width), offset, char)
-  }
+  if keys.char_of(key) is some(char) { return @typing_refusal(shown, cursor, char, range) }
 
   // Stepping over an edge takes some programs to the next field, which submits this one.
+  offset = Int(cursor.column) - @column
   may_leave =
     (offset == 0 and key.key is :left | :backspace) or (offset >= @width - 1 and key.key is :right)
   if may_leave and @submit_refusal(shown) is not none { :at_edge(@name) } else { none }

@@ -38,6 +38,11 @@ test "the key that fills a field has to leave it in range" {
   expect heat.edit_refusal(form("T[018|"), key("0")) is none
 }
 
+test "a field that can't be read can't be filled" {
+  shown = form(each("T9018|", "T-018|", "T[018| .5"))
+  expect heat.edit_refusal(shown, key("0")) == :unreadable("heat")
+}
+
 test "no digit can be pushed out of sight" {
   expect heat.edit_refusal(form(each("T[0180|", "T[|0180", "T[  |15")), key("1")) == :full("heat")
 }
