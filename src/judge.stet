@@ -3,6 +3,7 @@ import ./fields { Field }
 import ./grid { Grid }
 import ./keys { Key }
 import ./numbers
+import ./policy
 import ./refusals { Refusal }
 import ./stations { Screen, Station }
 
@@ -43,6 +44,8 @@ fn field_refusal(field: Field, shown: Grid, key: Key, role: Role, is_in_field: B
 }
 
 fn key_refusal(screen: Screen, shown: Grid, key: Key) -> Refusal? {
+  claim (result is none) == policy.allows_key(screen, shown, key)
+
   // With the cursor hidden, there's no telling which field a digit would go to.
   if shown.cursor is none and not screen.fields.is_empty() and changes_a_number(key) {
     return :not_allowed(screen.name)
@@ -67,6 +70,8 @@ fn only_key(line: Str) -> Key? {
 }
 
 fn line_refusal(screen: Screen, shown: Grid, line: Str) -> Refusal? {
+  claim (result is none) == policy.allows_line(screen, shown, line)
+
   enter_role = role_of(screen, keys.enter, false) else return :not_allowed(screen.name)
   if not screen.fields.any(field => field.has_cursor(shown)) {
     // A program may read a line by characters, and give the second one to its next screen.
@@ -97,57 +102,9 @@ fn screen_refusal(screen: Screen, shown: Grid, step: Step) -> Refusal? {
   }
 }
 
-spec fn lists(screen: Screen, key: Key) -> Bool {
-  screen.edit_keys.has(key)
-    or screen.move_keys.has(key)
-    or screen.submit_keys.has(key)
-    or screen.cancel_keys.has(key)
-}
-
-// Whether the key may submit the field, going only by what the rules say that it doesn't do.
-spec fn may_submit(screen: Screen, key: Key, field: Field, shown: Grid) -> Bool {
-  not (screen.edit_keys.has(key) and screen.fields.any(each => each.has_cursor(shown)))
-    and not screen.cancel_keys.has(key)
-    and (field.has_cursor(shown) or not screen.move_keys.has(key))
-}
-
-spec fn is_in_range(field: Field, value: Text?) -> Bool {
-  if field.limit is :within(range) {
-    value is some(text) and numbers.parse(text) is some(n) and range.low <= n <= range.high
-  } else {
-    true
-  }
-}
-
 // Returns why the step mustn't be sent, or none if it may be.
 pub fn refusal(station: Station, shown: Grid, step: Step) -> Refusal? {
-  // A step passes exactly when the screen is known, and every description that matches allows it.
-  claim (result is none)
-    == (station.screens.any(screen => screen.matches(shown)) and station.screens.all(screen => {
-      not screen.matches(shown) or screen_refusal(screen, shown, step) is none
-    }))
-
-  // No key passes that a matching description leaves out, or that may submit a value out of range.
-  claim if result is none and step is :key(key) {
-    every screen in station.screens {
-      if screen.matches(shown) {
-        lists(screen, key) and every field in screen.fields {
-          if may_submit(screen, key, field, shown) { is_in_range(field, field.value(shown)) }
-        }
-      }
-    }
-  }
-
-  // A line that's given to a field is in its range, unless it's just a key that cancels.
-  claim if result is none and step is :line(line) {
-    every screen in station.screens {
-      every field in screen.fields {
-        if screen.matches(shown) and field.has_cursor(shown) {
-          is_in_range(field, line) or (only_key(line) is some(key) and screen.cancel_keys.has(key))
-        }
-      }
-    }
-  }
+  claim (result is none) == policy.permits(station, shown, step)
 
   if not station.screens.any(screen => screen.matches(shown)) { return :unknown_screen }
   for screen in station.screens {

@@ -1,0 +1,138 @@
+// What may be sent to the program, as README.md and NOTES.md give it. judge.stet is proved to
+// follow this. Nothing here calls the code that it checks, so keep the two apart, however alike
+// they look.
+import ./fields { Field }
+import ./grid { Grid }
+import ./judge { Step }
+import ./keys { Key }
+import ./stations { Screen, Station }
+
+spec fn plain(char: Char) -> Key { Key { key: :char(char), mods: :plain } }
+
+spec fn enter() -> Key { Key { key: :enter, mods: :plain } }
+
+spec fn is_numeric(key: Key) -> Bool {
+  key.mods is :plain and key.key is :char('0'..='9' | '.' | '-' | ' ' | '_')
+}
+
+spec fn is_in_field(screen: Screen, shown: Grid) -> Bool {
+  any field in screen.fields { field.is_entered(shown) }
+}
+
+// Whether `allow`, `move` or `cancel` lists the key.
+spec fn is_command(screen: Screen, key: Key) -> Bool {
+  screen.submit_keys.has(key) or screen.move_keys.has(key) or screen.cancel_keys.has(key)
+}
+
+pub spec fn allows_key(screen: Screen, shown: Grid, key: Key) -> Bool {
+  in_field = is_in_field(screen, shown)
+  if in_field and screen.edit_keys.has(key) {
+    every field in screen.fields { not field.is_entered(shown) or field.takes_edit(shown, key) }
+  } else if is_numeric(key) and (in_field or (shown.cursor is none and screen.fields.size > 0)) {
+    false
+  } else if screen.submit_keys.has(key) or (screen.move_keys.has(key) and not in_field) {
+    every field in screen.fields { field.is_in_range(shown) }
+  } else if screen.move_keys.has(key) {
+    every field in screen.fields { not field.is_entered(shown) or field.is_in_range(shown) }
+  } else {
+    screen.cancel_keys.has(key)
+  }
+}
+
+// An empty line is just Enter.
+spec fn key_of_line(line: Str) -> Key? {
+  chars = line.chars.remaining()
+  if chars.size == 0 { enter() } else if chars.size == 1 { plain(chars[0]) } else { none }
+}
+
+spec fn only_cancels(screen: Screen, key: Key) -> Bool {
+  screen.cancel_keys.has(key)
+    and not is_numeric(key)
+    and not (screen.edit_keys.has(key) or screen.move_keys.has(key) or screen.submit_keys.has(key))
+}
+
+pub spec fn allows_line(screen: Screen, shown: Grid, line: Str) -> Bool {
+  if not is_command(screen, enter()) { return false }
+  if not is_in_field(screen, shown) {
+    return key_of_line(line) is some(key) and allows_key(screen, shown, key)
+  }
+
+  if key_of_line(line) is some(key) and only_cancels(screen, key) { return true }
+  only_moves = screen.move_keys.has(enter()) and not screen.submit_keys.has(enter())
+  (every char in line.chars.remaining() { screen.edit_keys.has(plain(char)) })
+    and every field in screen.fields {
+      if field.is_entered(shown) {
+        field.takes_line(line)
+      } else {
+        only_moves or field.is_in_range(shown)
+      }
+    }
+}
+
+spec fn allows(screen: Screen, shown: Grid, step: Step) -> Bool {
+  match step {
+    :key(key) => allows_key(screen, shown, key)
+    :line(line) => allows_line(screen, shown, line)
+  }
+}
+
+// A step passes exactly when the screen is known, and every description that matches allows it.
+pub spec fn permits(station: Station, shown: Grid, step: Step) -> Bool {
+  (any screen in station.screens { screen.describes(shown) }) and every screen in station.screens {
+    not screen.describes(shown) or allows(screen, shown, step)
+  }
+}
+
+// The rest says what must never happen, whatever the rules above come to say.
+
+spec fn lists(screen: Screen, key: Key) -> Bool {
+  screen.edit_keys.has(key) or is_command(screen, key)
+}
+
+pub proof fn nothing_reaches_an_unknown_screen(station: Station, shown: Grid, step: Step) {
+  require every screen in station.screens { not screen.describes(shown) }
+  claim not permits(station, shown, step)
+}
+
+pub proof fn no_unlisted_key_passes(station: Station, shown: Grid, step: Step, screen: Screen) {
+  require permits(station, shown, step), station.screens.has(screen), screen.describes(shown)
+  claim if step is :key(key) { lists(screen, key) }
+  claim if step is :line(line) {
+    lists(screen, enter()) and every char in line.chars.remaining() { lists(screen, plain(char)) }
+  }
+
+  // The program could give a second character to its next screen.
+  claim if step is :line(line) and not is_in_field(screen, shown) {
+    line.chars.remaining().size <= 1
+  }
+}
+
+// Whether the key may submit the field, going only by what the rules say that it doesn't do.
+spec fn may_submit(screen: Screen, shown: Grid, key: Key, field: Field) -> Bool {
+  in_field = is_in_field(screen, shown)
+  not (screen.edit_keys.has(key) and in_field)
+    and not screen.cancel_keys.has(key)
+    and not (screen.move_keys.has(key) and in_field and not field.is_entered(shown))
+}
+
+pub proof fn no_bad_value_is_submitted(
+  station: Station,
+  shown: Grid,
+  step: Step,
+  screen: Screen,
+  field: Field,
+) {
+  require permits(station, shown, step), station.screens.has(screen), screen.describes(shown)
+  require screen.fields.has(field)
+  claim if step is :key(key) and may_submit(screen, shown, key, field) { field.is_in_range(shown) }
+
+  // A line is the value of the field that has the cursor, and its Enter may submit the others.
+  claim if step is :line(line)
+      and not (key_of_line(line) is some(key) and screen.cancel_keys.has(key)) {
+    if field.is_entered(shown) {
+      field.limit is :free or (field.limit is :within(range) and range.holds(line))
+    } else {
+      field.is_in_range(shown) or (is_in_field(screen, shown) and screen.move_keys.has(enter()))
+    }
+  }
+}
