@@ -2,6 +2,7 @@
 import ./grid { InputMode, Prompt }
 import ./judge { Step }
 import ./keys { Key }
+import ./policy
 import ./refusals { Refusal }
 import ./stations { Station }
 
@@ -30,6 +31,14 @@ pub type Gate {
   dropping: Dropping? = none,
   escaped_on: List<Text>? = none,  // The screens that got the last key, if that was Esc.
 }
+  // While keys are being dropped, there's nothing left that could be sent.
+  claim if @dropping is not none { @waiting.size == 0 and @line is none }
+
+spec fn Gate.queue(self) -> [Key?] { range_list(0, @waiting.size).map(at => @waiting[at]) }
+
+spec fn Gate.line_so_far(self) -> [u8] {
+  if @line is some(line) { line.text.bytes } else { [] }
+}
 
 pub fn Gate.new() -> Gate { Gate {} }
 
@@ -37,6 +46,8 @@ pub fn Gate.has_keys(self) -> Bool { not @waiting.is_empty() }
 
 // Returns the unfinished line, for the operator to see.
 pub fn Gate.echo(self) -> Str {
+  claim if @line is some(line) and line.mode is :hidden_lines { result.size == 0 }
+
   if @line is some(line) and line.mode is :lines { line.text } else { "" }
 }
 
@@ -44,8 +55,12 @@ pub fn Gate.echo(self) -> Str {
 pub fn Gate.dropping_until(self) -> MonotonicTime? { @dropping?.until }
 
 pub fn Gate.press(edit self, key: Key?, now: MonotonicTime) {
-  claim if old @dropping is not none {
-    @waiting.size == old @waiting.size and @dropping is not none
+  claim if old @dropping is some(earlier) {
+    @dropping is some(dropping)
+      and dropping.count == earlier.count + 1
+      and dropping.until == now + 500ms
+  } else {
+    @dropping is none and @queue() == (old self).queue() + [key]
   }
 
   if edit @dropping is some(dropping) {
@@ -58,6 +73,9 @@ pub fn Gate.press(edit self, key: Key?, now: MonotonicTime) {
 
 // Takes keys again, and returns a record of any that were dropped.
 pub fn Gate.end_dropping(edit self) -> Refused? {
+  claim @dropping is none
+  claim (result is not none) == (old @dropping is some(dropping) and dropping.count > 0)
+
   dropping = try @dropping.take()
   if dropping.count == 0 { return none }
   Refused { typed: dropping.count.with_noun("more key", "more keys"), refusal: :typed_ahead }
@@ -102,6 +120,8 @@ fn Gate.add_to_line(
   key: Key,
   now: MonotonicTime,
 ) -> Outcome {
+  proved require @dropping is none
+
   screens = station.screen_names(prompt.shown)
   var line = @line.take() else Line { text: "", screens, mode: prompt.mode }
   if key == keys.enter {
@@ -128,10 +148,55 @@ fn Gate.add_to_line(
 
 // Decides on the oldest key. `prompt` has to be the one at which the program is now waiting.
 pub fn Gate.advance(edit self, station: Station, prompt: Prompt, now: MonotonicTime) -> Outcome {
-  claim if result is :release(step) { judge.refusal(station, prompt.shown, step) is none }
+  claim if result is :release(step) { policy.permits(station, prompt.shown, step) }
   claim if result is :release(step) { (step is :key(_)) == (prompt.mode is :keys) }
-  claim if result is :refuse(_) {
-    @waiting.size == 0 and @line is none and @dropping is not none
+
+  // What's released is what was typed, in order.
+  claim if result is :release(step) {
+    old @waiting.size > 0 and match step {
+      :key(key) => old @waiting[0] == key
+      :line(line) => old @waiting[0] == keys.enter and line.bytes == (old self).line_so_far()
+    }
+  }
+
+  claim if result is not :refuse(_) and old @waiting.size > 0 {
+    @queue() == (old self).queue()[1..]
+  }
+
+  // A refusal drops the keys behind it, and counts them.
+  claim if result is :refuse(refused) {
+    behind = old @waiting.size - if refused.refusal is :screen_changed { 0 } else { 1 }
+    @dropping is some(dropping) and dropping.count == behind and dropping.until == now + 500ms
+  }
+
+  // An allowed key gets through, and any other is refused, unless it's skipped at a field's edge.
+  claim if prompt.mode is :keys and old @line is none and old @waiting.size > 0 {
+    if old @waiting[0] is some(key) and policy.permits(station, prompt.shown, :key(key)) {
+      result is :release(_) or (old @escaped_on is not none and key.key is :char('[' | 'O'))
+    } else {
+      result is :refuse(_)
+        or (old @waiting[0] is some(key) and key.key is :left | :right | :backspace)
+    }
+  }
+
+  // A finished line is sent if it's allowed and its screen is still up, and is otherwise refused.
+  claim if prompt.mode is not :keys and old @waiting.size > 0 and old @waiting[0] == keys.enter {
+    result is not :nothing
+  }
+
+  claim if old @line is some(line) and result is :refuse(refused) and prompt.mode is not :keys {
+    refused.refusal is :screen_changed
+      or old @waiting[0] != keys.enter
+      or not policy.permits(station, prompt.shown, :line(line.text))
+  }
+
+  // A line that's typed unseen stays so, even if it's refused.
+  claim if @line is some(line) { line.mode == prompt.mode }
+  claim if result is :refuse(refused) and (old @line?.mode else prompt.mode) is :hidden_lines {
+    (refused.typed == "a hidden line" or refused.typed == "unknown input")
+      and if refused.refusal is :not_a_number(_, value) | :out_of_range(_, value, _) {
+        value == "***"
+      }
   }
 
   if @line is some(line)

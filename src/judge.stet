@@ -12,6 +12,15 @@ pub type Step = key(Key) | line(Text)
 
 type Role = edits | moves | submits | cancels
 
+// The gate treats two reasons apart from the rest. One is its own, and the other skips a key.
+pub spec fn is_apt(reason: Refusal?, step: Step) -> Bool {
+  match reason {
+    some(:screen_changed) => false
+    some(:at_edge(_)) => step is :key(key) and key.key is :left | :right | :backspace
+    else => true
+  }
+}
+
 // Unless it's an editing key, such a key would change a value without the checks on editing.
 fn changes_a_number(key: Key) -> Bool {
   keys.char_of(key) is some(char) and (numbers.is_number_char(char) or fields.is_padding(char))
@@ -45,6 +54,7 @@ fn field_refusal(field: Field, shown: Grid, key: Key, role: Role, is_in_field: B
 
 fn key_refusal(screen: Screen, shown: Grid, key: Key) -> Refusal? {
   claim (result is none) == policy.allows_key(screen, shown, key)
+  claim is_apt(result, :key(key))
 
   // With the cursor hidden, there's no telling which field a digit would go to.
   if shown.cursor is none and not screen.fields.is_empty() and changes_a_number(key) {
@@ -71,6 +81,7 @@ fn only_key(line: Str) -> Key? {
 
 fn line_refusal(screen: Screen, shown: Grid, line: Str) -> Refusal? {
   claim (result is none) == policy.allows_line(screen, shown, line)
+  claim is_apt(result, :line(line))
 
   enter_role = role_of(screen, keys.enter, false) else return :not_allowed(screen.name)
   if not screen.fields.any(field => field.has_cursor(shown)) {
@@ -105,6 +116,7 @@ fn screen_refusal(screen: Screen, shown: Grid, step: Step) -> Refusal? {
 // Returns why the step mustn't be sent, or none if it may be.
 pub fn refusal(station: Station, shown: Grid, step: Step) -> Refusal? {
   claim (result is none) == policy.permits(station, shown, step)
+  claim is_apt(result, step)
 
   if not station.screens.any(screen => screen.matches(shown)) { return :unknown_screen }
   for screen in station.screens {

@@ -8,8 +8,8 @@ import ./display { Bar }
 import ./gate { Gate, Outcome, Refused }
 import ./grid { Grid }
 import ./journal { Entry, Journal }
-import ./judge
 import ./keyboard { Keyboard }
+import ./policy
 import ./program { Look, Program }
 import ./stations { Station }
 
@@ -52,7 +52,7 @@ fn take_step(edit program: Program, edit gate: Gate, station: Station) -> (Look,
   claim before Program.send(_, step) {
     last Program.look returned some(look)
       and look.is_ready
-      and judge.refusal(station, look.prompt.shown, step) is none
+      and policy.permits(station, look.prompt.shown, step)
   }
 
   look = try program.look()
