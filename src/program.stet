@@ -97,11 +97,59 @@ pub fn Program.wait_for_output(edit self) -> Bool {
 pub data Look { prompt: Prompt, is_ready: Bool }
 
 fn mode_of(modes: exec.TerminalModes) -> InputMode {
+  claim (result is :keys) == not modes.has(:icanon)
+  claim if result is :lines { modes.has(:echo) }
+
   if not modes.has(:icanon) { :keys } else if modes.has(:echo) { :lines } else { :hidden_lines }
+}
+
+// The kernel shows the same sleeping read whatever the modes are, but they decide what ends it.
+fn allow_for_modes(found: Activity, modes: exec.TerminalModes) -> Activity {
+  least_bytes = modes.character(:min)
+  if found is :busy or modes.has(:icanon) or least_bytes == 1 { return found }
+
+  // A read may give up after a time. If it can only wait for more keys, they'd arrive together.
+  if least_bytes == 0 or modes.character(:time) > 0 { :listening } else { :busy }
+}
+
+// Whether the last look found that the program can do nothing until it gets one more step.
+spec fn was_seen_waiting() -> Bool {
+  last activity.observe returned :waiting
+    and last Exec.modes returned :ok(modes)
+    and (modes.has(:icanon) or modes.character(:min) == 1)
 }
 
 // Returns the screen, unless the program is still working on it.
 pub fn Program.look(edit self) -> Look? {
+  // First its input is seen to be empty, then it's seen to be asking for more, and then its output
+  // is seen to be empty.
+  claim before activity.observe(_) {
+    last Net.peek(peeked) returned :quiet and old @inside is some(inside) and peeked == inside.input
+  }
+
+  claim if result is not none {
+    @unsent.size == 0
+      and @inside is some(inside)
+      and Net.peek(inside.input) returned :quiet
+      and (@pacing.is_by_timing or activity.observe(inside.process) returned :waiting | :listening)
+      and after activity.observe(_) returned _ { Net.peek(@master) returned :quiet }
+      and last Net.peek(@master) returned :quiet
+  }
+
+  claim if result is some(look) {
+    look.prompt.shown == Grid.of(@pane)
+      and last Exec.modes(@master) returned :ok(modes)
+      and look.prompt.mode == mode_of(modes)
+  }
+
+  // A program that might be in the middle of something is given the times in the rules.
+  claim if result is some(look) and look.is_ready and not was_seen_waiting() {
+    last Clock.monotonic returned now
+      and now - @last_output >= @pacing.quiet
+      and now - @last_step >= @pacing.pace
+      and (now - @last_step >= @pacing.patience or (@is_answered and not @was_escape))
+  }
+
   @write([])
   inside = try @inside
   shown = Grid.of(@pane)
@@ -110,18 +158,10 @@ pub fn Program.look(edit self) -> Look? {
   // for more, and then there's no output left that `shown` lacks. Each peek also makes the kernel
   // finish delivering whatever is on its way through the terminal.
   if not @unsent.is_empty() or Net.peek(inside.input) is not :quiet { return none }
-  var found: Activity = if @pacing.is_by_timing {
-    :listening
-  } else {
-    activity.observe(inside.process)
-  }
-
+  observed = if @pacing.is_by_timing { none } else { activity.observe(inside.process) }
   :ok(modes) = Exec.modes(@master) else return none
   if Net.peek(@master) is not :quiet { return none }
-
-  // In this mode a read gives up after a time.
-  is_timed = not modes.has(:icanon) and modes.character(:min) == 0
-  if found is :waiting and is_timed { found = :listening }
+  found = observed.map(each => allow_for_modes(each, modes)) else :listening
 
   // The kernel's echo is no answer. And after Esc, a program waits a while for the rest of a
   // sequence, whatever else it draws meanwhile.

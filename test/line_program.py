@@ -7,6 +7,7 @@ import select
 import socket
 import subprocess
 import sys
+import termios
 import threading
 import time
 import tty
@@ -38,6 +39,28 @@ def read_after(wait):
     return read()
 
 
+def set_read_limits(least_bytes, tenths):
+    modes = termios.tcgetattr(0)
+    modes[6][termios.VMIN], modes[6][termios.VTIME] = least_bytes, tenths
+    termios.tcsetattr(0, termios.TCSANOW, modes)
+
+
+def read_for_a_while():
+    set_read_limits(0, int(DELAY * 10))
+    if early := read():
+        print("nowhere", early, file=received)
+    set_read_limits(1, 0)
+
+
+def read_several(tenths):
+    """Returns the first of the keys that one read gets, and records any others."""
+    set_read_limits(2, tenths)
+    keys = os.read(0, 64)
+    if keys[1:]:
+        print("nowhere", keys[1:], file=received)
+    return keys[:1]
+
+
 def spin():
     end = time.monotonic() + DELAY
     while time.monotonic() < end:
@@ -52,6 +75,8 @@ READERS = {
     "epoll": lambda: read_after(lambda: epolled(0)),
     "timed": lambda: read_after(lambda: polled(0, 50)),
     "both": lambda: read_after(lambda: 0 in select.select([0, controller], [], [])[0]),
+    "several": lambda: read_several(int(DELAY * 10)),
+    "pairs": lambda: read_several(0),
     "naps": lambda: read_after(lambda: time.sleep(0.02) or polled(0, 0)),
 }
 STALLS = {
@@ -62,6 +87,7 @@ STALLS = {
     "select": lambda: select.select([controller], [], [], DELAY),
     "poll": lambda: polled(controller, DELAY * 1000),
     "epoll": lambda: epolled(controller, DELAY),
+    "read": read_for_a_while,
     "child": lambda: subprocess.run(["sleep", str(DELAY)]),
 }
 

@@ -1,0 +1,92 @@
+import exec { FakeExec, Scripts }
+import sim
+import system { FakeDisk }
+import tasks
+import ./helpers { key }
+import ./inspect { Inspect }
+import ./machine { FakeInspect, FakePty, Pty, PtyStreams, modes_without, set_activity }
+
+with Exec, Scripts = FakeExec.new(), Pty = FakePty {}, Net = PtyStreams {}
+with Inspect = FakeInspect {}, Fs, Disk, FileInfo, FileControl = FakeDisk.new()
+
+fn Program.is_ready(edit self) -> Bool { @look() is some(look) and look.is_ready }
+
+test "a program that hasn't read its last key isn't ready" {
+  var program = machine.start()
+  expect program.is_ready()
+  program.send(:key(key("1")))
+  _ = tasks.sleep(1m)
+  expect program.look() is none
+  _ = Pty.drain(:input)
+  expect program.is_ready()
+}
+
+test "a program isn't ready until all its output has been drawn" {
+  var program = machine.start()
+  Pty.put(:output, "Status")
+  expect program.look() is none
+  expect program.wait_for_output()
+  expect program.look()?.prompt.shown.lines() == ["Status"] and program.is_ready()
+}
+
+test "a busy program isn't ready, unless the rules go by timing" {
+  is_by_timing = each(false, true)
+  var program = machine.start(Rules { pacing: Pacing { is_by_timing } })
+  set_activity(:busy)
+  _ = tasks.sleep(1m)
+  expect program.is_ready() == is_by_timing
+}
+
+// Sends a key, which the program reads and answers, and returns how long it then takes to be ready.
+fn Program.time_to_be_ready(edit self, name: Str, answer: Str) -> Duration? {
+  sim.set_max_delay(0ms)  // Only the sleeps below are counted.
+  @send(:key(key(name)))
+  _ = Pty.drain(:input)
+  if not answer.is_empty() {
+    Pty.put(:output, answer)
+    _ = @wait_for_output()
+  }
+
+  for tenths in 0..30 {
+    if @is_ready() { return 100ms * tenths }
+    _ = tasks.sleep(100ms)
+  }
+
+  none
+}
+
+test "a read that may time out is paced, and one that gathers keys gets none" {
+  (least_bytes, tenths, expected) = each<(u8, u8, Duration?)>(
+    (1, 0, 0s),
+    (1, 4, 0s),
+    (0, 0, 1500ms),
+    (0, 4, 1500ms),
+    (2, 4, 1500ms),
+    (2, 0, none),
+  )
+
+  var program = machine.start()
+  Exec.terminal = modes_without([:icanon, :echo], least_bytes, tenths)
+  expect program.time_to_be_ready("1", "") == expected
+
+  // A program that reads lines isn't affected.
+  Exec.terminal = modes_without([], least_bytes, tenths)
+  expect program.time_to_be_ready("1", "") == 0s
+}
+
+test "an answer shortens the wait, unless it may be an echo or follows Esc" {
+  var program = machine.start()
+  set_activity(:listening)
+  expect program.time_to_be_ready("1", "Status") == 100ms
+  expect program.time_to_be_ready("1", "") == 1500ms
+  expect program.time_to_be_ready("esc", "12:00") == 1500ms
+  Exec.terminal = modes_without([:icanon])
+  expect program.time_to_be_ready("1", "1") == 1500ms
+}
+
+test mode_of {
+  modes_without([])               => :lines
+  modes_without([:echo])          => :hidden_lines
+  modes_without([:icanon])        => :keys
+  modes_without([:icanon, :echo]) => :keys
+}
