@@ -66,7 +66,10 @@ fn sleepers(session: Int) -> List<Status>? {
 
 fn activity_of(all: [Wait]) -> Activity {
   claim (result is :busy) == all.all(wait => wait is :child | :other)
-  claim if result is :waiting { all.all(wait => wait is :only_terminal | :child) }
+  claim (result is :waiting)
+    == (all.count_of(:only_terminal) == 1
+      and not all.has(:terminal_and_more)
+      and not all.has(:other))
 
   if all.all(wait => wait is :child | :other) { return :busy }
   is_alone = all.all(wait => wait is :only_terminal | :child)
@@ -75,6 +78,14 @@ fn activity_of(all: [Wait]) -> Activity {
 }
 
 fn survey(program: Process) -> Activity {
+  // The same threads were found asleep before and after their calls were read.
+  claim if succeeds and result is not :busy {
+    sleepers.calls.size == 2
+      and last sleepers(program.session) returned some(latest)
+      and (every sleepers(_) returned listed { listed == latest })
+      and after waits.wait_of(_, _) returned _ { sleepers called }
+  }
+
   before = sleepers(program.session) else return :busy
   found = activity_of(before.map(status => waits.wait_of(status.thread, program.terminal)))
 
@@ -86,5 +97,7 @@ fn survey(program: Process) -> Activity {
 // A file in /proc fails in several ways as its thread ends. None of them shows that the program is
 // waiting, so each one holds the keys until the next look.
 pub fn observe(program: Process) -> Activity {
+  claim result is :busy or survey(program) returned result
+
   survey(program) catch _ { :busy }
 }

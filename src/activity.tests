@@ -16,8 +16,15 @@ FakeInspect is Inspect {
 
 with Inspect = FakeInspect {}, Fs, Disk, FileInfo, FileControl = FakeDisk.new()
 
-fn add_thread(pid: Int, id: Int, call: Str, state: Str = "S", session: Int = 10) {
-  status = "State:\t{state} (x)\nFDSize:\t64\nvoluntary_ctxt_switches:\t1\n"
+fn add_thread(
+  pid: Int,
+  id: Int,
+  call: Str,
+  state: Str = "S",
+  session: Int = 10,
+  switches: Int = 1,
+) {
+  status = "State:\t{state} (x)\nFDSize:\t64\nvoluntary_ctxt_switches:\t{switches}\n"
   Fs.files["/proc/{pid}/stat"] = copy "{pid} (a) b) {state} 1 {pid} {session} 34819 0".bytes
   Fs.files["/proc/{pid}/task/{id}/status"] = copy status.bytes
   Fs.files["/proc/{id}/syscall"] = copy call.bytes
@@ -54,4 +61,28 @@ test "a program that can't be examined is busy" {
   add_thread(10, 10, reading)
   _ = Fs.files.swap_remove("/proc/10/syscall")
   expect observe(program) == :busy
+}
+
+// Something happens in the program while its threads' calls are being read.
+type Meanwhile = wakes | sleeps_again | starts_a_thread | forks
+
+Meanwhile is Inspect {
+  forward memory
+
+  fn device(self, thread: Int, descriptor: Int) -> Int? {
+    match self {
+      :wakes => add_thread(10, 10, reading, state: "R")
+      :sleeps_again => add_thread(10, 10, reading, switches: 2)
+      :starts_a_thread => add_thread(10, 11, sleeping)
+      :forks => add_thread(11, 11, sleeping)
+    }
+
+    Inspect.device(thread, descriptor)
+  }
+}
+
+test "a program that stirs while it's being examined is busy" {
+  add_thread(10, 10, reading)
+  expect observe(program) == :waiting
+  with Inspect = each(Meanwhile.all) { expect observe(program) == :busy }
 }
