@@ -18,6 +18,8 @@ import ./stations { Rules }
 
 // Typing only reaches the program through the one function that's proved to judge it first.
 claim never uses Program.send except [session.take_step]
+claim never uses Program.write except [Program.send, Program.absorb, Program.look]
+claim never uses Net.write except [Program.write]
 
 const program_name = "operator-screens"
 

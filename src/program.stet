@@ -71,6 +71,15 @@ pub fn Program.start(command: Command, rules: Rules) -> Program {
 
 // This never waits, or a program that asks questions and reads no replies could stall both sides.
 fn Program.write(edit self, bytes: [u8]) {
+  // The terminal gets these bytes once and in order, behind any that it had no room for before.
+  claim Net.write_some.calls.size == if old @unsent.size + bytes.size == 0 { 0 } else { 1 }
+  claim before Net.write_some(to, offered) { to == old @master and offered == old @unsent + bytes }
+  claim if last Net.write_some returned :sent(count) {
+    @unsent == (old @unsent + bytes)[count..]
+  } else {
+    @unsent == old @unsent + bytes
+  }
+
   @unsent.extend(bytes)
   if not @unsent.is_empty() and Net.write_some(@master, @unsent) is :sent(count) {
     @unsent.remove_range(0, count)
@@ -78,6 +87,11 @@ fn Program.write(edit self, bytes: [u8]) {
 }
 
 fn Program.absorb(edit self, output: [u8]) {
+  // Only the terminal's answers to the program's own questions go back to it.
+  claim before Program.write(_, bytes) {
+    last tui.Pane.push returned replies and bytes == replies.bytes
+  }
+
   if output.is_empty() { return }
   @last_output = Clock.monotonic()
   @is_answered = true
@@ -121,6 +135,8 @@ spec fn was_seen_waiting() -> Bool {
 
 // Returns the screen, unless the program is still working on it.
 pub fn Program.look(edit self) -> Look? {
+  claim before Program.write(_, bytes) { bytes.size == 0 }
+
   // First its input is seen to be empty, then it's seen to be asking for more, and then its output
   // is seen to be empty.
   claim before activity.observe(_) {
@@ -176,6 +192,18 @@ pub fn Program.look(edit self) -> Look? {
 }
 
 pub fn Program.send(edit self, step: Step) {
+  claim Program.write.calls.size == 1
+  claim before Program.write(_, bytes) {
+    match step {
+      :key(key) => bytes == (old @pane).encode_event(:key(key.key, key.mods), 0, 0)
+      :line(line) => bytes == line.bytes + ['\n']
+    }
+  }
+
+  // The next look's pacing goes by these.
+  claim last Clock.monotonic returned now and @last_step == now and not @is_answered
+  claim @was_escape == (step is :key(key) and key.key is :escape and key.mods is :plain)
+
   @write(match step {
     :key(key) => @pane.encode_event(:key(key.key, key.mods), 0, 0)
     :line(line) => concat([line, "\n"])

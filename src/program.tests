@@ -2,8 +2,9 @@ import exec { FakeExec, Scripts }
 import sim
 import system { FakeDisk }
 import tasks
-import ./helpers { key }
+import ./helpers { key, keys_named }
 import ./inspect { Inspect }
+import ./keyboard { Keyboard }
 import ./machine { FakeInspect, FakePty, Pty, PtyStreams, modes_without, set_activity }
 
 with Exec, Scripts = FakeExec.new(), Pty = FakePty {}, Net = PtyStreams {}
@@ -89,4 +90,42 @@ test mode_of {
   modes_without([:echo])          => :hidden_lines
   modes_without([:icanon])        => :keys
   modes_without([:icanon, :echo]) => :keys
+}
+
+// Returns the bytes that the program gets for a step, after it has set its terminal up so.
+fn bytes_for(step: Step, setup: Str = "") -> List<u8> {
+  var program = machine.start()
+  program.absorb(setup)
+  program.send(step)
+  Pty.drain(:input)
+}
+
+test "keys are sent as an xterm sends them, and a line with one line feed" {
+  expect bytes_for(:key(key("left"))) == "\u{1b}[D".bytes
+  expect bytes_for(:key(key("left")), "\u{1b}[?1h") == "\u{1b}OD".bytes
+  expect bytes_for(:key(key("enter"))) == "\r".bytes
+  expect bytes_for(:line("180")) == "180\n".bytes
+}
+
+test "the bytes that are sent for a key read back as that key, and no other" {
+  setup = each("", "\u{1b}[?1h\u{1b}=")
+  names =
+    "!-~ space é 温 enter esc tab shift+tab backspace delete insert home end left right up down "
+      + "pageup pagedown ctrl+left shift+up ctrl+a ctrl+c ctrl+u ctrl+z f1 f2 f3 f4 f5 f10 f12 shift+f5"
+  for each_key in keys_named(names) {
+    var keyboard = Keyboard.new()
+    now = Clock.monotonic()
+    at_once = keyboard.decode(bytes_for(:key(each_key), setup), now)
+    expect at_once + keyboard.decode([], now + 1s) == [each_key]
+  }
+}
+
+test "what the terminal has no room for is sent later, and no step comes before it" {
+  var program = machine.start()
+  Net.write_some.answer_next(:sent(1))
+  Net.write_some.answer_next(:sent(0))
+  program.send(:line("180"))
+  expect program.look() is none and Pty.size(:input) == 0
+  expect program.look() is none and Pty.drain(:input) == "80\n".bytes
+  expect program.is_ready()
 }

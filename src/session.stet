@@ -48,7 +48,12 @@ pub fn Session.new(take station: Station, take program: Program, take journal: J
 // Looks at the program, and if it's ready, judges one step and sends it. Nothing comes between the
 // look and the send that could wait, so the screen has had no time to change.
 fn take_step(edit program: Program, edit gate: Gate, station: Station) -> (Look, Outcome)? {
-  claim Program.send.calls.size <= 1
+  claim Program.send.calls.size <= 1 and Gate.advance.calls.size <= 1
+  claim before Program.send(_, step) {
+    last Gate.advance returned :release(released) and step == released
+  }
+
+  claim after Gate.advance(_, _, _, _) returned :release(_) { Program.send called }
   claim before Program.send(_, step) {
     last Program.look returned some(look)
       and look.is_ready
