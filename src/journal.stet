@@ -36,6 +36,7 @@ pub fn Journal.add(edit self, entry: Entry) {
 pub fn Journal.save(edit self) {
   // An entry is only forgotten once it's in the file.
   claim if fails { @unsaved == old @unsaved }
+  claim if succeeds { @unsaved.is_empty() }
   claim if succeeds and not (old @unsaved).is_empty() {
     any io.append_lines(lines: written) returned _ { written == (old @unsaved).bytes }
   }

@@ -9,6 +9,7 @@ import terminal
 import time
 import unix { Process }
 import zone
+import ./gate { Gate }
 import ./journal { Journal }
 import ./program { Program }
 import ./report
@@ -20,6 +21,10 @@ import ./stations { Rules }
 claim never uses Program.send except [session.take_step]
 claim never uses Program.write except [Program.send, Program.absorb, Program.look]
 claim never uses Net.write except [Program.write]
+
+// Refusals only arise in the functions that are proved to log them.
+claim never uses Gate.advance except [Session.handle]
+claim never uses Gate.end_dropping except [Session.handle, Session.finish]
 
 const program_name = "operator-screens"
 
@@ -77,7 +82,8 @@ fn start_session(command: Command, rules: Rules, station_name: Str, log: Path) -
   Session.new(station, started, opened)
 }
 
-fn run_session(edit running: Session) -> u8 {
+// Returns the exit code. The session has been finished by then, however it ended.
+fn run_on_terminal(edit running: Session) -> u8 {
   palette = terminal.palette(:output)
   (_, signal) = terminal.full_screen(10s, screen => running.run(screen, palette)) catch e {
     _ = running.finish()
@@ -92,6 +98,16 @@ fn run_session(edit running: Session) -> u8 {
     Console.print(last_screen)  // It may say why the program ended.
   }
 
+  exit_code
+}
+
+fn run_session(edit running: Session) -> u8 {
+  // The last refusals are saved, or else printed.
+  claim after Session.run(_, _, _) returned _ { Session.finish called }
+  claim running.journal.unsaved.is_empty()
+    or (result == 3 and io.print_error(running.journal.unsaved.trim_end()) called)
+
+  exit_code = run_on_terminal(edit running)
   if running.journal.unsaved.is_empty() { return exit_code }
   io.print_error(running.journal.unsaved.trim_end())
   complain(3, "those refusals couldn't be written to the log")

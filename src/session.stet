@@ -67,6 +67,15 @@ fn take_step(edit program: Program, edit gate: Gate, station: Station) -> (Look,
   (look, outcome)
 }
 
+// Whether the log has been given an entry that says what this station refused, and why.
+spec fn is_logged(station: Station, refused: Refused) -> Bool {
+  any Journal.add(_, entry) returned _ {
+    entry.station == station.name
+      and entry.typed == refused.typed
+      and entry.reason == refused.refusal.explanation()
+  }
+}
+
 fn Session.save_journal(edit self) {
   @next_save = none
   @journal.save() catch _ { @next_save = Clock.monotonic() + save_retry_time }
@@ -100,7 +109,13 @@ fn Session.end_dropping(edit self) {
   dropped = @gate.end_dropping() else return
   cause = @last_refusal.take() else panic("keys are only dropped after a refusal")
   reason = dropped.refusal.explanation()
-  @journal.add(Entry { ..cause, at: Clock.now(), typed: dropped.typed, reason })
+  @journal.add(Entry {
+    ..cause,
+    at: Clock.now(),
+    station: @station.name,
+    typed: dropped.typed,
+    reason,
+  })
 }
 
 fn Session.update_picture(edit self) {
@@ -144,6 +159,20 @@ fn Session.step(edit self) {
 }
 
 fn Session.handle(edit self, typed: [u8], has_output: Bool) {
+  // Each refusal is logged, and so is each count of the keys that were dropped after one.
+  claim after Gate.advance(_, _, _, _) returned :refuse(refused) {
+    is_logged(old @station, refused)
+  }
+
+  claim after Gate.end_dropping(_) returned some(dropped) { is_logged(old @station, dropped) }
+
+  // It's written at once, unless an earlier write failed.
+  claim if old @next_save is none {
+    after Journal.add(_, _) returned _ { Journal.save called }
+  }
+
+  claim @journal.unsaved.is_empty() or @next_save is not none
+
   now = Clock.monotonic()
   if has_output {
     @stale_since = @stale_since else now
@@ -210,6 +239,10 @@ pub fn Session.run(edit self, screen: terminal.Screen, palette: colors.ColorSupp
 // Stops the program if need be, makes a last try to save the log, and returns the program's exit
 // code.
 pub fn Session.finish(edit self) -> u8 {
+  claim Gate.end_dropping called and Journal.save called
+  claim after Gate.end_dropping(_) returned some(dropped) { is_logged(old @station, dropped) }
+  claim after Journal.add(_, _) returned _ { Journal.save called }
+
   @end_dropping()
   @save_journal()
   exit_code = @program.finish()
