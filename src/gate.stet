@@ -71,6 +71,11 @@ pub fn Gate.press(edit self, key: Key?, now: MonotonicTime) {
   }
 }
 
+// Time in which nobody was reading the keyboard is no sign that the typing has stopped.
+pub fn Gate.discount(edit self, time: Duration) {
+  if edit @dropping is some(dropping) { dropping.until += time }
+}
+
 // Takes keys again, and returns a record of any that were dropped.
 pub fn Gate.end_dropping(edit self) -> Refused? {
   claim @dropping is none

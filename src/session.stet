@@ -214,11 +214,13 @@ fn Session.bar(self) -> Bar {
 // Runs until the program ends, the operator's terminal goes away or the task is canceled.
 pub fn Session.run(edit self, screen: terminal.Screen, palette: colors.ColorSupport) {
   var output = tui.Display.new(tui.Modes { paste: false, palette })
+  var last_listened = Clock.monotonic()
   while not tasks.is_canceled() and not @program.has_ended() {
     io.write_stdout(output.draw(display.with_bar(@picture, @bar(), screen.size()))) catch _ {
       return
     }
 
+    @gate.discount(Clock.monotonic() - last_listened)
     wait = @time_to_wait()
     (has_output, input, is_resized, _) = tasks.race(
       () => @program.wait_for_output(),
@@ -227,6 +229,7 @@ pub fn Session.run(edit self, screen: terminal.Screen, palette: colors.ColorSupp
       () => tasks.sleep(wait),
     )
 
+    last_listened = Clock.monotonic()
     if is_resized { output.invalidate() }
     match input {
       :ok(typed) => @handle(typed, has_output)

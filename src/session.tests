@@ -1,0 +1,159 @@
+// These tests run whole sessions, against a simulated program and in simulated time.
+import exec { FakeExec, Scripts }
+import sockets { FakeSignals }
+import system { FakeDisk, FakeStdin, FakeStdout }
+import unix { FakeTerminal }
+import ./activity { Activity }
+import ./inspect { Inspect }
+import ./machine { FakeInspect, FakePty, Pty, PtyStreams, set_activity }
+import ./rules_file
+
+with Exec, Scripts = FakeExec.new(), Pty = FakePty {}, Net = PtyStreams {}
+with Inspect = FakeInspect {}, Fs, Disk, FileInfo, FileControl = FakeDisk.new()
+with Stdin = FakeStdin.new([]), Stdout, Console = FakeStdout.new()
+with Terminal = FakeTerminal.new(), Signals = FakeSignals.new()
+
+const menu_rules = """
+  size 12 2
+  screen Menu
+    landmark 1 1 Menu
+  screen Status
+    landmark 1 1 Status
+  station test
+    on Menu
+      allow 1 2 x
+    on Status
+      allow b
+  """
+
+// Runs a session for as long as `scene` does.
+fn with_session(rules_text: Str, scene: concurrent fn()) {
+  rules = rules_file.parse(rules_text)
+  Stdin.stays_open = true
+  Terminal.columns = 60
+  Terminal.rows = 3
+  var session = Session.new(rules.stations[0], machine.start(rules), Journal.open("log"))
+  _ = terminal.full_screen(10s, screen => {
+    _ = tasks.race(() => session.run(screen, :plain), scene)
+  })
+
+  _ = session.finish()
+}
+
+fn draw(screen: Str) { Pty.put(:output, "\u{1b}[2J\u{1b}[H{screen}") }
+
+fn pause(time: Duration) { _ = tasks.sleep(time) }
+
+fn logged() -> List<Text> {
+  journal.load("log", _ => true).entries.map(entry => entry.typed)
+}
+
+// Plays a program with a menu, and saves each key that it reads with the screen that was up.
+fn play_menu(reader: Activity, stall: Duration) {
+  var screen = "Menu"
+  draw(screen)
+  set_activity(reader)
+  while tasks.sleep(10ms) is :woke {
+    for byte in Pty.drain(:input) {
+      Fs.files.get_or_insert("received", []).extend("{screen} {Char(byte)}\n")
+      set_activity(:busy)
+      Pty.put(:output, ".")  // This looks like an answer, but the old screen is still up.
+      pause(stall)
+      screen = match (screen[..], byte) {
+        ("Menu", '1') => "Status"
+        ("Menu", '2') => "Alarm"
+        ("Status", 'b') => "Menu"
+        else => screen
+      }
+
+      draw(screen)
+      set_activity(reader)
+    }
+  }
+}
+
+fn received() -> List<Text> {
+  (Fs.files.get("received") else []).utf8_lossy().lines().map(line => copy line)
+}
+
+table Press | label: Str {
+  status    | "1"
+  alarm     | "2"
+  nothing   | "x"
+  back      | "b"
+}
+
+type Burst = List<Press> where it.size <= 5
+type Bursts = List<Burst> where it.size <= 3
+
+test "a burst gets as far as its first refused key, and the rest is logged" (
+  bursts: Bursts,
+  is_listening: Bool,
+  is_slow: Bool,
+) {
+  set_time_limit(120s)
+  var screen = "Menu", expected = List<Text>(), refused = List<Text>()
+  for burst in bursts {
+    for at, press in burst {
+      is_allowed =
+        (screen == "Menu" and press is not :back) or (screen == "Status" and press is :back)
+      if not is_allowed {
+        refused.push(press.label)
+        if at + 1 < burst.size {
+          refused.push((burst.size - at - 1).with_noun("more key", "more keys"))
+        }
+
+        break
+      }
+
+      expected.push("{screen} {press.label}")
+      screen = match press {
+        :status => "Status"
+        :alarm => "Alarm"
+        else => "Menu"
+      }
+    }
+  }
+
+  with_session(menu_rules, () => {
+    _ = tasks.race(
+      () => play_menu(
+        if is_listening { :listening } else { :waiting },
+        if is_slow { 300ms } else { 0s },
+      ),
+      () => for burst in bursts {
+        Stdin.after(0s, burst.map(press => press.label).join(""))
+        pause(500ms * burst.size + 1s)
+      },
+    )
+  })
+
+  expect received() == expected
+  expect logged() == refused
+}
+
+test "keys are dropped for as long as the typing goes on, even while the log is stuck" {
+  is_stuck = each(false, true)
+  for tenths in 0..15 {
+    Stdin.after(100ms * tenths + 100ms, if tenths == 0 { "9" } else { "x" })
+  }
+
+  Stdin.after(3s, "1")
+  with_session(menu_rules, () => {
+    _lock = if is_stuck { some(io.open_appender("log")) } else { none }
+    _ = tasks.race(() => play_menu(:waiting, 0s), () => pause(4s))
+  })
+
+  expect received() == ["Menu 1"]
+  expect logged() == ["9", "14 more keys"]
+}
+
+test "keys that are being dropped when the session ends are logged" {
+  Stdin.after(100ms, "9xx")
+  with_session(menu_rules, () => {
+    _ = tasks.race(() => play_menu(:waiting, 0s), () => pause(400ms))
+    expect logged() == ["9"]
+  })
+
+  expect logged() == ["9", "2 more keys"]
+}
