@@ -7,6 +7,9 @@
   nobody could say which screen they would reach.
 - How does a station leave an unknown screen that only a key can close? It can't. The supervisor has
   to add a description and restart it. There's no override, as the spec gives none.
+- Is it acceptable that a program such as telnet has its new screens shown half a second late? I took
+  hiding to matter more, since nothing else tells its half-drawn screens from finished ones. Its keys
+  aren't held up.
 
 ## What must always hold
 1. Every key is judged against the screen that will receive it, however fast I type.
@@ -38,8 +41,11 @@
   is Esc and then that key. The mouse doesn't work.
 - At a line prompt only characters, Backspace and Enter work, and a change of screen discards the
   unfinished line. A line that's typed unseen isn't logged.
-- Hiding goes by landmarks, so a screen that takes over half a second to draw may be seen until its
-  landmarks are there.
+- Hiding goes by landmarks, so a screen that takes over half a second to draw or to erase may be seen
+  while its landmarks aren't there. So may one that's never finished.
+- Unless the kernel shows that the program can only wait for a key, its output is shown half a second
+  late. What can't give anything away is shown at once: a cover, a move of the cursor or the
+  highlight, the echo of an `edit` key in its field, and all of it at a station with nothing hidden.
 - A bar shows the station and its screen if the terminal has a spare row. A refusal is shown there,
   or over the last row, for four seconds or until a key passes. A smaller terminal crops the screen.
 - If the log fails during a session, the station works on with a warning, and the log is tried again

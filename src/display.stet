@@ -1,25 +1,23 @@
 // What the operator sees: the program's screen, less what's hidden from the station, and a bar.
 import extra/tui { Frame, Style }
-import ./grid { Grid }
-import ./stations { Station }
+import ./stations { Screen }
 
-// Returns the program's screen as this station may see it, with `echo` as the line being typed.
-pub fn picture(station: Station, pane: tui.Pane, echo: Str) -> Frame {
-  shown = Grid.of(pane)
-  matching = station.screens.filter(screen => screen.matches(shown))
-  if matching.first_where(screen => screen.is_covered) is some(covered) {
-    var cover = Frame.new((pane.columns, pane.rows))
+// Returns the program's screen less what these descriptions hide, with `echo` as the line being
+// typed.
+pub fn picture(drawn: Frame, screens: [Screen], echo: Str) -> Frame {
+  if screens.first_where(screen => screen.is_covered) is some(covered) {
+    var cover = Frame.new((drawn.columns, drawn.rows))
     cover.put(2, 1, "{covered.name} isn't available at this station.", Style {})
     return cover
   }
 
-  var frame = pane.frame(0)
+  var frame = copy drawn
   if frame.cursor is some((column, row)) {
     frame.put(column, row, echo, Style {})
-    frame.cursor = (min(column + tui.display_width(echo), pane.columns - 1), row)
+    frame.cursor = (min(column + tui.display_width(echo), frame.columns - 1), row)
   }
 
-  for region in matching.flat_map(screen => screen.hidden) {
+  for region in screens.flat_map(screen => screen.hidden) {
     frame.put(region.column, region.row, " ".repeat(region.width), Style {})
   }
 

@@ -1,3 +1,4 @@
+import ./grid { Grid }
 import ./helpers { station_in }
 
 const rules = """
@@ -18,7 +19,7 @@ const rules = """
 fn seen(output: Str, echo: Str = "") -> Frame {
   var pane = tui.Pane.new(50, 3, 0)
   _ = pane.push(output.bytes)
-  picture(station_in(rules), pane, echo)
+  picture(pane.frame(0), station_in(rules).matching(Grid.of(pane)), echo)
 }
 
 test "hidden parts are blank, and an unknown screen is shown whole" {

@@ -24,8 +24,9 @@ pub fn columns_of(text: Str) -> List<Char> {
   columns
 }
 
-pub fn Grid.of(pane: tui.Pane) -> Grid {
-  frame = pane.frame(0)
+pub fn Grid.of(pane: tui.Pane) -> Grid { Grid.of_frame(pane.frame(0)) }
+
+pub fn Grid.of_frame(frame: tui.Frame) -> Grid {
   rows = frame.runs().map(runs => runs.flat_map(run => {
     columns_of(run.text).map(char => Cell { char, is_highlighted: run.style.reverse })
   }))

@@ -91,7 +91,7 @@ fn run_on_terminal(edit running: Session) -> u8 {
   }
 
   exit_code = running.finish()
-  last_screen = running.picture.text().trim_end()
+  last_screen = running.curtain.picture.text().trim_end()
   if signal is some(received) {
     Signals.exit_with_signal(received)
   } else if not last_screen.is_empty() {

@@ -107,8 +107,9 @@ pub fn Program.wait_for_output(edit self) -> Bool {
   not output.is_empty()
 }
 
-// `is_ready` means that a step sent now will be read at this prompt.
-pub data Look { prompt: Prompt, is_ready: Bool }
+// `is_ready` means that a step sent now will be read at this prompt, and `is_settled` that the
+// program can't draw any more until then.
+pub data Look { prompt: Prompt, is_ready: Bool, is_settled: Bool }
 
 fn mode_of(modes: exec.TerminalModes) -> InputMode {
   claim (result is :keys) == not modes.has(:icanon)
@@ -158,6 +159,8 @@ pub fn Program.look(edit self) -> Look? {
       and look.prompt.mode == mode_of(modes)
   }
 
+  claim if result is some(look) and look.is_settled { was_seen_waiting() }
+
   // A program that might be in the middle of something is given the times in the rules.
   claim if result is some(look) and look.is_ready and not was_seen_waiting() {
     last Clock.monotonic returned now
@@ -188,6 +191,7 @@ pub fn Program.look(edit self) -> Look? {
   Look {
     prompt: Prompt { shown, mode: mode_of(modes) },
     is_ready: @pacing.is_ready(found, elapsed),
+    is_settled: found is :waiting,
   }
 }
 

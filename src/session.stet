@@ -4,6 +4,7 @@ import io
 import tasks
 import terminal
 import extra/tui
+import ./curtain { Curtain }
 import ./display { Bar }
 import ./gate { Gate, Outcome, Refused }
 import ./grid { Grid }
@@ -17,10 +18,7 @@ const shortest_tick = 1ms
 const longest_tick = 100ms
 const alert_time = 4s
 const save_retry_time = 5s
-
-// A half-drawn screen may lack the landmarks that would hide it, so it's only shown after this
-// long.
-const display_delay = 500ms
+const status_delay = 500ms
 
 type Alert { text: Text, until: MonotonicTime }
 
@@ -30,19 +28,17 @@ pub type Session {
   pub readonly journal: Journal,
   keyboard: Keyboard = Keyboard.new(),
   gate: Gate = Gate.new(),
-  pub readonly picture: tui.Frame,
+  pub readonly curtain: Curtain,
   status: Text = "starting",
   alert: Alert? = none,
   last_refusal: Entry? = none,
   next_look: MonotonicTime?,         // none while the program is ready and no key is waiting
   next_save: MonotonicTime? = none,  // none unless a save has failed
-  stale_since: MonotonicTime?,       // none while `picture` has all of the program's output
 }
 
 pub fn Session.new(take station: Station, take program: Program, take journal: Journal) -> Session {
-  now = Clock.monotonic()
-  picture = tui.Frame.new((program.pane.columns, program.pane.rows))
-  Session { station, program, journal, picture, next_look: now, stale_since: now }
+  curtain = Curtain.new(program.pane)
+  Session { station, program, journal, curtain, next_look: Clock.monotonic() }
 }
 
 // Looks at the program, and if it's ready, judges one step and sends it. Nothing comes between the
@@ -118,9 +114,16 @@ fn Session.end_dropping(edit self) {
   })
 }
 
-fn Session.update_picture(edit self) {
-  @picture = display.picture(@station, @program.pane, @gate.echo())
-  @stale_since = none
+fn Session.update_picture(edit self, look: Look, outcome: Outcome, now: MonotonicTime) {
+  match outcome {
+    :release(:key(key)) => @curtain.note_key(@station, look.prompt.shown, key, now)
+    :release(:line(_)) => {}  // It stays on show until the program has taken it.
+    :refuse(_) | :nothing => if look.is_settled {
+      @curtain.show_finished(@station, @program.pane, @gate.echo())
+    } else {
+      @curtain.show_if_harmless(@station, @program.pane, @gate.echo(), now)
+    }
+  }
 }
 
 // The longer the program has been silent, the less often it's looked at.
@@ -134,7 +137,7 @@ fn Session.step(edit self) {
   now = Clock.monotonic()
   @look_again_later(now)
   (look, outcome) = found else {
-    if now - @program.last_step > display_delay { @status = "waiting for the program" }
+    if now - @program.last_step > status_delay { @status = "waiting for the program" }
     return
   }
 
@@ -144,8 +147,7 @@ fn Session.step(edit self) {
     :nothing => {}
   }
 
-  // A line that was just sent stays on show until the program has taken it.
-  if outcome is :release(_) { @stale_since = now } else { @update_picture() }
+  @update_picture(look, outcome, now)
   if look.is_ready and outcome is not :release(_) {
     @next_look = if @gate.has_keys() { now } else { none }
   }
@@ -175,7 +177,7 @@ fn Session.handle(edit self, typed: [u8], has_output: Bool) {
 
   now = Clock.monotonic()
   if has_output {
-    @stale_since = @stale_since else now
+    @curtain.note_output(@station, @program.pane, now)
     @next_look = now + if @gate.has_keys() { shortest_tick } else { @program.pacing.quiet }
   }
 
@@ -187,7 +189,7 @@ fn Session.handle(edit self, typed: [u8], has_output: Bool) {
   if is_due(@gate.dropping_until(), now) { @end_dropping() }
   if is_due(@alert?.until, now) { @alert = none }
   if is_due(@next_look, now) { @step() }
-  if is_due(@stale_since.map(since => since + display_delay), now) { @update_picture() }
+  @curtain.show_overdue(@station, @program.pane, @gate.echo(), now)
   if @next_save is none or is_due(@next_save, now) { @save_journal() }
 }
 
@@ -196,7 +198,7 @@ fn is_due(time: MonotonicTime?, now: MonotonicTime) -> Bool { time is some(due) 
 fn Session.time_to_wait(self) -> Duration {
   now = Clock.monotonic()
   var wait = longest_tick
-  for time in [@next_look, @keyboard.deadline, @gate.dropping_until()] {
+  for time in [@next_look, @keyboard.deadline, @gate.dropping_until(), @curtain.due()] {
     if time is some(due) { wait = min(wait, due - now) }
   }
 
@@ -216,7 +218,9 @@ pub fn Session.run(edit self, screen: terminal.Screen, palette: colors.ColorSupp
   var output = tui.Display.new(tui.Modes { paste: false, palette })
   var last_listened = Clock.monotonic()
   while not tasks.is_canceled() and not @program.has_ended() {
-    io.write_stdout(output.draw(display.with_bar(@picture, @bar(), screen.size()))) catch _ {
+    io.write_stdout(
+      output.draw(display.with_bar(@curtain.picture, @bar(), screen.size()))
+    ) catch _ {
       return
     }
 
@@ -249,6 +253,6 @@ pub fn Session.finish(edit self) -> u8 {
   @end_dropping()
   @save_journal()
   exit_code = @program.finish()
-  @update_picture()
+  @curtain.show_finished(@station, @program.pane, @gate.echo())
   exit_code
 }

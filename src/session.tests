@@ -157,3 +157,97 @@ test "keys that are being dropped when the session ends are logged" {
 
   expect logged() == ["9", "2 more keys"]
 }
+
+const hiding_rules = """
+  size 12 2
+  screen Menu
+    landmark 1 1 Menu
+  screen Oven
+    landmark 1 1 Oven
+    field heat 1 6 4
+  screen Service
+    landmark 2 1 Service
+  station test
+    on Menu
+      allow 1
+    on Oven
+      edit 0-9
+      allow enter
+      free heat
+      hide 2 9 4
+  """
+
+// Returns the program's part of the operator's terminal.
+fn seen() -> Text {
+  var pane = tui.Pane.new(60, 3, 0)
+  _ = pane.push(Stdout.out)
+  pane.frame(0).text().lines()[..2].join("\n").trim()
+}
+
+type Gap = Int where 0 <= it <= 450
+
+// The secret is a §, which nothing else draws.
+test "nothing hidden is seen of a screen that's drawn or erased within half a second" (
+  lead_ms: Gap,
+  gap_ms: Gap,
+  is_listening: Bool,
+  is_covered: Bool,
+  has_clock: Bool,
+) {
+  set_time_limit(120s)
+  (place, landmark) = if is_covered { ("\u{1b}[2H", "Service") } else { ("\u{1b}[H", "Oven") }
+  pieces: List<(Text, Int)> = [
+    ("\u{1b}[HMenu", 700),
+    ("\u{1b}[1;6Hwait", lead_ms),
+    ("\u{1b}[2;9H§", gap_ms),
+    ("{place}{landmark}", 700),
+    ("{place}       ", gap_ms),
+    ("\u{1b}[2J\u{1b}[HMenu\u{1b}[2;9Hdone", 1200),
+  ]
+
+  with_session(hiding_rules, () => {
+    set_activity(if is_listening { :listening } else { :busy })
+    _ = tasks.race(
+      () => for (output, ms) in pieces {
+        Pty.put(:output, output)
+        pause(1ms * ms)
+      },
+      () => for tick in 0..100 {
+        if has_clock { Pty.put(:output, "\u{1b}[1;12H{tick % 10}") }
+        pause(70ms)
+      },
+    )
+
+    expect seen().starts_with("Menu") and seen().ends_with("done")
+  })
+
+  expect not Stdout.out.contains("§")
+}
+
+test "a finished screen is shown at once, and so is any if the station has nothing hidden" {
+  (rules, activity) = each((hiding_rules, Activity.waiting), (menu_rules, Activity.listening))
+
+  with_session(rules, () => {
+    set_activity(activity)
+    draw("Menu")
+    pause(150ms)
+    expect seen() == "Menu"
+  })
+}
+
+test "only the echo of an editing key is shown at once while the program may still be drawing" {
+  (typed, answer, expected) =
+    each(("7", "7", "Oven 7"), ("7", "7   §", "Oven"), ("\r", "§", "Oven"))
+
+  with_session(hiding_rules, () => {
+    set_activity(:listening)
+    draw("Oven ")
+    pause(2s)
+    Stdin.after(0s, typed)
+    pause(200ms)
+    expect Pty.drain(:input) == typed.bytes
+    Pty.put(:output, answer)
+    pause(150ms)
+    expect seen() == expected
+  })
+}

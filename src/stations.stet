@@ -8,6 +8,10 @@ import ./pacing { Pacing }
 
 pub data Region { row: u16, column: u16, width: u16 }
 
+pub fn Region.has(self, row: Int, column: Int) -> Bool {
+  row == @row and 0 <= column - @column < @width
+}
+
 // One description of a screen, with what one station may do there.
 pub data Screen {
   name: Text,
@@ -39,6 +43,10 @@ pub fn Screen.matches(self, shown: Grid) -> Bool {
   claim result == @describes(shown)
 
   @landmarks.all(landmark => landmark.is_on(shown))
+}
+
+pub fn Station.matching(self, shown: Grid) -> List<Screen> {
+  @screens.filter(screen => screen.matches(shown))
 }
 
 pub fn Station.screen_names(self, shown: Grid) -> List<Text> {

@@ -1,0 +1,123 @@
+// Decides when the program's output may be shown. A half-drawn screen may lack the landmarks that
+// would hide it, and a half-erased one may have lost them. So until the program is known to have
+// finished, its output is shown late, and is hidden by every description that matched around then.
+import extra/tui { Frame }
+import ./display
+import ./grid { Grid }
+import ./keys { Key }
+import ./stations { Region, Screen, Station }
+
+// The longest that a screen may take to draw, and still be hidden throughout.
+pub const drawing_time = 500ms
+
+const sample_interval = 100ms
+
+type Sample { frame: Frame, at: MonotonicTime }
+
+// The fields that the last key went to, whose echo is expected until then.
+type Editing { boxes: List<Region>, until: MonotonicTime }
+
+pub type Curtain {
+  pub readonly picture: Frame,  // what the operator sees
+  held: Deque<Sample> = Deque(),
+  last_output: MonotonicTime? = none,  // none while `picture` has a finished screen
+  matching: List<Text> = [],           // the descriptions that match now
+  last_matched: Map<Text, MonotonicTime> = Map(),
+  editing: Editing? = none,
+}
+
+pub fn Curtain.new(pane: tui.Pane) -> Curtain {
+  Curtain { picture: Frame.new((pane.columns, pane.rows)) }
+}
+
+// This has to be called each time that the pane changes.
+pub fn Curtain.note_output(edit self, station: Station, pane: tui.Pane, now: MonotonicTime) {
+  frame = pane.frame(0)
+  matched_until_now = replace(edit @matching, station.screen_names(Grid.of_frame(frame)))
+  for name in matched_until_now + @matching { @last_matched[name] = now }
+  @last_output = now
+  if not (@held.last() is some(sample) and now - sample.at < sample_interval) {
+    @held.push_back(Sample { frame, at: now })
+  }
+}
+
+// Takes note of a key that's been sent to the screen `shown`.
+pub fn Curtain.note_key(edit self, station: Station, shown: Grid, key: Key, now: MonotonicTime) {
+  @editing = none
+  cursor = shown.cursor else return
+  screens = station.matching(shown)
+  if not screens.all(screen => screen.edit_keys.has(key)) { return }
+  boxes = screens
+    .flat_map(screen => screen.fields.filter(field => field.has_cursor(shown)))
+    .map(field => Region { row: cursor.row, column: field.column, width: field.width })
+  @editing = Editing { boxes, until: now + drawing_time }
+}
+
+// Returns the descriptions that may belong to what the program had drawn at that time.
+fn Curtain.screens_around(self, station: Station, at: MonotonicTime) -> List<Screen> {
+  station.screens.filter(screen => {
+    @last_matched.get(screen.name) is some(matched) and at - matched < drawing_time
+  })
+}
+
+// Shows a screen that the program has finished drawing.
+pub fn Curtain.show_finished(edit self, station: Station, pane: tui.Pane, echo: Str) {
+  frame = pane.frame(0)
+  @picture = display.picture(frame, station.matching(Grid.of_frame(frame)), echo)
+  @held.clear()
+  @last_matched.clear()
+  @last_output = none
+}
+
+// Whether every character is already on show, apart from those in the field that's being edited.
+fn Curtain.adds_nothing(self, picture: Frame, now: MonotonicTime) -> Bool {
+  before = Grid.of_frame(@picture)
+  after = Grid.of_frame(picture)
+  every row in 0..picture.rows {
+    every column in 0..picture.columns {
+      after.cell(row, column).char == before.cell(row, column).char
+        or (@editing is some(editing)
+          and now < editing.until
+          and editing.boxes.any(box => box.has(row, column)))
+    }
+  }
+}
+
+// Shows a screen that only seems to be finished, if that can't give anything away.
+pub fn Curtain.show_if_harmless(
+  edit self,
+  station: Station,
+  pane: tui.Pane,
+  echo: Str,
+  now: MonotonicTime,
+) {
+  drawn_at = @last_output else return @show_finished(station, pane, echo)
+  screens = @screens_around(station, drawn_at)
+  picture = display.picture(pane.frame(0), screens, echo)
+  has_secrets = station.screens.any(screen => screen.is_covered or not screen.hidden.is_empty())
+  if not has_secrets or screens.any(screen => screen.is_covered) or @adds_nothing(picture, now) {
+    @picture = picture
+    @held.clear()
+  }
+}
+
+// Returns when `show_overdue` will next have something to show.
+pub fn Curtain.due(self) -> MonotonicTime? {
+  (try (@held.first()?.at else @last_output)) + drawing_time
+}
+
+// Shows what has been held for long enough that its landmarks would have come.
+pub fn Curtain.show_overdue(
+  edit self,
+  station: Station,
+  pane: tui.Pane,
+  echo: Str,
+  now: MonotonicTime,
+) {
+  drawn_at = @last_output else return
+  if now - drawn_at >= drawing_time { return @show_finished(station, pane, echo) }
+  while @held.first() is some(sample) and now - sample.at >= drawing_time {
+    @picture = display.picture(sample.frame, @screens_around(station, sample.at), echo)
+    @held.pop_front()
+  }
+}

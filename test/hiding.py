@@ -1,0 +1,38 @@
+#!/usr/bin/env python3
+"""A covered screen isn't seen while it's being drawn or erased."""
+import sys
+
+sys.dont_write_bytecode = True
+from station import Station, same
+
+RULES = """
+screen Menu
+  landmark 1 1 Menu
+screen Service
+  landmark 1 1 Service
+station test
+  on Menu
+    allow q
+"""
+
+
+def drawing(*steps):
+    """A program that writes each text, and waits on its terminal for each number of seconds."""
+    return [sys.executable, "-c", f"""
+import select, sys, tty
+tty.setraw(0)
+for step in {steps!r}:
+    if isinstance(step, str):
+        print(step, end="", flush=True)
+    elif select.select([0], [], [], step)[0]:
+        break
+"""]
+
+
+SECRET, LANDMARK, ERASE_LANDMARK, MENU = "\x1b[3H4471", "\x1b[HService", "\x1b[H\x1b[K", "\x1b[2J\x1b[HMenu"
+
+with Station(RULES, drawing(SECRET, 0.2, LANDMARK, 1, ERASE_LANDMARK, 0.2, MENU, 60)) as station:
+    station.wait_for("Menu")
+    station.type("q")
+    same(station.exit_code(), 0)
+    assert b"available" in station.output and b"4471" not in station.output, station.output
