@@ -11,6 +11,7 @@ import ./pacing { Elapsed, Pacing }
 import ./stations { Rules }
 
 const chunk_bytes = 64 << 10
+const max_last_bytes = 1 << 20  // This is more than a terminal holds, but a child may write on.
 
 pub data CannotRun { reason: Text }
 
@@ -223,7 +224,15 @@ pub fn Program.has_ended(self) -> Bool { Exec.has_ended(@child) }
 // Hangs up on the program if it's still running, and returns its exit code as a shell gives it.
 pub fn Program.finish(edit self) -> u8 {
   var last_words = List<u8>()
-  _ = Net.read_some(@master, edit last_words, chunk_bytes)
+
+  // A read gives only a part of what's left, and a part of a screen may lack the landmarks that
+  // hide it.
+  while last_words.size < max_last_bytes {
+    if not (Net.read_some(@master, edit last_words, chunk_bytes) is :ok(count) and count > 0) {
+      break
+    }
+  }
+
   @absorb(last_words)
   match exec.stop(@child, :hup, 2s) {
     :exited(code) => u8(code)

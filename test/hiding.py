@@ -1,5 +1,6 @@
 #!/usr/bin/env python3
 """A covered screen isn't seen while it's being drawn or erased."""
+import signal
 import sys
 
 sys.dont_write_bytecode = True
@@ -36,3 +37,12 @@ with Station(RULES, drawing(SECRET, 0.2, LANDMARK, 1, ERASE_LANDMARK, 0.2, MENU,
     station.type("q")
     same(station.exit_code(), 0)
     assert b"available" in station.output and b"4471" not in station.output, station.output
+
+# The program has gone while most of its output is still in the terminal.
+with Station(RULES, drawing(MENU, 2, SECRET + "\x1b[m" * 3000 + LANDMARK)) as station:
+    station.wait_for("Menu")
+    station.process.send_signal(signal.SIGSTOP)
+    station.pause(3)
+    station.process.send_signal(signal.SIGCONT)
+    same(station.exit_code(), 0)
+    assert b"available" in station.output and b"4471" not in station.output, station.output[-300:]
