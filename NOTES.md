@@ -47,7 +47,8 @@
   late. What can't give anything away is shown at once: a cover, a move of the cursor or the
   highlight, the echo of an `edit` key in its field, and all of it at a station with nothing hidden.
 - A bar shows the station and its screen if the terminal has a spare row. A refusal is shown there,
-  or over the last row, for four seconds or until a key passes. A smaller terminal crops the screen.
+  or over the last row, for four seconds or until a key passes. It leaves out the value of a field
+  that's hidden, which the log has. A smaller terminal crops the screen.
 - If the log fails during a session, the station works on with a warning, and the log is tried again
   every five seconds. What's still unsaved at the end is printed on standard error.
 - When the session ends, the program gets SIGHUP, and SIGKILL two seconds later. Its last screen is

@@ -1,5 +1,7 @@
 // What the operator sees: the program's screen, less what's hidden from the station, and a bar.
 import extra/tui { Frame, Style }
+import ./grid { Grid }
+import ./refusals { Refusal }
 import ./stations { Screen }
 
 // Returns the program's screen less what these descriptions hide, with `echo` as the line being
@@ -22,6 +24,20 @@ pub fn picture(drawn: Frame, screens: [Screen], echo: Str) -> Frame {
   }
 
   frame
+}
+
+// Whether the refusal quotes a field that these descriptions keep from the operator's sight.
+pub fn quotes_hidden_field(refusal: Refusal, screens: [Screen], shown: Grid) -> Bool {
+  :not_a_number(name, _) | :out_of_range(name, _, _) = refusal else return false
+  regions = screens.flat_map(screen => screen.hidden)
+  screens.any(screen => screen.is_covered)
+    or screens.flat_map(screen => screen.fields).any(field => {
+      field.name == name and regions.any(region => {
+        field.row.number(shown) == region.row
+          and region.column < Int(field.column) + field.width
+          and field.column < Int(region.column) + region.width
+      })
+    })
 }
 
 // `alert` is shown briefly, and `status` the rest of the time.

@@ -1,4 +1,3 @@
-import ./grid { Grid }
 import ./helpers { station_in }
 
 const rules = """

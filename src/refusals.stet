@@ -38,7 +38,7 @@ pub fn Refusal.explanation(self) -> Text {
   }
 }
 
-// For a line that was typed unseen, and may be a password.
+// For a value that the operator mayn't see, or a line that was typed unseen and may be a password.
 pub fn Refusal.without_value(self) -> Refusal {
   match self {
     :not_a_number(field, _) => :not_a_number(field, "***")

@@ -92,10 +92,9 @@ fn Session.record(edit self, refused: Refused, shown: Grid) {
 
   @journal.add(entry)
   @last_refusal = entry
-  @alert = Alert {
-    text: "Refused {refused.typed}: {reason}",
-    until: Clock.monotonic() + alert_time,
-  }
+  is_hidden = display.quotes_hidden_field(refused.refusal, @station.matching(shown), shown)
+  told = if is_hidden { refused.refusal.without_value().explanation() } else { reason }
+  @alert = Alert { text: "Refused {refused.typed}: {told}", until: Clock.monotonic() + alert_time }
 
   Stdout.write("\u{7}")
 }

@@ -177,12 +177,14 @@ const hiding_rules = """
       hide 2 9 4
   """
 
-// Returns the program's part of the operator's terminal.
-fn seen() -> Text {
+fn operators_terminal() -> List<Text> {
   var pane = tui.Pane.new(60, 3, 0)
   _ = pane.push(Stdout.out)
-  pane.frame(0).text().lines()[..2].join("\n").trim()
+  pane.frame(0).text().lines().map(line => copy line)
 }
+
+// Returns the program's part of it, which is above the bar.
+fn seen() -> Text { operators_terminal()[..2].join("\n").trim() }
 
 type Gap = Int where 0 <= it <= 450
 
@@ -250,4 +252,36 @@ test "only the echo of an editing key is shown at once while the program may sti
     pause(150ms)
     expect seen() == expected
   })
+}
+
+test "a refusal doesn't tell the operator the value of a hidden field, but the log has it" {
+  (hiding, value) = each(
+    ("all", "***"),
+    ("1 6 1", "***"),
+    ("1 9 3", "***"),
+    ("1 1 5", "999"),
+    ("1 10 3", "999"),
+    ("2 6 4", "999"),
+  )
+
+  rules = """
+    size 12 2
+    screen Oven
+      landmark 1 1 Oven
+      field heat 1 6 4
+    station test
+      on Oven
+        allow enter
+        range heat 150 220
+        hide {hiding}
+    """
+  Stdin.after(200ms, "\r")
+  with_session(rules, () => {
+    draw("Oven 999")
+    pause(1s)
+    expect operators_terminal()[2].trim() == "Refused enter: heat {value} is outside 150 to 220"
+  })
+
+  expect journal.load("log", _ => true).entries.map(entry => entry.reason)
+    == ["heat 999 is outside 150 to 220"]
 }
