@@ -1,3 +1,4 @@
+import sim
 import system { FakeDisk }
 import tasks
 
@@ -48,4 +49,19 @@ test "half a line doesn't spoil the next entry" {
   journal.add(entry("oven", "1"))
   journal.save()
   expect load("log", _ => true) == Contents { entries: [entry("oven", "1")], damaged_lines: [1] }
+}
+
+test "whatever the disk does, each entry is in the file or still unsaved" {
+  var journal = Journal.open("log")
+  simulate(
+    () => for typed in ["1", "2", "3"] {
+      journal.add(entry("oven", typed))
+      journal.save() catch _ {}
+    }
+  )
+
+  Disk.restart(Sim.below(9))
+  unsaved = journal.unsaved.lines().map(line => json.decode<Entry>(line).typed)
+  saved = logged() catch io.Error { reason: :missing, .. } { [] }  // It was never written to.
+  expect Set.of(saved + unsaved) == Set.of(["1", "2", "3"])
 }
