@@ -26,10 +26,59 @@ pub fn columns_of(text: Str) -> List<Char> {
 
 pub fn Grid.of(pane: tui.Pane) -> Grid { Grid.of_frame(pane.frame(0)) }
 
+// Returns a Cell for each Char that's to the left of the column, in each row.
+fn chars_before(frame: tui.Frame, column: Size) -> List<List<Cell>> {
+  var part = tui.Frame.new((column, frame.rows)), marked = tui.Frame.new((column + 1, frame.rows))
+  part.put_frame(0, 0, frame)
+  marked.put_frame(0, 0, part)
+  for row in 0..frame.rows { marked.put(column, row, "|", tui.Style {}) }  // This keeps the blanks.
+  marked.runs().map(runs => {
+    var cells = runs.flat_map(run => cells_of(run.text.char_list(), run.style))
+    cells.pop()
+    cells
+  })
+}
+
+// Finds what each column holds by widening the frame one column at a time, which is slow.
+fn measure_rows(frame: tui.Frame) -> List<List<Cell>> {
+  var rows = List.filled(frame.rows, List<Cell>()), earlier = chars_before(frame, 0)
+  for column in 0..frame.columns {
+    later = chars_before(frame, column + 1)
+    for at, edit cells in rows {
+      // Half of a wide character was a blank, which the whole of it now replaces.
+      is_wide = column > 0
+        and later[at][earlier[at].size - 1].char != earlier[at][earlier[at].size - 1].char
+      cell = later[at][earlier[at].size - Int(is_wide)]
+      if is_wide { cells[column - 1] = cell }
+      cells.push(cell)
+    }
+
+    earlier = later
+  }
+
+  for edit cells in rows {
+    cells.truncate((cells.find_last_where(cell => cell != Cell {}) else -1) + 1)
+  }
+
+  rows
+}
+
+fn cells_of(chars: [Char], style: tui.Style) -> List<Cell> {
+  chars.map(char => Cell { char, is_highlighted: style.reverse })
+}
+
+// A frame only gives out its text. Where characters join, that doesn't say if they share a cell.
+fn has_joined_chars(text: Str) -> Bool {
+  not text.is_ascii() and unicode.graphemes(text).any(grapheme => grapheme.char_count() > 1)
+}
+
 pub fn Grid.of_frame(frame: tui.Frame) -> Grid {
-  rows = frame.runs().map(runs => runs.flat_map(run => {
-    columns_of(run.text).map(char => Cell { char, is_highlighted: run.style.reverse })
-  }))
+  texts = frame.runs()
+  rows = if texts.any(runs => runs.any(run => has_joined_chars(run.text))) {
+    measure_rows(frame)
+  } else {
+    texts.map(runs => runs.flat_map(run => cells_of(columns_of(run.text), run.style)))
+  }
 
   Grid { rows, cursor: frame.cursor.map(((x, y)) => Position { row: u16(y), column: u16(x) }) }
 }
