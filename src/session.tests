@@ -158,24 +158,27 @@ test "keys that are being dropped when the session ends are logged" {
   expect logged() == ["9", "2 more keys"]
 }
 
-const hiding_rules = """
-  size 12 2
-  screen Menu
-    landmark 1 1 Menu
-  screen Oven
-    landmark 1 1 Oven
-    field heat 1 6 4
-  screen Service
-    landmark 2 1 Service
-  station test
-    on Menu
-      allow 1
-    on Oven
-      edit 0-9
-      allow enter
-      free heat
-      hide 2 9 4
+// The station has either a covered screen or a hidden part, so that each is tried by itself.
+fn hiding_rules(is_covered: Bool = true) -> Text {
   """
+    size 12 2
+    screen Menu
+      landmark 1 1 Menu
+    screen Oven
+      landmark 1 1 Oven
+      field heat 1 6 4
+    screen Service
+      landmark 2 1 Service
+    station test
+      on Menu
+        allow 1
+      on Oven
+        edit 0-9
+        allow enter
+        free heat
+      {if is_covered { "" } else { "hide 2 9 4\non Service" }}
+    """
+}
 
 fn operators_terminal() -> List<Text> {
   var pane = tui.Pane.new(60, 3, 0)
@@ -188,15 +191,14 @@ fn seen() -> Text { operators_terminal()[..2].join("\n").trim() }
 
 type Gap = Int where 0 <= it <= 450
 
-// The secret is a §, which nothing else draws.
-test "nothing hidden is seen of a screen that's drawn or erased within half a second" (
+// Draws and erases a screen in pieces. Its secret is a §, which nothing else draws.
+fn shows_secret(
   lead_ms: Gap,
   gap_ms: Gap,
   is_listening: Bool,
   is_covered: Bool,
   has_clock: Bool,
-) {
-  set_time_limit(120s)
+) -> Bool {
   (place, landmark) = if is_covered { ("\u{1b}[2H", "Service") } else { ("\u{1b}[H", "Oven") }
   pieces: List<(Text, Int)> = [
     ("\u{1b}[HMenu", 700),
@@ -207,7 +209,7 @@ test "nothing hidden is seen of a screen that's drawn or erased within half a se
     ("\u{1b}[2J\u{1b}[HMenu\u{1b}[2;9Hdone", 1200),
   ]
 
-  with_session(hiding_rules, () => {
+  with_session(hiding_rules(is_covered), () => {
     set_activity(if is_listening { :listening } else { :busy })
     _ = tasks.race(
       () => for (output, ms) in pieces {
@@ -223,11 +225,34 @@ test "nothing hidden is seen of a screen that's drawn or erased within half a se
     expect seen().starts_with("Menu") and seen().ends_with("done")
   })
 
-  expect not Stdout.out.contains("§")
+  Stdout.out.contains("§")
+}
+
+test "nothing hidden is seen of a screen that's drawn or erased within half a second" (
+  lead_ms: Gap,
+  gap_ms: Gap,
+  is_listening: Bool,
+  is_covered: Bool,
+  has_clock: Bool,
+) {
+  set_time_limit(120s)
+  expect not shows_secret(lead_ms, gap_ms, is_listening, is_covered, has_clock)
+}
+
+test "nor of one that takes nearly that long" {
+  set_time_limit(120s)
+  expect not shows_secret(
+    each(0, 450),
+    450,
+    each(false, true),
+    each(false, true),
+    each(false, true),
+  )
 }
 
 test "a finished screen is shown at once, and so is any if the station has nothing hidden" {
-  (rules, activity) = each((hiding_rules, Activity.waiting), (menu_rules, Activity.listening))
+  (rules, activity) =
+    each((hiding_rules(), Activity.waiting), (copy menu_rules, Activity.listening))
 
   with_session(rules, () => {
     set_activity(activity)
@@ -238,15 +263,19 @@ test "a finished screen is shown at once, and so is any if the station has nothi
 }
 
 test "only the echo of an editing key is shown at once while the program may still be drawing" {
-  (typed, answer, expected) =
-    each(("7", "7", "Oven 7"), ("7", "7   §", "Oven"), ("\r", "§", "Oven"))
+  (typed, delay, answer, expected) = each(
+    ("7", 200ms, "7", "Oven 7"),
+    ("7", 200ms, "7   §", "Oven"),
+    ("7", 700ms, "§", "Oven"),
+    ("\r", 200ms, "§", "Oven"),
+  )
 
-  with_session(hiding_rules, () => {
+  with_session(hiding_rules(), () => {
     set_activity(:listening)
     draw("Oven ")
     pause(2s)
     Stdin.after(0s, typed)
-    pause(200ms)
+    pause(delay)
     expect Pty.drain(:input) == typed.bytes
     Pty.put(:output, answer)
     pause(150ms)
