@@ -86,6 +86,16 @@ fn survey(program: Process) -> Activity {
       and after waits.wait_of(_, _) returned _ { sleepers called }
   }
 
+  // The answer comes from the calls of all those threads.
+  claim if succeeds and result is not :busy { last activity_of returned found and found == result }
+  claim before activity_of(all) {
+    last sleepers returned some(listed) and all.size == listed.size and every at in 0..all.size {
+      any waits.wait_of(thread, terminal) returned wait {
+        thread == listed[at].thread and terminal == program.terminal and wait == all[at]
+      }
+    }
+  }
+
   before = sleepers(program.session) else return :busy
   found = activity_of(before.map(status => waits.wait_of(status.thread, program.terminal)))
 

@@ -73,13 +73,18 @@ pub fn Gate.press(edit self, key: Key?, now: MonotonicTime) {
 
 // Time in which nobody was reading the keyboard is no sign that the typing has stopped.
 pub fn Gate.discount(edit self, time: Duration) {
+  claim @dropping?.count == old @dropping?.count and @queue() == (old self).queue()
+
   if edit @dropping is some(dropping) { dropping.until += time }
 }
 
 // Takes keys again, and returns a record of any that were dropped.
 pub fn Gate.end_dropping(edit self) -> Refused? {
-  claim @dropping is none
+  claim @dropping is none and @queue() == (old self).queue()
   claim (result is not none) == (old @dropping is some(dropping) and dropping.count > 0)
+  claim if result is some(dropped) and old @dropping is some(dropping) {
+    dropped.typed == dropping.count.with_noun("more key", "more keys")
+  }
 
   dropping = try @dropping.take()
   if dropping.count == 0 { return none }

@@ -93,6 +93,8 @@ fn Program.absorb(edit self, output: [u8]) {
     last tui.Pane.push returned replies and bytes == replies.bytes
   }
 
+  claim if output.size > 0 { last Clock.monotonic returned now and @last_output == now }
+
   if output.is_empty() { return }
   @last_output = Clock.monotonic()
   @is_answered = true

@@ -49,6 +49,10 @@ fn take_step(edit program: Program, edit gate: Gate, station: Station) -> (Look,
     last Gate.advance returned :release(released) and step == released
   }
 
+  claim before Gate.advance(_, _, prompt, _) {
+    last Program.look returned some(look) and prompt == look.prompt
+  }
+
   claim after Gate.advance(_, _, _, _) returned :release(_) { Program.send called }
   claim before Program.send(_, step) {
     last Program.look returned some(look)
