@@ -7,9 +7,12 @@
   nobody could say which screen they would reach.
 - How does a station leave an unknown screen that only a key can close? It can't. The supervisor has
   to add a description and restart it. There's no override, as the spec gives none.
-- Is it acceptable that a program such as telnet has its new screens shown half a second late? I took
-  hiding to matter more, since nothing else tells its half-drawn screens from finished ones. Its keys
-  aren't held up.
+- Is it acceptable that a program such as telnet has its new screens shown half a second late? I
+  took hiding to matter more, since nothing else tells its half-drawn screens from finished ones.
+  Its keys aren't held up.
+- Should a one-key line be sent to a program that has its terminal in line mode but reads one
+  character for each screen? It is, since that looks just like a program that reads the whole line.
+  Such a program gives the line's Enter to its next screen, where it isn't judged.
 
 ## What must always hold
 1. Every key is judged against the screen that will receive it, however fast I type.
@@ -21,13 +24,13 @@
 
 ## Other rules that a user would notice
 - After a refusal, the terminal beeps, and keys are dropped until typing has stopped for half a
-  second. The log gets their number, and not the keys.
+  second. Time spent waiting for the log doesn't count. The log gets their number, and not the keys.
 - Keys that are typed while the program is busy wait for it, however long, and are judged at the
   screen where it next asks for input. Those still waiting when the session ends aren't logged.
 - A number is digits, with an optional minus and up to six places. Zeros at either end count for
   nothing. A blank field is out of range, and spaces and `_` around a number are padding.
 - A field that touches a digit outside its box, or has `-` before it or `.` after it, can't be read,
-  so it can't be submitted.
+  so it can't be submitted or filled.
 - The character that fills a ranged field has to leave it in range, since some programs submit then.
   A full field takes no more until something is deleted, unless it overtypes. So a field that fills
   from the right, as a calculator's does, takes only one digit.
@@ -37,14 +40,14 @@
   `edit` keys.
 - Straight after Esc, `[` and `O` are refused unless the screen has become another, as they could
   spell a function key.
-- Ctrl-H is Backspace, and Ctrl-J is Enter. Ctrl-C and Ctrl-Z are keys like any other. Alt with a key
-  is Esc and then that key. The mouse doesn't work.
+- Ctrl-H is Backspace, and Ctrl-J is Enter. Ctrl-C and Ctrl-Z are keys like any other. Alt with a
+  key is Esc and then that key. The mouse doesn't work.
 - At a line prompt only characters, Backspace and Enter work, and a change of screen discards the
   unfinished line. A line that's typed unseen isn't logged.
-- Hiding goes by landmarks, so a screen that takes over half a second to draw or to erase may be seen
-  while its landmarks aren't there. So may one that's never finished.
-- Unless the kernel shows that the program can only wait for a key, its output is shown half a second
-  late. What can't give anything away is shown at once: a cover, a move of the cursor or the
+- Hiding goes by landmarks, so a screen that takes over half a second to draw or to erase may be
+  seen while its landmarks aren't there. So may one that's never finished.
+- Unless the kernel shows that the program can only wait for a key, its output is shown half a
+  second late. What can't give anything away is shown at once: a cover, a move of the cursor or the
   highlight, the echo of an `edit` key in its field, and all of it at a station with nothing hidden.
 - A bar shows the station and its screen if the terminal has a spare row. A refusal is shown there,
   or over the last row, for four seconds or until a key passes. It leaves out the value of a field
