@@ -1,4 +1,5 @@
 // Asks the kernel whether the program, which is every process in its session, is waiting for input.
+import codec
 import io
 import ./waits { Thread, Wait }
 
@@ -26,19 +27,26 @@ pub fn process(id: Int) -> Process? {
 // `switches` grows each time that the thread goes to sleep.
 data Status { thread: Thread, state: u8, switches: Int }
 
+const alarm_bit = 1 << 13  // SIGALRM, in a set of signals
+
 fn parse_status(id: Int, status: [u8]) -> Status? {
-  var state: u8? = none, slots: u32? = none, switches: Int? = none
+  var state: u8? = none, slots: u32? = none, switches: Int? = none, caught: u64? = none
   for line in status.split('\n') {
     match line.words().list() {
       ["State:", letter, ..] => state = letter.first()
       ["FDSize:", size] => slots = u32.of(try size.to_int())
+      ["SigCgt:", signals] => caught = codec.from_hex(signals)?.be64(0)
       ["voluntary_ctxt_switches:", count] => switches = count.to_int()
       else => {}
     }
   }
 
   Status {
-    thread: Thread { id, descriptor_slots: try slots },
+    thread: Thread {
+      id,
+      descriptor_slots: try slots,
+      catches_alarm: ((try caught) & alarm_bit) != 0,
+    },
     state: try state,
     switches: try switches,
   }

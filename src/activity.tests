@@ -23,8 +23,10 @@ fn add_thread(
   state: Str = "S",
   session: Int = 10,
   switches: Int = 1,
+  caught: Str = "0000000000000000",
 ) {
-  status = "State:\t{state} (x)\nFDSize:\t64\nvoluntary_ctxt_switches:\t{switches}\n"
+  status =
+    "State:\t{state} (x)\nFDSize:\t64\nSigCgt:\t{caught}\nvoluntary_ctxt_switches:\t{switches}\n"
   Fs.files["/proc/{pid}/stat"] = copy "{pid} (a) b) {state} 1 {pid} {session} 34819 0".bytes
   Fs.files["/proc/{pid}/task/{id}/status"] = copy status.bytes
   Fs.files["/proc/{id}/syscall"] = copy call.bytes
@@ -55,6 +57,13 @@ test "a reader beside another sleeping thread is only listening" {
   add_thread(10, 10, reading)
   add_thread(10, 11, each(sleeping, reading))
   expect observe(program) == :listening
+}
+
+test "a reader that catches SIGALRM is only listening, whatever else it catches" {
+  add_thread(10, 10, reading, caught: each("0000000000002000", "ffffffffffffffff"))
+  expect observe(program) == :listening
+  add_thread(10, 10, reading, caught: "ffffffffffffdfff")
+  expect observe(program) == :waiting
 }
 
 test "a program that can't be examined is busy" {

@@ -103,7 +103,10 @@ pub fn start(rules: Rules = Rules {}) -> Program {
   Exec.pid.answer_next(pid)
   for (name, text) in [
     ("stat", "{pid} (line) S 1 {pid} {pid} {terminal} 0"),
-    ("task/{pid}/status", "State:\tS\nFDSize:\t64\nvoluntary_ctxt_switches:\t1\n"),
+    (
+      "task/{pid}/status",
+      "State:\tS\nFDSize:\t64\nSigCgt:\t0000000000000000\nvoluntary_ctxt_switches:\t1\n",
+    ),
     ("fdinfo/6", "tfd: 0 events: 19 data: 0\n"),
   ] {
     Fs.files["/proc/{pid}/{name}"] = copy text.bytes

@@ -9,8 +9,8 @@ pub type Wait =
   | child              // It's waiting for another process to end.
   | other              // It isn't waiting for input, or that can't be seen.
 
-// `descriptor_slots` is the size of its table of descriptors.
-pub data Thread { id: Int, descriptor_slots: u32 }
+// `descriptor_slots` is the size of its table of descriptors, and the alarm is SIGALRM.
+pub data Thread { id: Int, descriptor_slots: u32, catches_alarm: Bool }
 
 type Call = read | poll | ppoll | select | epoll | wait | restart | other
 
@@ -118,7 +118,16 @@ pub fn wait_of(thread: Thread, terminal: Int) -> Wait {
   watch = watch_of(thread, call, arguments) else return :other
   if not watch.inputs.any(each => is_terminal(thread, each, terminal)) { return :other }
   is_all_terminal = (watch.inputs + watch.others).all(each => is_terminal(thread, each, terminal))
-  if is_all_terminal and not watch.has_timeout { :only_terminal } else { :terminal_and_more }
+  may_end_otherwise = not is_all_terminal or watch.has_timeout or may_have_timer(thread)
+  if may_end_otherwise { :terminal_and_more } else { :only_terminal }
+}
+
+// A timer's signal can end any call. The kernel doesn't show whether an alarm is set, so a handler
+// for it counts as one. Most kernels do list POSIX timers.
+fn may_have_timer(thread: Thread) -> Bool {
+  if thread.catches_alarm { return true }
+  timers = io.read_text("/proc/{thread.id}/timers") catch io.Error { reason: :missing, .. } { "" }
+  not timers.is_empty()
 }
 
 fn is_terminal(thread: Thread, descriptor: Int, terminal: Int) -> Bool {

@@ -25,7 +25,7 @@ with Inspect = FakeInspect {}, Fs, Disk, FileInfo, FileControl = FakeDisk.new()
 fn waiting_in(call: Str, memory: [u8] = []) -> Wait {
   Fs.files["/proc/7/syscall"] = copy "{call} 0x0 0x0 0x0 0x0 0x0 0x0\n".bytes
   Inspect.bytes = copy memory
-  wait_of(Thread { id: 7, descriptor_slots: 64 }, terminal)
+  wait_of(Thread { id: 7, descriptor_slots: 64, catches_alarm: false }, terminal)
 }
 
 fn pollfd(descriptor: u8, events: u8) -> List<u8> { [descriptor, 0, 0, 0, events, 0, 0, 0] }
@@ -33,6 +33,13 @@ fn pollfd(descriptor: u8, events: u8) -> List<u8> { [descriptor, 0, 0, 0, events
 test "a read counts only if it's of the terminal" {
   expect waiting_in(each("0 0x0", "0 0x4", "19 0x0")) == :only_terminal
   expect waiting_in(each("0 0x3", "0 0x5", "1 0x0")) == :other
+}
+
+test "a POSIX timer may end a read" {
+  Fs.files["/proc/7/timers"] = []
+  expect waiting_in("0 0x0") == :only_terminal
+  Fs.files["/proc/7/timers"] = copy "ID: 0\nsignal: 34/0000000000000000\n".bytes
+  expect waiting_in("0 0x0") == :terminal_and_more
 }
 
 test "a sleep, a running thread and a wait for a child aren't waits for input" {
