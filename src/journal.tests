@@ -51,17 +51,31 @@ test "half a line doesn't spoil the next entry" {
   expect load("log", _ => true) == Contents { entries: [entry("oven", "1")], damaged_lines: [1] }
 }
 
-test "whatever the disk does, each entry is in the file or still unsaved" {
-  var journal = Journal.open("log")
-  simulate(
-    () => for typed in ["1", "2", "3"] {
-      journal.add(entry("oven", typed))
-      journal.save() catch _ {}
-    }
-  )
+fn add_three(edit journal: Journal) {
+  for typed in ["1", "2", "3"] {
+    journal.add(entry("oven", typed))
+    journal.save() catch _ {}
+  }
+}
 
+// Returns what's in the file or still unsaved.
+fn kept_after_power_cut(journal: Journal) -> Set<Text> {
   Disk.restart(Sim.below(9))
   unsaved = journal.unsaved.lines().map(line => json.decode<Entry>(line).typed)
   saved = logged() catch io.Error { reason: :missing, .. } { [] }  // It was never written to.
-  expect Set.of(saved + unsaved) == Set.of(["1", "2", "3"])
+  Set.of(saved + unsaved)
+}
+
+test "whatever the disk does, each entry is in the file or still unsaved" {
+  var journal = Journal.open("log")
+  simulate(() => add_three(edit journal))
+  expect kept_after_power_cut(journal) == Set.of(["1", "2", "3"])
+}
+
+test "entries that are saved after a write that couldn't be undone survive a power cut" {
+  var journal = Journal.open("log")
+  faults = "error(Disk.sync_yielding, 1, failed(other)), "
+    + "error(Disk.truncate_and_reopen, 1, failed(other)), cache_dropped(lost_bytes, 2)"
+  simulate(replay: faults, () => add_three(edit journal))
+  expect kept_after_power_cut(journal) == Set.of(["1", "2", "3"])
 }
