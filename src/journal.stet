@@ -17,8 +17,11 @@ pub Entry is Json { is_saved = true }
 // Another station holds the lock only while it writes. If that's stuck, this one mustn't be too.
 const lock_wait = 1s
 
+// A failed write that couldn't be undone may take this much of what follows it, in a power cut.
+const bytes_at_risk = 4096
+
 // A disk that fails doesn't stop the station. Its entries wait in `unsaved` for the next try.
-pub type Journal { path: Path, pub readonly unsaved: Text = "" }
+pub type Journal { path: Path, pub readonly unsaved: Text = "", is_end_at_risk: Bool = false }
 
 // Fails unless the file can be added to.
 pub fn Journal.open(path: Path) -> Journal {
@@ -42,7 +45,16 @@ pub fn Journal.save(edit self) {
   }
 
   if @unsaved.is_empty() { return }
-  io.append_lines(@path, @unsaved, wait: lock_wait)
+  if @is_end_at_risk {
+    io.append_lines(@path, " ".repeat(bytes_at_risk) + "\n", wait: lock_wait)
+    @is_end_at_risk = false
+  }
+
+  io.append_lines(@path, @unsaved, wait: lock_wait) catch e {
+    @is_end_at_risk = e.reason is not :busy | :missing | :denied | :is_folder
+    fail e
+  }
+
   @unsaved.clear()
 }
 
@@ -54,6 +66,7 @@ pub fn load(path: Path, is_wanted: fn(Entry) -> Bool) -> Contents {
   var contents = Contents {}, line_number = 0
   io.reader(path).each_line(line => {
     line_number += 1
+    if line.trim().is_empty() { return }
     entry = json.decode<Entry>(line) catch _ { return contents.damaged_lines.push(line_number) }
     if is_wanted(entry) { contents.entries.push(entry) }
   })
