@@ -40,8 +40,12 @@ test "a busy program isn't ready, unless the rules go by timing" {
 
 // Sends a key, which the program reads and answers, and returns how long it then takes to be ready.
 fn Program.time_to_be_ready(edit self, name: Str, answer: Str) -> Duration? {
-  sim.set_max_delay(0ms)  // Only the sleeps below are counted.
+  sim.set_max_delay(0ms)  // Only the sleeps are counted.
   @send(:key(key(name)))
+  @time_after_answer(answer)
+}
+
+fn Program.time_after_answer(edit self, answer: Str) -> Duration? {
   _ = Pty.drain(:input)
   if not answer.is_empty() {
     Pty.put(:output, answer)
@@ -83,6 +87,16 @@ test "an answer shortens the wait, unless it may be an echo or follows Esc" {
   expect program.time_to_be_ready("esc", "12:00") == 1500ms
   Exec.terminal = modes_without([:icanon])
   expect program.time_to_be_ready("1", "1") == 1500ms
+}
+
+test "the echo of a line isn't an answer, even once the program has turned echo off" {
+  sim.set_max_delay(0ms)
+  var program = machine.start()
+  set_activity(:listening)
+  Exec.terminal = modes_without([])
+  program.send(:line("1"))
+  Exec.terminal = modes_without([:icanon, :echo])
+  expect program.time_after_answer("1\r\n") == 1500ms
 }
 
 test mode_of {
