@@ -28,7 +28,7 @@ pub type Program {
   pub readonly last_output: MonotonicTime,
   pub readonly last_step: MonotonicTime,
   is_answered: Bool = false,
-  was_escape: Bool = false,
+  needs_patience: Bool = false,  // No output counts as an answer to the last step.
 }
 
 fn open_inside(child: exec.Child) -> Inside? {
@@ -169,7 +169,7 @@ pub fn Program.look(edit self) -> Look? {
     last Clock.monotonic returned now
       and now - @last_output >= @pacing.quiet
       and now - @last_step >= @pacing.pace
-      and (now - @last_step >= @pacing.patience or (@is_answered and not @was_escape))
+      and (now - @last_step >= @pacing.patience or (@is_answered and not @needs_patience))
   }
 
   @write([])
@@ -187,7 +187,7 @@ pub fn Program.look(edit self) -> Look? {
 
   // The kernel's echo is no answer. And after Esc, a program waits a while for the rest of a
   // sequence, whatever else it draws meanwhile.
-  is_answered = @is_answered and not modes.has(:echo) and not @was_escape
+  is_answered = @is_answered and not modes.has(:echo) and not @needs_patience
   now = Clock.monotonic()
   elapsed = Elapsed { since_output: now - @last_output, since_step: now - @last_step, is_answered }
   if not @pacing.is_drawn(found, elapsed) { return none }
@@ -209,7 +209,14 @@ pub fn Program.send(edit self, step: Step) {
 
   // The next look's pacing goes by these.
   claim last Clock.monotonic returned now and @last_step == now and not @is_answered
-  claim @was_escape == (step is :key(key) and key.key is :escape and key.mods is :plain)
+
+  // Output can only shorten the wait after a key, other than Esc, that's known not to be echoed.
+  claim (not @needs_patience)
+    == (step is :key(key)
+      and not (key.key is :escape and key.mods is :plain)
+      and last Exec.modes(old @master) returned :ok(modes)
+      and not modes.has(:echo))
+  claim before Program.write(_, _) { Exec.modes called }
 
   @write(match step {
     :key(key) => @pane.encode_event(:key(key.key, key.mods), 0, 0)
@@ -218,7 +225,7 @@ pub fn Program.send(edit self, step: Step) {
 
   @last_step = Clock.monotonic()
   @is_answered = false
-  @was_escape = step == :key(keys.escape)
+  @needs_patience = step == :key(keys.escape)
 }
 
 pub fn Program.has_ended(self) -> Bool { Exec.has_ended(@child) }
