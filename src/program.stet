@@ -185,8 +185,7 @@ pub fn Program.look(edit self) -> Look? {
   if Net.peek(@master) is not :quiet { return none }
   found = observed.map(each => allow_for_modes(each, modes)) else :listening
 
-  // The kernel's echo is no answer. And after Esc, a program waits a while for the rest of a
-  // sequence, whatever else it draws meanwhile.
+  // The kernel's echo is no answer, and it may have been turned on just as the step was sent.
   is_answered = @is_answered and not modes.has(:echo) and not @needs_patience
   now = Clock.monotonic()
   elapsed = Elapsed { since_output: now - @last_output, since_step: now - @last_step, is_answered }
@@ -218,6 +217,9 @@ pub fn Program.send(edit self, step: Step) {
       and not modes.has(:echo))
   claim before Program.write(_, _) { Exec.modes called }
 
+  // After Esc, a program waits a while for the rest of a sequence, whatever it draws meanwhile.
+  may_echo = not (Exec.modes(@master) is :ok(modes) and not modes.has(:echo))
+  @needs_patience = may_echo or step is :line(_) or step == :key(keys.escape)
   @write(match step {
     :key(key) => @pane.encode_event(:key(key.key, key.mods), 0, 0)
     :line(line) => concat([line, "\n"])
@@ -225,7 +227,6 @@ pub fn Program.send(edit self, step: Step) {
 
   @last_step = Clock.monotonic()
   @is_answered = false
-  @needs_patience = step == :key(keys.escape)
 }
 
 pub fn Program.has_ended(self) -> Bool { Exec.has_ended(@child) }
