@@ -44,6 +44,8 @@
   key is Esc and then that key. The mouse doesn't work.
 - At a line prompt only characters, Backspace and Enter work, and a change of screen discards the
   unfinished line. A line that's typed unseen isn't logged.
+- A line is refused if the program's terminal would split or change it, as with a comma after
+  `stty eol ,`, or with anything but ASCII after `stty istrip`.
 - Hiding goes by landmarks, so a screen that takes over half a second to draw or to erase may be
   seen while its landmarks aren't there. So may one that's never finished.
 - Unless the kernel shows that the program can only wait for a key, its output is shown half a

@@ -25,6 +25,15 @@ fn Line.description(self) -> Text {
   if @mode is :hidden_lines { "a hidden line" } else { "the line \"{@text}\"" }
 }
 
+spec fn arrives_whole(line: Str, prompt: Prompt) -> Bool {
+  every byte in line.bytes { not prompt.reserved.has(byte) }
+}
+
+fn Line.refusal(self, station: Station, prompt: Prompt) -> Refusal? {
+  if @text.bytes.any(byte => prompt.reserved.has(byte)) { return :reserved_character }
+  judge.refusal(station, prompt.shown, :line(@text))
+}
+
 pub type Gate {
   waiting: Deque<Key?> = Deque(),  // A none stands for input that isn't a key.
   line: Line? = none,
@@ -135,8 +144,7 @@ fn Gate.add_to_line(
   screens = station.screen_names(prompt.shown)
   var line = @line.take() else Line { text: "", screens, mode: prompt.mode }
   if key == keys.enter {
-    step = Step.line(line.text)
-    refusal = judge.refusal(station, prompt.shown, step) else return :release(step)
+    refusal = line.refusal(station, prompt) else return :release(:line(line.text))
     return @refuse(
       line.description(),
       if line.mode is :hidden_lines { refusal.without_value() } else { refusal },
@@ -160,6 +168,7 @@ fn Gate.add_to_line(
 pub fn Gate.advance(edit self, station: Station, prompt: Prompt, now: MonotonicTime) -> Outcome {
   claim if result is :release(step) { policy.permits(station, prompt.shown, step) }
   claim if result is :release(step) { (step is :key(_)) == (prompt.mode is :keys) }
+  claim if result is :release(:line(line)) { arrives_whole(line, prompt) }
 
   // What's released is what was typed, in order.
   claim if result is :release(step) {
@@ -189,7 +198,8 @@ pub fn Gate.advance(edit self, station: Station, prompt: Prompt, now: MonotonicT
     }
   }
 
-  // A finished line is sent if it's allowed and its screen is still up, and is otherwise refused.
+  // A finished line is sent if it's allowed, would arrive whole and its screen is still up. It's
+  // otherwise refused.
   claim if prompt.mode is not :keys and old @waiting.size > 0 and old @waiting[0] == keys.enter {
     result is not :nothing
   }
@@ -198,6 +208,7 @@ pub fn Gate.advance(edit self, station: Station, prompt: Prompt, now: MonotonicT
     refused.refusal is :screen_changed
       or old @waiting[0] != keys.enter
       or not policy.permits(station, prompt.shown, :line(line.text))
+      or not arrives_whole(line.text, prompt)
   }
 
   // A line that's typed unseen stays so, even if it's refused.

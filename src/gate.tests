@@ -102,6 +102,14 @@ test "a line can't have other keys in it, or begin on an unknown screen" {
   expect gate.at("Alarm", :lines) == refused("1", :unknown_screen)
 }
 
+test "a line is refused if the terminal would act on one of its characters" {
+  prompt = Prompt { shown: drawn("Heat: "), mode: :lines, reserved: ['.'] }
+  var gate = gate_with("1 8 0 enter 1 8 0 . 5 enter")
+  outcomes = List.filled_by(10, _ => gate.advance(station_in(rules), prompt, Clock.monotonic()))
+  expect outcomes.filter(outcome => outcome is not :nothing)
+    == [:release(:line("180")), refused("the line \"180.5\"", :reserved_character)]
+}
+
 test "a hidden line is neither shown nor recorded" {
   var gate = gate_with("x enter")
   expect gate.at("Heat: ", :hidden_lines) == :nothing

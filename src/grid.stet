@@ -11,8 +11,9 @@ pub data Grid { rows: List<List<Cell>>, cursor: Position? }
 // How the program is reading. In the two line modes, it gets nothing until Enter.
 pub type InputMode = keys | lines | hidden_lines
 
-// The screen at which the program is waiting for input.
-pub data Prompt { shown: Grid, mode: InputMode }
+// The screen at which the program is waiting for input. `reserved` has the bytes that its terminal
+// wouldn't pass on as part of a line.
+pub data Prompt { shown: Grid, mode: InputMode, reserved: List<u8> = [] }
 
 // Returns one Char for each column that the text takes up, so a wide character is repeated.
 pub fn columns_of(text: Str) -> List<Char> {

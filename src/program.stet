@@ -121,6 +121,14 @@ fn mode_of(modes: exec.TerminalModes) -> InputMode {
   if not modes.has(:icanon) { :keys } else if modes.has(:echo) { :lines } else { :hidden_lines }
 }
 
+// Any byte can be made to end or edit a line. Without its top bit, a part of Ê is a line feed.
+fn reserved_bytes(modes: exec.TerminalModes) -> List<u8> {
+  special = exec.ControlCharacter.all
+    .filter(which => which is not :min | :time)
+    .map(which => modes.character(which))
+  if modes.has(:istrip) { special + List.filled_by(128, low => u8(128 + low)) } else { special }
+}
+
 // The kernel shows the same sleeping read whatever the modes are, but they decide what ends it.
 fn allow_for_modes(found: Activity, modes: exec.TerminalModes) -> Activity {
   least_bytes = modes.character(:min)
@@ -160,6 +168,7 @@ pub fn Program.look(edit self) -> Look? {
     look.prompt.shown == Grid.of(@pane)
       and last Exec.modes(@master) returned :ok(modes)
       and look.prompt.mode == mode_of(modes)
+      and look.prompt.reserved == reserved_bytes(modes)
   }
 
   claim if result is some(look) and look.is_settled { was_seen_waiting() }
@@ -191,7 +200,7 @@ pub fn Program.look(edit self) -> Look? {
   elapsed = Elapsed { since_output: now - @last_output, since_step: now - @last_step, is_answered }
   if not @pacing.is_drawn(found, elapsed) { return none }
   Look {
-    prompt: Prompt { shown, mode: mode_of(modes) },
+    prompt: Prompt { shown, mode: mode_of(modes), reserved: reserved_bytes(modes) },
     is_ready: @pacing.is_ready(found, elapsed),
     is_settled: found is :waiting,
   }

@@ -16,6 +16,7 @@ pub type Refusal =
   | needs_line
   | several_keys(screen: Text)
   | screen_changed
+  | reserved_character
 
 pub fn Refusal.explanation(self) -> Text {
   match self {
@@ -35,6 +36,7 @@ pub fn Refusal.explanation(self) -> Text {
     :needs_line => "this prompt takes only characters, Backspace and Enter"
     :several_keys(screen) => "{screen} takes one key before Enter"
     :screen_changed => "the screen changed before Enter"
+    :reserved_character => "the program's terminal would split or change it"
   }
 }
 
