@@ -125,11 +125,26 @@ data Habits {
   overtypes: Bool,
 }
 
-type Editor { habits: Habits, text: Text = "180", at: Int = 3, submitted: List<Text> = [] }
+type Editor {
+  habits: Habits,
+  is_declared: Bool = true,  // If it overtypes, the rules say so.
+  column: Int = 7,
+  text: Text = "180",
+  at: Int = 3,
+  submitted: List<Text> = [],
+}
 
 fn Editor.output(self) -> Text {
   visible = if @habits.hides_overflow { @text.first_bytes(4) } else { @text[..] }
-  "Heat: {visible}\u{1b}[1;{7 + if @habits.hides_overflow { min(@at, 4) } else { @at }}H"
+  offset = if @habits.hides_overflow { min(@at, 4) } else { @at }
+  "Heat:\u{1b}[1;{@column}H{visible}\u{1b}[1;{@column + offset}H"
+}
+
+// Returns none if the rules can't have the field where this program has it.
+fn Editor.station(self) -> Station? {
+  flag = if @habits.overtypes and @is_declared { "overtype" } else { "" }
+  text = "size 40 8\n" + rules.replace("field heat 1 7 4", "field heat 1 {@column} 4 {flag}")
+  station_in(text) catch _ { return none }
 }
 
 fn Editor.receive(edit self, pressed: Key) {
@@ -173,9 +188,9 @@ table Press | label: Str {
   tab       | "tab"
 }
 
-fn submitted_by(habits: Habits, presses: [Key]) -> List<Text> {
-  station = station_in(rules)
-  var editor = Editor { habits }, gate = Gate.new()
+fn submitted_by(take editor: Editor, presses: [Key]) -> List<Text> {
+  station = editor.station() else return []
+  var gate = Gate.new()
   for pressed in presses {
     gate.press(pressed, Clock.monotonic())
     prompt = Prompt { shown: drawn(editor.output()), mode: :keys }
@@ -195,7 +210,7 @@ test "however a field is edited, the program only gets values in range" (
 ) {
   // Trying Enter after every key finds each state in which a bad value would get through.
   typed = presses.flat_map(press => keys_named("{press.label} enter"))
-  for value in submitted_by(habits, typed) {
+  for value in submitted_by(Editor { habits, is_declared: false }, typed) {
     expect value.to_float() is some(n) and 150 <= n <= 220
   }
 }
@@ -203,5 +218,17 @@ test "however a field is edited, the program only gets values in range" (
 test "a value in range gets through, whatever the program's habits" (habits: Habits) {
   typed =
     keys_named("backspace backspace backspace backspace 9 9 enter backspace backspace 2 2 0 enter")
-  expect submitted_by(habits, typed) == ["220"]
+  expect submitted_by(Editor { habits, is_declared: false }, typed) == ["220"]
+}
+
+test "a digit too many isn't submitted from a field at the right edge of the screen" {
+  habits = Habits {
+    hides_overflow: false,
+    submits_when_full: false,
+    submits_at_edges: false,
+    overtypes: true,
+  }
+
+  editor = Editor { habits, column: 37 }
+  expect not submitted_by(editor, keys_named("home 0 2 0 0 9 enter")).has("02009")
 }
