@@ -204,13 +204,23 @@ fn submitted_by(take editor: Editor, presses: [Key]) -> List<Text> {
   editor.submitted
 }
 
-test "however a field is edited, the program only gets values in range" (
+test "however a field is edited, and wherever it is, the program only gets values in range" (
   habits: Habits,
   presses: List<Press>,
 ) {
+  set_time_limit(120s)
+  text = each("180", "0180")
+  editor = Editor {
+    habits,
+    is_declared: each(false, true),
+    column: each(7, 36, 37),
+    text,
+    at: text.size,
+  }
+
   // Trying Enter after every key finds each state in which a bad value would get through.
   typed = presses.flat_map(press => keys_named("{press.label} enter"))
-  for value in submitted_by(Editor { habits, is_declared: false }, typed) {
+  for value in submitted_by(editor, typed) {
     expect value.to_float() is some(n) and 150 <= n <= 220
   }
 }
@@ -218,7 +228,8 @@ test "however a field is edited, the program only gets values in range" (
 test "a value in range gets through, whatever the program's habits" (habits: Habits) {
   typed =
     keys_named("backspace backspace backspace backspace 9 9 enter backspace backspace 2 2 0 enter")
-  expect submitted_by(Editor { habits, is_declared: false }, typed) == ["220"]
+  editor = Editor { habits, is_declared: each(false, true), column: each(7, 36) }
+  expect submitted_by(editor, typed) == ["220"]
 }
 
 test "a digit too many isn't submitted from a field at the right edge of the screen" {
