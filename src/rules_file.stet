@@ -107,10 +107,16 @@ fn unlisted_keys_in(screen: Screen, words: [Text]) -> List<Key> {
   listed
 }
 
-fn set_limit(edit screen: Screen, name: Str, limit: Limit) {
+fn set_limit(edit screen: Screen, rules: Rules, name: Str, limit: Limit) {
   edit field = screen.fields.first_where(each => each.name == name)
     else fail problem("this screen has no field {name}")
   if field.limit is not :locked { fail problem("{name} already has a limit") }
+
+  // Only the column after a field shows that the cursor, or a digit, has gone past its end.
+  if limit is :within(_) and Int(field.column) + field.width == rules.columns {
+    fail problem("{name} needs a column after it to have a range, so narrow it or widen `size`")
+  }
+
   field.limit = limit
 }
 
@@ -123,9 +129,9 @@ fn add_permission(edit screen: Screen, rules: Rules, words: [Text]) {
     ["range", name, low, high] => {
       range = Range { low: number(low), high: number(high) }
       if range.low > range.high { fail problem("{low} is above {high}") }
-      set_limit(edit screen, name, :within(range))
+      set_limit(edit screen, rules, name, :within(range))
     }
-    ["free", name] => set_limit(edit screen, name, :free)
+    ["free", name] => set_limit(edit screen, rules, name, :free)
     ["hide", "all"] => screen.is_covered = true
     ["hide", row, column, size] => {
       width = count(size, "width", rules.columns)

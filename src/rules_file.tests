@@ -101,6 +101,14 @@ test "mistakes in a station" {
   expect mistake_in("{oven}\nstation s") == "11: s is already a station"
 }
 
+test "only a field without a range may reach the last column" {
+  form = "screen A\nlandmark 1 1 A\nfield heat 1 78 3\nstation s\non A"
+  expect mistake_in("{form}\nfree heat") == "no mistake"
+  expect mistake_in("size 81 24\n{form}\nrange heat 1 9") == "no mistake"
+  expect mistake_in("{form}\nrange heat 1 9")
+    == "6: heat needs a column after it to have a range, so narrow it or widen `size`"
+}
+
 test "a damaged file is read or refused, without a panic" (position: u16, inserted: Text) {
   var text = "{screens}\nstation s\non 'Oven form'\nrange heat 1 9\nallow a-z"
   text.insert(Int(position) % text.size, inserted)
