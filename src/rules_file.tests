@@ -80,6 +80,7 @@ test "mistakes in a description" {
   expect mistake_in("screen A\nlandmark 25 1 x") == "2: the row has to be from 1 to 24"
   expect mistake_in("screen A\nlandmark 1 80 xy") == "2: that runs off the right of the screen"
   expect mistake_in("screen A\nlandmark 1 1 ' '") == "2: a landmark can't be blank"
+  expect mistake_in("screen A\nlandmark 1 1 \u{301}") == "2: a landmark can't be blank"
   expect mistake_in("screen A\nlandmark 1 1 MAIN MENU")
     == "2: only `highlighted` can come at the end of this line"
   expect mistake_in("{screens}\nscreen Service") == "9: Service is already a screen"
