@@ -1,4 +1,4 @@
-import ./helpers { key, keys_named }
+import ./helpers { drawn, key, keys_named }
 import ./pacing { Pacing }
 
 const screens = """
@@ -85,6 +85,12 @@ test "mistakes in a description" {
     == "2: only `highlighted` can come at the end of this line"
   expect mistake_in("{screens}\nscreen Service") == "9: Service is already a screen"
   expect mistake_in("{screens}\nstation s\nscreen B") == "10: screens have to come before stations"
+}
+
+test "no description that's accepted matches an empty screen" (text: Text) {
+  landmark = shlex.quote(each("", " ", "\u{301}", " \u{fe0f}") + text)
+  rules = parse("screen A\nlandmark 1 1 {landmark}\nstation s") catch _ { return }
+  expect rules.stations[0].matching(drawn("")).is_empty()
 }
 
 test "mistakes in a station" {
