@@ -52,8 +52,8 @@ fn has_flag(words: [Text], flag: Str) -> Bool {
 fn add_description(edit screen: Screen, rules: Rules, words: [Text]) {
   match words {
     ["landmark", row, column, text, ..] => {
-      if text.is_blank() { fail problem("a landmark can't be blank") }
       chars = grid.columns_of(text)
+      if chars.all(char => "{char}".is_blank()) { fail problem("a landmark can't be blank") }
       screen.landmarks.push(Landmark {
         row: if row == "any" { none } else { row_in(rules, row) },
         column: column_in(rules, column, chars.size),
