@@ -68,6 +68,15 @@ test "a Backspace too many is skipped, and typing goes on" {
   expect gate.at("Heat: ") == released("1")
 }
 
+test "a Backspace that another description forbids is refused, whichever comes first" {
+  var station = station_in(rules)
+  station.screens[0].landmarks = station.screens[1].landmarks
+  if each(false, true) { station.screens.reverse() }
+  var gate = gate_with("backspace")
+  expect gate.advance(station, Prompt { shown: drawn("Heat: "), mode: :keys }, Clock.monotonic())
+    == refused("backspace", :not_allowed("Menu"))
+}
+
 test "a function key can't be spelled out after Esc" {
   name = each("O", "[")
   var gate = gate_with("esc {name}")
