@@ -194,7 +194,7 @@ pub fn Gate.advance(edit self, station: Station, prompt: Prompt, now: MonotonicT
       result is :release(_) or (old @escaped_on is not none and key.key is :char('[' | 'O'))
     } else {
       result is :refuse(_)
-        or (old @waiting[0] is some(key) and key.key is :left | :right | :backspace)
+        or (old @waiting[0] is some(key) and policy.may_skip(station, prompt.shown, key))
     }
   }
 

@@ -24,9 +24,13 @@ spec fn is_command(screen: Screen, key: Key) -> Bool {
   screen.submit_keys.has(key) or screen.move_keys.has(key) or screen.cancel_keys.has(key)
 }
 
+pub spec fn is_edit(screen: Screen, shown: Grid, key: Key) -> Bool {
+  is_in_field(screen, shown) and screen.edit_keys.has(key)
+}
+
 pub spec fn allows_key(screen: Screen, shown: Grid, key: Key) -> Bool {
   in_field = is_in_field(screen, shown)
-  if in_field and screen.edit_keys.has(key) {
+  if is_edit(screen, shown, key) {
     every field in screen.fields { not field.is_entered(shown) or field.takes_edit(shown, key) }
   } else if is_numeric(key) and (in_field or (shown.cursor is none and screen.fields.size > 0)) {
     false
@@ -81,6 +85,16 @@ pub spec fn permits(station: Station, shown: Grid, step: Step) -> Bool {
   (any screen in station.screens { screen.describes(shown) }) and every screen in station.screens {
     not screen.describes(shown) or allows(screen, shown, step)
   }
+}
+
+// A key may only go unsent and unlogged if it's a step within a field, for each description that
+// objects to it.
+pub spec fn may_skip(station: Station, shown: Grid, key: Key) -> Bool {
+  key.key is :left | :right | :backspace
+    and (any screen in station.screens { screen.describes(shown) })
+    and every screen in station.screens {
+      not screen.describes(shown) or allows_key(screen, shown, key) or is_edit(screen, shown, key)
+    }
 }
 
 // The rest says what must never happen, whatever the rules above come to say.
