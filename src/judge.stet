@@ -55,6 +55,7 @@ fn field_refusal(field: Field, shown: Grid, key: Key, role: Role, is_in_field: B
 fn key_refusal(screen: Screen, shown: Grid, key: Key) -> Refusal? {
   claim (result is none) == policy.allows_key(screen, shown, key)
   claim is_apt(result, :key(key))
+  claim if result is some(:at_edge(_)) { policy.is_edit(screen, shown, key) }
 
   // With the cursor hidden, there's no telling which field a digit would go to.
   if shown.cursor is none and not screen.fields.is_empty() and changes_a_number(key) {
@@ -117,11 +118,32 @@ fn screen_refusal(screen: Screen, shown: Grid, step: Step) -> Refusal? {
 pub fn refusal(station: Station, shown: Grid, step: Step) -> Refusal? {
   claim (result is none) == policy.permits(station, shown, step)
   claim is_apt(result, step)
-
-  if not station.screens.any(screen => screen.matches(shown)) { return :unknown_screen }
-  for screen in station.screens {
-    if screen.matches(shown) and screen_refusal(screen, shown, step) is some(found) { return found }
+  claim if result is some(:at_edge(_)) and step is :key(key) {
+    policy.may_skip(station, shown, key)
   }
 
-  none
+  if not station.screens.any(screen => screen.matches(shown)) { return :unknown_screen }
+
+  // A key at a field's edge is only skipped, so any other reason comes first.
+  var at_edge: Refusal? = none
+  for at, screen in station.screens {
+    invariant (at_edge is none) == every done in station.screens[..at] {
+      not done.describes(shown) or policy.allows(done, shown, step)
+    }
+
+    invariant if step is :key(key) {
+      every done in station.screens[..at] {
+        not done.describes(shown)
+          or policy.allows_key(done, shown, key)
+          or policy.is_edit(done, shown, key)
+      }
+    }
+
+    if screen.matches(shown) and screen_refusal(screen, shown, step) is some(found) {
+      if found is not :at_edge(_) { return found }
+      at_edge = found
+    }
+  }
+
+  at_edge
 }

@@ -73,7 +73,7 @@ pub spec fn allows_line(screen: Screen, shown: Grid, line: Str) -> Bool {
     }
 }
 
-spec fn allows(screen: Screen, shown: Grid, step: Step) -> Bool {
+pub spec fn allows(screen: Screen, shown: Grid, step: Step) -> Bool {
   match step {
     :key(key) => allows_key(screen, shown, key)
     :line(line) => allows_line(screen, shown, line)
