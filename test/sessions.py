@@ -65,6 +65,14 @@ for is_mended in [True, False]:
         same(station.exit_code(), 7 if is_mended else 3)
         same(b'"typed":"9"' in station.output, not is_mended)
 
+# A refusal is logged even if the operator's terminal won't take the beep.
+with Station(LINE_RULES, line_program()) as station:
+    station.wait_for("Menu")
+    station.pause(1)
+    station.hold_screen()
+    station.type("9")
+    station.wait_until(lambda: station.refusals() == [("9", "not allowed on Menu")], seconds=20)
+
 # However the session ends, the program is hung up on.
 TRAP = 'trap "echo hup >> received; exit" HUP; echo Menu; while :; do sleep 0.1; done'
 for ending in [signal.SIGTERM, signal.SIGHUP, signal.SIGKILL]:

@@ -30,6 +30,7 @@ class Station:
             stdin=inside, stdout=inside, stderr=inside, cwd=self.folder, start_new_session=True,
             env={**os.environ, "TERM": "xterm"},
             preexec_fn=lambda: fcntl.ioctl(0, termios.TIOCSCTTY, 0))
+        self.terminal_name = os.ttyname(inside)
         os.close(inside)
 
     def __enter__(self):
@@ -44,6 +45,12 @@ class Station:
         if self.terminal is not None:
             os.close(self.terminal)
             self.terminal = None
+
+    def hold_screen(self):
+        """Has the terminal take no more output, as Scroll Lock does."""
+        inside = os.open(self.terminal_name, os.O_RDWR | os.O_NOCTTY)
+        termios.tcflow(inside, termios.TCOOFF)
+        os.close(inside)
 
     def type(self, keys):
         os.write(self.terminal, keys.encode())
