@@ -171,7 +171,8 @@ fn Session.handle(edit self, typed: [u8], has_output: Bool) {
 
   claim after Gate.end_dropping(_) returned some(dropped) { is_logged(old @station, dropped) }
 
-  // It's written at once, unless an earlier write failed.
+  // It's written at once, unless an earlier write failed. The operator's terminal can't hold it up.
+  claim never uses Stdout
   claim if old @next_save is none {
     after Journal.add(_, _) returned _ { Journal.save called }
   }
