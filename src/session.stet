@@ -31,6 +31,7 @@ pub type Session {
   pub readonly curtain: Curtain,
   status: Text = "starting",
   alert: Alert? = none,
+  should_beep: Bool = false,
   last_refusal: Entry? = none,
   next_look: MonotonicTime?,         // none while the program is ready and no key is waiting
   next_save: MonotonicTime? = none,  // none unless a save has failed
@@ -99,8 +100,7 @@ fn Session.record(edit self, refused: Refused, shown: Grid) {
   is_hidden = display.quotes_hidden_field(refused.refusal, @station.matching(shown), shown)
   told = if is_hidden { refused.refusal.without_value().explanation() } else { reason }
   @alert = Alert { text: "Refused {refused.typed}: {told}", until: Clock.monotonic() + alert_time }
-
-  Stdout.write("\u{7}")
+  @should_beep = true
 }
 
 // The dropped keys are listed under the screen of the refusal that they followed.
@@ -222,11 +222,9 @@ pub fn Session.run(edit self, screen: terminal.Screen, palette: colors.ColorSupp
   var output = tui.Display.new(tui.Modes { paste: false, palette })
   var last_listened = Clock.monotonic()
   while not tasks.is_canceled() and not @program.has_ended() {
-    io.write_stdout(
-      output.draw(display.with_bar(@curtain.picture, @bar(), screen.size()))
-    ) catch _ {
-      return
-    }
+    var drawing = output.draw(display.with_bar(@curtain.picture, @bar(), screen.size()))
+    if replace(edit @should_beep, false) { drawing.add("\u{7}") }
+    io.write_stdout(drawing) catch _ { return }
 
     @gate.discount(Clock.monotonic() - last_listened)
     wait = @time_to_wait()

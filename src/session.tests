@@ -152,7 +152,7 @@ test "keys that are being dropped when the session ends are logged" {
   Stdin.after(100ms, "9xx")
   with_session(menu_rules, () => {
     _ = tasks.race(() => play_menu(:waiting, 0s), () => pause(400ms))
-    expect logged() == ["9"]
+    expect logged() == ["9"] and Stdout.out.count(byte => byte == 7) == 1  // It beeps once.
   })
 
   expect logged() == ["9", "2 more keys"]
