@@ -9,7 +9,8 @@ import ./program { Program }
 import ./stations { Rules }
 
 const pid = 10
-const terminal = 0x8803  // /dev/pts/3
+const terminal = 0x8803      // /dev/pts/3
+const max_read_bytes = 4096  // A real terminal gives no more at a time.
 
 pub data FakeInspect {}
 
@@ -56,7 +57,8 @@ pub PtyStreams is Net {
   }
 
   fn read_some(self, _c: net.Conn, edit into: List<u8>, _max_bytes: Int) -> Net.read_some {
-    output = Pty.drain(:output)
+    var output = Pty.drain(:output)
+    Pty.put(:output, output.split_off(min(output.size, max_read_bytes)))
     into.extend(output)
     :ok(output.size)
   }

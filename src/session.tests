@@ -250,6 +250,20 @@ test "nor of one that takes nearly that long" {
   )
 }
 
+test "a screen isn't taken to be finished because the session was too busy to read the rest" {
+  with_session(hiding_rules(), () => {
+    _lock = io.open_appender("log")
+    set_activity(:listening)
+    draw("Menu\u{1b}[2;9H§")
+    Stdin.after(150ms, "9")
+    pause(300ms)
+    Pty.put(:output, "\u{1b}[m".repeat(2000) + "\u{1b}[2HService")
+    pause(3s)
+  })
+
+  expect not Stdout.out.contains("§")
+}
+
 test "a finished screen is shown at once, and so is any if the station has nothing hidden" {
   (rules, activity) =
     each((hiding_rules(), Activity.waiting), (copy menu_rules, Activity.listening))
