@@ -191,13 +191,15 @@ fn seen() -> Text { operators_terminal()[..2].join("\n").trim() }
 
 type Gap = Int where 0 <= it <= 450
 
-// Draws and erases a screen in pieces. Its secret is a §, which nothing else draws.
+// Draws and erases a screen in pieces. Its secret is a §, which nothing else draws. At `stall`,
+// a key is refused, and the session waits a second for the log.
 fn shows_secret(
   lead_ms: Gap,
   gap_ms: Gap,
   is_listening: Bool,
   is_covered: Bool,
   has_clock: Bool,
+  stall: Duration? = none,
 ) -> Bool {
   (place, landmark) = if is_covered { ("\u{1b}[2H", "Service") } else { ("\u{1b}[H", "Oven") }
   pieces: List<(Text, Int)> = [
@@ -206,10 +208,12 @@ fn shows_secret(
     ("\u{1b}[2;9H§", gap_ms),
     ("{place}{landmark}", 700),
     ("{place}       ", gap_ms),
-    ("\u{1b}[2J\u{1b}[HMenu\u{1b}[2;9Hdone", 1200),
+    ("\u{1b}[2J\u{1b}[HMenu\u{1b}[2;9Hdone", if stall is none { 1200 } else { 2700 }),
   ]
 
+  if stall is some(time) { Stdin.after(time, "x") }
   with_session(hiding_rules(is_covered), () => {
+    _lock = io.open_appender("log")
     set_activity(if is_listening { :listening } else { :busy })
     _ = tasks.race(
       () => for (output, ms) in pieces {
@@ -248,6 +252,12 @@ test "nor of one that takes nearly that long" {
     each(false, true),
     each(false, true),
   )
+}
+
+test "nor if the session is held up at any point" {
+  set_time_limit(120s)
+  stall = 700ms + 100ms * each(0..18)
+  expect not shows_secret(100, each(200, 450), true, each(false, true), each(false, true), stall)
 }
 
 test "a screen isn't taken to be finished because the session was too busy to read the rest" {
