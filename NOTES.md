@@ -51,6 +51,7 @@
 - Unless the kernel shows that the program can only wait for a key, its output is shown half a
   second late. What can't give anything away is shown at once: a cover, a move of the cursor or the
   highlight, the echo of an `edit` key in its field, and all of it at a station with nothing hidden.
+  If the session is held up, as by the log or by Scroll Lock, the wait begins again.
 - A bar shows the station and its screen if the terminal has a spare row. A refusal is shown there,
   or over the last row, for four seconds or until a key passes. It leaves out the value of a field
   that's hidden, which the log has. A smaller terminal crops the screen.

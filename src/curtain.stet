@@ -24,6 +24,7 @@ pub type Curtain {
   matching: List<Text> = [],           // the descriptions that match now
   last_matched: Map<Text, MonotonicTime> = Map(),
   editing: Editing? = none,
+  last_gap: MonotonicTime? = none,  // when output last piled up unread
 }
 
 pub fn Curtain.new(pane: tui.Pane) -> Curtain {
@@ -36,9 +37,18 @@ pub fn Curtain.note_output(edit self, station: Station, pane: tui.Pane, now: Mon
   matched_until_now = replace(edit @matching, station.screen_names(Grid.of_frame(frame)))
   for name in matched_until_now + @matching { @last_matched[name] = now }
   @last_output = now
+  if @last_gap is some(gap) and now - gap < drawing_time { return }
   if not (@held.last() is some(sample) and now - sample.at < sample_interval) {
     @held.push_back(Sample { frame, at: now })
   }
+}
+
+// Takes note that output has piled up unread. Landmarks may have come and gone in it, so nothing
+// from just before or after is shown, unless it turns out to be a finished screen.
+pub fn Curtain.note_gap(edit self, now: MonotonicTime) {
+  @held.clear()
+  @last_output = now
+  @last_gap = now
 }
 
 // Takes note of a key that's been sent to the screen `shown`.

@@ -110,6 +110,8 @@ pub fn Program.wait_for_output(edit self) -> Bool {
   not output.is_empty()
 }
 
+pub fn Program.has_unread_output(self) -> Bool { Net.peek(@master) is :has_input }
+
 // `is_ready` means that a step sent now will be read at this prompt, and `is_settled` that the
 // program can't draw any more until then.
 pub data Look { prompt: Prompt, is_ready: Bool, is_settled: Bool }

@@ -16,6 +16,7 @@ import ./stations { Station }
 
 const shortest_tick = 1ms
 const longest_tick = 100ms
+const max_lateness = 50ms  // A round that overruns by more than this was held up.
 const alert_time = 4s
 const save_retry_time = 5s
 const status_delay = 500ms
@@ -235,7 +236,10 @@ pub fn Session.run(edit self, screen: terminal.Screen, palette: colors.ColorSupp
       () => tasks.sleep(wait),
     )
 
-    last_listened = Clock.monotonic()
+    now = Clock.monotonic()
+    was_held_up = now - last_listened > max(wait, 0s) + max_lateness
+    if was_held_up and (has_output or @program.has_unread_output()) { @curtain.note_gap(now) }
+    last_listened = now
     if is_resized { output.invalidate() }
     match input {
       :ok(typed) => @handle(typed, has_output)
