@@ -17,8 +17,22 @@ print("saved", file=open("received", "w"), flush=True)
 """
 SCRIPT = ["sh", "-c", '"$@"; exit $?', "sh"]
 
-with Station(LINE_RULES, [*SCRIPT, sys.executable, "-c", PROGRAM, "0.3"]) as station:
-    station.wait_for("Menu")
-    station.hang_up()
-    station.exit_code()
-    same(station.received(), ["saved"])
+
+def is_running(pid):
+    try:
+        with open(f"/proc/{pid}/stat") as stat:
+            return stat.read().rpartition(")")[2].split()[0] not in "ZX"
+    except OSError:
+        return False
+
+
+PIPELINE = ["sh", "-c", '"$@" | cat', "sh"]
+for launcher in [[], SCRIPT, SCRIPT + SCRIPT, PIPELINE]:
+    for seconds, expected in [("0.3", ["saved"]), ("30", [])]:
+        print(launcher, seconds)
+        with Station(LINE_RULES, [*launcher, sys.executable, "-c", PROGRAM, seconds]) as station:
+            station.wait_for("Menu")
+            station.hang_up()
+            station.exit_code()
+            station.wait_until(lambda: not is_running(station.lines_of("pid")[0]))
+            same(station.received(), expected)
