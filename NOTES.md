@@ -58,6 +58,7 @@
 - If the log fails during a session, the station works on with a warning, and the log is tried again
   every five seconds. What's still unsaved at the end is printed on standard error. A write that
   fails partway is followed by a line of 4 KB of spaces, and the report skips blank lines.
-- When the session ends, the program gets SIGHUP, and SIGKILL two seconds later. Its last screen is
-  printed, as the station may see it, unless a signal ended the session.
+- When the session ends, the program gets SIGHUP, and SIGKILL two seconds later. One that's run by
+  a script may get SIGHUP twice. Its last screen is printed, as the station may see it, unless a
+  signal ended the session.
 - The rules are read once, at the start. The report's times are local.

@@ -119,3 +119,9 @@ pub fn observe(program: Process) -> Activity {
 
   survey(program) catch _ { :busy }
 }
+
+// Whether any of the program may still be there.
+pub fn remains(program: Process) -> Bool {
+  listed = sleepers(program.session) catch _ { return true }
+  not (listed is some(threads) and threads.is_empty())
+}

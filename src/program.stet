@@ -2,6 +2,7 @@
 import exec
 import net
 import system
+import tasks
 import extra/tui
 import ./activity { Activity, Process }
 import ./grid { Grid, InputMode, Prompt }
@@ -12,6 +13,7 @@ import ./stations { Rules }
 
 const chunk_bytes = 64 << 10
 const max_last_bytes = 1 << 20  // This is more than a terminal holds, but a child may write on.
+const hangup_grace = 2s
 
 pub data CannotRun { reason: Text }
 
@@ -242,6 +244,15 @@ pub fn Program.send(edit self, step: Step) {
 
 pub fn Program.has_ended(self) -> Bool { Exec.has_ended(@child) }
 
+// A script ends at once, so this also waits for whatever it was running.
+fn Program.hang_up(self) {
+  _ = Exec.signal(@child, :hup, group: true)
+  deadline = Clock.monotonic() + hangup_grace
+  while not @has_ended() or (@inside is some(inside) and activity.remains(inside.process)) {
+    if Clock.monotonic() >= deadline or tasks.sleep(50ms) is not :woke { return }
+  }
+}
+
 // Hangs up on the program if it's still running, and returns its exit code as a shell gives it.
 pub fn Program.finish(edit self) -> u8 {
   var last_words = List<u8>()
@@ -255,7 +266,8 @@ pub fn Program.finish(edit self) -> u8 {
   }
 
   @absorb(last_words)
-  match exec.stop(@child, :hup, 2s) {
+  @hang_up()
+  match exec.stop(@child, :kill, 0s) {
     :exited(code) => u8(code)
     :killed(signal) => u8(128 + signal)
     :gone | :timed_out => 1
