@@ -6,3 +6,9 @@ fn reported(output: Str) -> Text { with_rulers(drawn(output).lines()).lines()[1]
 test "an unknown screen's wide characters are printed once" {
   expect reported("温度 180") == "温度 180"
 }
+
+test "each character of an unknown screen is printed in the column that it had" {
+  var row = ""
+  for _ in 0..4 { row.add(each("a", " ", "°", "温", "👩")) }
+  expect reported(row + "|") == row + "|"
+}
