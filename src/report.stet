@@ -2,6 +2,7 @@
 import printf
 import unicode
 import zone { Zone }
+import extra/tui
 import ./journal { Entry }
 
 // Numbers each different unknown screen from 1, in the order that they were met.
@@ -16,6 +17,18 @@ fn number_pictures(entries: [Entry]) -> Map<List<Text>, Int> {
   numbers
 }
 
+// A picture has a character for each column, so it has a wide one twice.
+fn as_drawn(row: Str) -> Text {
+  var text = "", first_half: Char? = none
+  for char in row.chars {
+    if first_half.take() == char { continue }
+    text.push_char(char)
+    if tui.display_width("{char}") == 2 { first_half = char }
+  }
+
+  printf.replace_control_chars(text)
+}
+
 // The rulers give the rows and columns for a new description.
 fn with_rulers(picture: [Text]) -> Text {
   width = picture.map(row => row.char_count()).max() else return "    (blank)\n"
@@ -27,7 +40,7 @@ fn with_rulers(picture: [Text]) -> Text {
   }
 
   for index, row in picture {
-    text.add("\n{"{index + 1}".pad_start(3)} {printf.replace_control_chars(row)}".trim_end())
+    text.add("\n{"{index + 1}".pad_start(3)} {as_drawn(row)}".trim_end())
   }
 
   text + "\n"
