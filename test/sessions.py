@@ -70,8 +70,13 @@ with Station(LINE_RULES, line_program()) as station:
     station.wait_for("Menu")
     station.pause(1)
     station.hold_screen()
-    station.type("9")
+    station.type("9xx")
     station.wait_until(lambda: station.refusals() == [("9", "not allowed on Menu")], seconds=20)
+
+    # So are the keys behind it, even if the terminal can't be put back as it was.
+    station.process.terminate()
+    same(station.exit_code(), -signal.SIGTERM)
+    same(station.refusals()[1:], [("2 more keys", "typed on after a refusal")])
 
 # However the session ends, the program is hung up on.
 TRAP = 'trap "echo hup >> received; exit" HUP; echo Menu; while :; do sleep 0.1; done'
