@@ -220,6 +220,9 @@ fn Session.bar(self) -> Bar {
 
 // Runs until the program ends, the operator's terminal goes away or the task is canceled.
 pub fn Session.run(edit self, screen: terminal.Screen, palette: colors.ColorSupport) {
+  // However it ends, the log doesn't wait for the terminal to be restored, which may never happen.
+  claim Gate.end_dropping called and Journal.save called
+
   var output = tui.Display.new(tui.Modes { paste: false, palette })
   var last_listened = Clock.monotonic()
   while not tasks.is_canceled() and not @program.has_ended() {
