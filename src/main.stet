@@ -24,7 +24,7 @@ claim never uses Net.write except [Program.write]
 
 // Refusals only arise in the functions that are proved to log them.
 claim never uses Gate.advance except [Session.handle]
-claim never uses Gate.end_dropping except [Session.handle, Session.finish]
+claim never uses Gate.end_dropping except [Session.handle, Session.flush_log]
 
 const program_name = "operator-screens"
 

@@ -218,11 +218,7 @@ fn Session.bar(self) -> Bar {
   }
 }
 
-// Runs until the program ends, the operator's terminal goes away or the task is canceled.
-pub fn Session.run(edit self, screen: terminal.Screen, palette: colors.ColorSupport) {
-  // However it ends, the log doesn't wait for the terminal to be restored, which may never happen.
-  claim Gate.end_dropping called and Journal.save called
-
+fn Session.relay(edit self, screen: terminal.Screen, palette: colors.ColorSupport) {
   var output = tui.Display.new(tui.Modes { paste: false, palette })
   var last_listened = Clock.monotonic()
   while not tasks.is_canceled() and not @program.has_ended() {
@@ -252,15 +248,30 @@ pub fn Session.run(edit self, screen: terminal.Screen, palette: colors.ColorSupp
   }
 }
 
-// Stops the program if need be, makes a last try to save the log, and returns the program's exit
-// code.
-pub fn Session.finish(edit self) -> u8 {
+fn Session.flush_log(edit self) {
   claim Gate.end_dropping called and Journal.save called
   claim after Gate.end_dropping(_) returned some(dropped) { is_logged(old @station, dropped) }
   claim after Journal.add(_, _) returned _ { Journal.save called }
 
   @end_dropping()
   @save_journal()
+}
+
+// Runs until the program ends, the operator's terminal goes away or the task is canceled.
+pub fn Session.run(edit self, screen: terminal.Screen, palette: colors.ColorSupport) {
+  // However it ends, the log doesn't wait for the terminal to be restored, which may never happen.
+  claim Gate.end_dropping called and Journal.save called
+
+  @relay(screen, palette)
+  as_cleanup(() => @flush_log())
+}
+
+// Stops the program if need be, makes a last try to save the log, and returns the program's exit
+// code.
+pub fn Session.finish(edit self) -> u8 {
+  claim Session.flush_log called
+
+  @flush_log()
   exit_code = @program.finish()
   @curtain.show_finished(@station, @program.pane, @gate.echo())
   exit_code
