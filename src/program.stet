@@ -96,6 +96,7 @@ fn Program.absorb(edit self, output: [u8]) {
   }
 
   claim if output.size > 0 { last Clock.monotonic returned now and @last_output == now }
+  claim @needs_patience == old @needs_patience and @last_step == old @last_step
 
   if output.is_empty() { return }
   @last_output = Clock.monotonic()
@@ -152,6 +153,7 @@ spec fn was_seen_waiting() -> Bool {
 // Returns the screen, unless the program is still working on it.
 pub fn Program.look(edit self) -> Look? {
   claim before Program.write(_, bytes) { bytes.size == 0 }
+  claim identical(self, Program { ..old self, unsent: @unsent })
 
   // First its input is seen to be empty, then it's seen to be asking for more, and then its output
   // is seen to be empty.
