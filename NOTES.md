@@ -2,7 +2,8 @@
 
 ## Open questions
 - Should an unknown screen be visible? It is, because it may be an alarm. A screen that's described
-  but isn't one of the station's is covered.
+  but isn't one of the station's is covered. But a message that overwrites a landmark makes its
+  screen unknown, and so shows what was hidden there. The alternative is to cover unknown screens.
 - Does "pause" keep the keys for later? It doesn't: keys typed at an unknown screen are refused, since
   nobody could say which screen they would reach.
 - How does a station leave an unknown screen that only a key can close? It can't. The supervisor has
@@ -12,7 +13,22 @@
   Its keys aren't held up.
 - Should a one-key line be sent to a program that has its terminal in line mode but reads one
   character for each screen? It is, since that looks just like a program that reads the whole line.
-  Such a program gives the line's Enter to its next screen, where it isn't judged.
+  Such a program gives the line's Enter to its next screen, where it isn't judged. The alternative
+  is a setting that sends the key without its Enter.
+- Should a free field's line be allowed a space? It is, if `edit` lists it. But a program that reads
+  words, as `scanf` does, takes "ann 999" as a name and then an unjudged value for its next prompt.
+  The alternative is to refuse spaces in every line.
+- What if a program only acts on Esc when the next key comes? That key is judged at the old screen,
+  and reaches the new one. It looks just like a program that ignores Esc. The alternative is to
+  refuse keys until the program draws, which would lock a station wherever Esc is ignored.
+- Should `pace` have a longer default? At 100 ms, a program that prints "wait", and listens for a
+  key while it works, can be typed ahead of. A longer one slows every key to such a program.
+- Should `timing-only` feed a terminal that holds keys back (`stty min 2 time 0`)? It does, so two
+  keys are judged at one screen. Otherwise such a program couldn't be used at all.
+- Should 0200 count as 200? It does, since some fields are padded with zeros. But a program that
+  reads it as octal gets 128. The alternative is to refuse leading zeros unless the field overtypes.
+- Should the program's bell be passed on? It isn't, so a beep always means a refusal, but an alarm
+  that rings it isn't heard.
 
 ## What must always hold
 1. Every key is judged against the screen that will receive it, however fast I type.
@@ -35,7 +51,7 @@
   A full field takes no more until something is deleted, unless it overtypes. So a field that fills
   from the right, as a calculator's does, takes only one digit.
 - Left, Right or Backspace at the edge of a field whose value is out of range is skipped, and isn't
-  logged.
+  logged, unless another description forbids it.
 - In a field, or on a form whose cursor is hidden, digits, `.`, `-`, `_` and Space pass only as
   `edit` keys.
 - Straight after Esc, `[` and `O` are refused unless the screen has become another, as they could
