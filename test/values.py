@@ -1,0 +1,54 @@
+#!/usr/bin/env python3
+"""The program gets the values that were judged, whether it reads words or whole lines."""
+import sys
+
+sys.dont_write_bytecode = True
+from station import Station, same
+
+RULES = """
+screen Name
+  landmark cursor 1 Name:
+  field name cursor 7 20
+screen Heat
+  landmark cursor 1 Heat:
+  field heat cursor 7 6
+station s
+  on Name
+    edit a-z 0-9 space
+    allow enter
+    free name
+  on Heat
+    edit 0-9 . -
+    allow enter
+    range heat 150 220
+"""
+
+# Its argument says whether each prompt takes a word or a line.
+PROGRAM = """
+import sys
+split = str.split if sys.argv[1] == "words" else str.splitlines
+answers = (answer for line in sys.stdin for answer in split(line))
+with open("received", "w", buffering=1) as received:
+    for prompt in ["Name: ", "Heat: "] * 9:
+        print(prompt, end="", flush=True)
+        print(next(answers), file=received)
+"""
+
+
+def start(rules, reads):
+    return Station(rules, [sys.executable, "-c", PROGRAM, reads], "s")
+
+
+def expect_read(station, keys, answers):
+    station.type(keys)
+    station.wait_until(lambda: len(station.received()) >= len(answers))
+    same(station.received(), answers)
+
+
+with start(RULES, "words") as station:
+    station.type("ann 999\r")
+    station.wait_until(lambda: station.refusals() or station.received())
+    station.pause(2)
+    same(station.received(), [])
+    same(station.refusals(), [('the line "ann 999"', "name can't hold a space")])
+    expect_read(station, "ann\r180\r", ["ann", "180"])
