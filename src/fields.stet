@@ -17,6 +17,7 @@ pub data Field {
   column: u16,
   width: Width,
   overtypes: Bool = false,  // A character replaces the one under the cursor, and pushes none along.
+  is_whole_line: Bool = false,  // The program reads all of a line, and doesn't stop at a space.
   limit: Limit = :locked,
 }
 

@@ -150,3 +150,16 @@ pub proof fn no_bad_value_is_submitted(
     }
   }
 }
+
+// A program that reads words would give whatever follows a space to its next prompt.
+pub proof fn no_line_answers_two_prompts(
+  station: Station,
+  shown: Grid,
+  step: Step,
+  screen: Screen,
+  field: Field,
+) {
+  require permits(station, shown, step), station.screens.has(screen), screen.describes(shown)
+  require screen.fields.has(field), field.is_entered(shown), not field.is_whole_line
+  claim if step is :line(line) { not line.chars.remaining().has(' ') }
+}
