@@ -15,9 +15,6 @@
   character for each screen? It is, since that looks just like a program that reads the whole line.
   Such a program gives the line's Enter to its next screen, where it isn't judged. The alternative
   is a setting that sends the key without its Enter.
-- Should a free field's line be allowed a space? It is, if `edit` lists it. But a program that reads
-  words, as `scanf` does, takes "ann 999" as a name and then an unjudged value for its next prompt.
-  The alternative is to refuse spaces in every line.
 - What if a program only acts on Esc when the next key comes? That key is judged at the old screen,
   and reaches the new one. It looks just like a program that ignores Esc. The alternative is to
   refuse keys until the program draws, which would lock a station wherever Esc is ignored.

@@ -60,6 +60,7 @@ pub spec fn Field.is_in_range(self, shown: Grid) -> Bool {
 
 // Whether a line may be this field's value.
 pub spec fn Field.takes_line(self, line: Str) -> Bool {
+  if line.chars.remaining().has(' ') and not @is_whole_line { return false }
   match @limit {
     :locked => false
     :free => line.char_count() <= @width
@@ -177,6 +178,7 @@ pub fn Field.line_refusal(self, line: Str) -> Refusal? {
   claim (result is none) == @takes_line(line)
 
   if @limit is :locked { return :locked(@name) }
+  if line.char_list().has(' ') and not @is_whole_line { return :has_space(@name) }
   if line.char_count() > @width { return :full(@name) }
   if @limit is :within(range) { @value_refusal(range, line) } else { none }
 }

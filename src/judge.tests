@@ -132,6 +132,20 @@ test "a free field takes any line of its editing keys" {
   expect answer("Name: ", "a;b") == :not_allowed("Name")
 }
 
+test "a line can only hold a space if every description's field is read whole" {
+  spaced = prompts.replace("edit ", "edit space ")
+  by_words = station_in(spaced)
+  by_lines = station_in(spaced.replace("cursor 7 4", "cursor 7 4 whole-line"))
+  both = station_with(by_lines.screens + by_words.screens)
+  line = each("a b", " a", "a ", " ")
+  expect refusal(by_words, drawn("Name: "), :line(line)) == :has_space("name")
+  expect refusal(by_words, drawn("Heat: "), :line(line)) == :has_space("heat")
+  expect refusal(both, drawn("Name: "), :line(line)) == :has_space("name")
+  expect refusal(by_lines, drawn("Name: "), :line(line)) is none
+  expect refusal(by_lines, drawn("Heat: "), :line(line)) == :not_a_number("heat", line)
+  expect refusal(by_words, drawn("Name: "), press("space")) is none
+}
+
 // The cursor is in the second of two fields, on a form that's read by lines.
 fn answer_on_form(enter_rule: Str, heat: Str, line: Str) -> Refusal? {
   form = """

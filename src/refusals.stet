@@ -7,6 +7,7 @@ pub type Refusal =
   | locked(field: Text)
   | not_a_number(field: Text, value: Text)
   | out_of_range(field: Text, value: Text, range: Range)
+  | has_space(field: Text)
   | unreadable(field: Text)
   | full(field: Text)
   | at_edge(field: Text)
@@ -27,6 +28,7 @@ pub fn Refusal.explanation(self) -> Text {
     :out_of_range(field, value, range) => {
       "{field} {value} is outside {numbers.format(range.low)} to {numbers.format(range.high)}"
     }
+    :has_space(field) => "{field} can't hold a space"
     :unreadable(field) => "{field} can't be read whole"
     :full(field) => "{field} is full"
     :at_edge(field) => "the cursor is at the edge of {field}"

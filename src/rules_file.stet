@@ -43,10 +43,19 @@ fn column_in(rules: Rules, word: Str, width: Int) -> u16 {
   column
 }
 
-fn has_flag(words: [Text], flag: Str) -> Bool {
-  if words.is_empty() { return false }
-  if words is [word] and word == flag { return true }
-  fail problem("only `{flag}` can come at the end of this line")
+// Reads the words at the end of a line, which may come in any order.
+fn flags_in(words: [Text], known: [Str]) -> Set<Text> {
+  var flags = Set<Text>()
+  for word in words {
+    if not known.has(word) {
+      fail problem("only `{known.join("`, `")}` can come at the end of this line")
+    }
+
+    if flags.has(word) { fail problem("`{word}` is already on this line") }
+    flags.add(word)
+  }
+
+  flags
 }
 
 fn add_description(edit screen: Screen, rules: Rules, words: [Text]) {
@@ -58,7 +67,7 @@ fn add_description(edit screen: Screen, rules: Rules, words: [Text]) {
         row: if row == "any" { none } else { row_in(rules, row) },
         column: column_in(rules, column, chars.size),
         text: chars,
-        is_highlighted: has_flag(words[4..], "highlighted"),
+        is_highlighted: flags_in(words[4..], ["highlighted"]).has("highlighted"),
       })
     }
     ["field", name, row, column, size, ..] => {
@@ -67,12 +76,14 @@ fn add_description(edit screen: Screen, rules: Rules, words: [Text]) {
       }
 
       width = count(size, "width", rules.columns)
+      flags = flags_in(words[5..], ["overtype", "whole-line"])
       screen.fields.push(Field {
         name,
         row: row_in(rules, row),
         column: column_in(rules, column, width),
         width,
-        overtypes: has_flag(words[5..], "overtype"),
+        overtypes: flags.has("overtype"),
+        is_whole_line: flags.has("whole-line"),
       })
     }
     else => fail problem("expected `landmark ROW COLUMN TEXT` or `field NAME ROW COLUMN WIDTH`")

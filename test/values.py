@@ -52,3 +52,11 @@ with start(RULES, "words") as station:
     same(station.received(), [])
     same(station.refusals(), [('the line "ann 999"', "name can't hold a space")])
     expect_read(station, "ann\r180\r", ["ann", "180"])
+
+WHOLE = RULES.replace("7 20", "7 20 whole-line")
+with start(WHOLE, "lines") as station:
+    expect_read(station, "ann lee\r", ["ann lee"])
+    same(station.refusals(), [])
+with start(WHOLE.replace(" space", ""), "lines") as station:
+    same(station.type_and_be_refused("ann lee\rx"), ('the line "ann lee"', "not allowed on Name"))
+    same(station.received(), [])
