@@ -44,9 +44,9 @@ fn draw(screen: Str) { Pty.put(:output, "\u{1b}[2J\u{1b}[H{screen}") }
 
 fn pause(time: Duration) { _ = tasks.sleep(time) }
 
-fn logged() -> List<Text> {
-  journal.load("log", _ => true).entries.map(entry => entry.typed)
-}
+fn log_entries() -> List<Entry> { journal.load("log", _ => true).entries }
+
+fn logged() -> List<Text> { log_entries().map(entry => entry.typed) }
 
 // Plays a program with a menu, and saves each key that it reads with the screen that was up.
 fn play_menu(reader: Activity, stall: Duration) {
@@ -156,6 +156,26 @@ test "keys that are being dropped when the session ends are logged" {
   })
 
   expect logged() == ["9", "2 more keys"]
+}
+
+test "a key isn't judged at a menu that has been erased selectively" {
+  (first, second) = each(("[?2J", ""), ("[?", "2J"), ("[H\u{1b}[?K", ""), ("[H\u{1b}[?J", ""))
+  Stdin.after(100ms, "21")
+  with_session(menu_rules, () => {
+    draw("Menu")
+    pause(200ms)
+    expect Pty.drain(:input) == "2".bytes
+    set_activity(:busy)
+    Pty.put(:output, "\u{1b}{first}")
+    pause(200ms)
+    Pty.put(:output, "{second}\u{1b}[2HPurge oven?")
+    set_activity(:waiting)
+    pause(1s)
+    expect Pty.size(:input) == 0
+  })
+
+  expect log_entries().map(entry => "{entry.typed}: {entry.reason}")
+    == ["1: the screen isn't recognized"]
 }
 
 // The station has either a covered screen or a hidden part, so that each is tried by itself.
@@ -335,6 +355,5 @@ test "a refusal doesn't tell the operator the value of a hidden field, but the l
     expect operators_terminal()[2].trim() == "Refused enter: heat {value} is outside 150 to 220"
   })
 
-  expect journal.load("log", _ => true).entries.map(entry => entry.reason)
-    == ["heat 999 is outside 150 to 220"]
+  expect log_entries().map(entry => entry.reason) == ["heat 999 is outside 150 to 220"]
 }
