@@ -143,3 +143,59 @@ test "what the terminal has no room for is sent later, and no step comes before 
   expect program.look() is none and Pty.drain(:input) == "80\n".bytes
   expect program.is_ready()
 }
+
+// Parts of sequences, and bytes that interrupt one.
+table Piece | output: Str {
+  escape    | "\u{1b}"
+  control   | "\u{1b}["
+  private   | "\u{1b}[?"
+  title     | "\u{1b}]"
+  device    | "\u{1b}P"
+  bracket   | "["
+  question  | "?"
+  zero      | "0"
+  one       | "1"
+  two       | "2"
+  separator | ";"
+  space     | " "
+  no_cursor | "25l"
+  reverse   | "7m"
+  bell      | "\u{7}"
+  back      | "\u{8}"
+  cancel    | "\u{18}"
+  delete    | "\u{7f}"
+  accented  | "é"
+}
+
+type Pieces = List<Piece> where it.size <= 6
+type ReadSize = Int where 1 <= it <= 20
+
+fn output_of(pieces: [Piece]) -> Text { pieces.map(piece => piece.output).join("") }
+
+const filled = "aaaaa\r\nbbbbb\r\nccccc\u{1b}[2;3H"
+
+fn expect_drawn_as(output: Str, plain: Str, read_size: ReadSize) {
+  var program = machine.start(Rules { columns: 12, rows: 3 }), pane = tui.Pane.new(12, 3, 0)
+  for chunk in "{filled}{output}end".bytes.chunks(read_size) { program.absorb(chunk) }
+  _ = pane.push("{filled}{plain}end")
+  expect Grid.of(program.pane) == Grid.of(pane)
+}
+
+test "a selective erase does what the plain one does, whatever it follows and however it's split" (
+  before: Pieces,
+  read_size: ReadSize,
+) {
+  start = output_of(before) + each("\u{1b}[", "\u{1b}\u{8}[\u{7f}")
+  rest = each("", "0", "1", "2", "3", "02", ";2", "2;1", "2:1", "1\n", "2 ") + each("J", "K")
+  expect_drawn_as("{start}?{rest}", "{start}{rest}", read_size)
+}
+
+test "a selective erase does so at any length" {
+  rest = "0".repeat(each(0..200)) + each("2J", "0".repeat(5000) + "2J")
+  expect_drawn_as("\u{1b}[?{rest}", "\u{1b}[{rest}", 20)
+}
+
+test "output without a selective erase is drawn as it came" (pieces: Pieces, read_size: ReadSize) {
+  output = output_of(pieces) + each("", "x[?2J", "\u{18}2J", "é2J", "\u{1b}([?2J", "\u{1b}[2?J")
+  expect_drawn_as(output, output, read_size)
+}
