@@ -5,6 +5,7 @@ import system
 import tasks
 import extra/tui
 import ./activity { Activity, Process }
+import ./escapes { Filter }
 import ./grid { Grid, InputMode, Prompt }
 import ./judge { Step }
 import ./keys
@@ -26,6 +27,7 @@ pub type Program {
   inside: Inside?,  // This is none if the program ended as soon as it began.
   pub readonly pacing: Pacing,
   pub readonly pane: tui.Pane,
+  filter: Filter = Filter.new(),
   unsent: List<u8> = [],
   pub readonly last_output: MonotonicTime,
   pub readonly last_step: MonotonicTime,
@@ -101,7 +103,7 @@ fn Program.absorb(edit self, output: [u8]) {
   if output.is_empty() { return }
   @last_output = Clock.monotonic()
   @is_answered = true
-  replies = @pane.push(output)
+  replies = @pane.push(@filter.push(output))
   @write(replies)
 }
 

@@ -1,0 +1,52 @@
+// Reads the program's output on its way to the pane, which ignores the selective erases, ESC[?J and
+// ESC[?K. It has to agree with the pane on where each escape sequence begins and ends.
+
+const escape = 0x1b
+const cancel = 0x18
+const substitute = 0x1a
+const delete = 0x7f
+
+const max_held_bytes = 1024  // The pane ignores any sequence that's nearly this long.
+
+type State =
+  | text
+  | after_escape
+  | after_bracket
+  | private  // This is a sequence that begins with ESC[?.
+
+fn State.after(self, byte: u8) -> State {
+  if byte == escape { return :after_escape }
+  if byte == cancel or byte == substitute { return :text }
+  if byte < ' ' or byte == delete { return self }  // These act in the middle of a sequence.
+  match (self, byte) {
+    (:after_escape, '[') => :after_bracket
+    (:after_bracket, '?') | (:private, ' '..='?') => :private
+    else => :text
+  }
+}
+
+// A private sequence is held from its ? on, since only its last byte says whether it's an erase.
+pub type Filter { state: State = :text, held: List<u8> = [] }
+
+pub fn Filter.new() -> Filter { Filter {} }
+
+// Returns what the pane should get for this output, which may be split anywhere.
+pub fn Filter.push(edit self, output: [u8]) -> List<u8> {
+  var passed = List<u8>()
+  for byte in output {
+    @state = @state.after(byte)
+    if @state is :private and ' ' <= byte <= '?' {
+      if @held.size < max_held_bytes { @held.push(byte) }
+      continue
+    }
+
+    if @state is not :private and not @held.is_empty() {
+      passed.extend(if byte is 'J' | 'K' { @held[1..] } else { @held[..] })
+      @held.clear()
+    }
+
+    passed.push(byte)
+  }
+
+  passed
+}
