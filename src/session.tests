@@ -294,6 +294,67 @@ test "a screen isn't taken to be finished because the session was too busy to re
   expect not Stdout.out.contains("§")
 }
 
+// An alarm overwrites the landmarks, and leaves the rest. `under_alarm` is what's then to be seen.
+table Page | output: Str          | visible: Str       | under_alarm: Str {
+  menu     | "Menu\u{1b}[2;9Hok"  | "Menu\n        ok" | "ALARM\n        ok"
+  oven     | "Oven\u{1b}[2;8H=§"  | "Oven\n       ="   | "ALARM\n       ="
+  service  | "\u{1b}[2HService §" | "Service is"       | "Service is"
+}
+
+const alarm = "\u{1b}[HALARM\u{1b}[2H       "
+
+table Stay | time: Duration {
+  instant  | 10ms
+  short    | 300ms
+  long     | 1300ms
+}
+
+data Visit { page: Page, stay: Stay, alarm_stay: Stay? }
+type Visits = List<Visit> where it.size <= 3
+
+test "an unknown screen hides just what the last recognized one did" (
+  visits: Visits,
+  activity: Activity,
+  has_clock: Bool,
+) {
+  set_time_limit(120s)
+  with_session(hiding_rules() + "hide 2 9 4", () => {
+    set_activity(activity)
+    _ = tasks.race(
+      () => for visit in visits {
+        draw(visit.page.output)
+        pause(visit.stay.time)
+        if visit.stay is :long { expect seen() == visit.page.visible }
+        stay = visit.alarm_stay else continue
+        Pty.put(:output, alarm)
+        pause(stay.time)
+        if stay is :long { expect seen() == visit.page.under_alarm }
+      },
+      () => while tasks.sleep(70ms) is :woke {
+        if has_clock { Pty.put(:output, "\u{1b}[m") }
+      },
+    )
+  })
+
+  expect not Stdout.out.contains("§")
+}
+
+test "a message that overwrites two descriptions in turn shows what neither hid" {
+  rules = hiding_rules(is_covered: false)
+  with_session(rules, () => {
+    set_activity(each(Activity.busy, :listening))
+    draw("Oven\u{1b}[2HService=§")
+    pause(each(10ms, 1s))
+    Pty.put(:output, "\u{1b}[HALARM")
+    pause(each(10ms, 400ms))
+    Pty.put(:output, alarm)
+    pause(2s)
+    expect seen() == Page.oven.under_alarm
+  })
+
+  expect not Stdout.out.contains("§")
+}
+
 test "a finished screen is shown at once, and so is any if the station has nothing hidden" {
   (rules, activity) =
     each((hiding_rules(), Activity.waiting), (copy menu_rules, Activity.listening))
