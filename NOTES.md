@@ -1,9 +1,6 @@
 # Notes
 
 ## Open questions
-- Should an unknown screen be visible? It is, because it may be an alarm. A screen that's described
-  but isn't one of the station's is covered. But a message that overwrites a landmark makes its
-  screen unknown, and so shows what was hidden there. The alternative is to cover unknown screens.
 - Does "pause" keep the keys for later? It doesn't: keys typed at an unknown screen are refused, since
   nobody could say which screen they would reach.
 - How does a station leave an unknown screen that only a key can close? It can't. The supervisor has
@@ -29,11 +26,13 @@
 
 ## What must always hold
 1. Every key is judged against the screen that will receive it, however fast I type.
-2. A value outside my station's range is never submitted, however I edited it.
+2. A value outside my station's range is never submitted, however I edited it, and even as part of
+   my answer to another prompt.
 3. When a screen matches several descriptions, only keys that all of them allow get through.
 4. Nothing that I type reaches a screen that nobody has described.
 5. Once a key is refused, the keys that I typed after it don't land on the wrong screen.
 6. The supervisor can see everything that was refused, and why.
+7. What's hidden from my station doesn't appear just because its screen is no longer recognized.
 
 ## Other rules that a user would notice
 - After a refusal, the terminal beeps, and keys are dropped until typing has stopped for half a
@@ -59,8 +58,12 @@
   unfinished line. A line that's typed unseen isn't logged.
 - A line is refused if the program's terminal would split or change it, as with a comma after
   `stty eol ,`, or with anything but ASCII after `stty istrip`.
-- Hiding goes by landmarks, so a screen that takes over half a second to draw or to erase may be
-  seen while its landmarks aren't there. So may one that's never finished.
+- Hiding goes by landmarks, so a screen that takes over half a second to draw may be seen before its
+  landmarks are there. So may one that's never finished.
+- If a screen's descriptions stop matching within half a second of each other, with no wait for a
+  key in between, what any of them hid stays hidden on the unknown screen.
+- A screen whose landmark is overwritten as soon as it's drawn, or while the session is held up, is
+  hidden too. What the screen before it hid may then stay hidden as well.
 - Unless the kernel shows that the program can only wait for a key, its output is shown half a
   second late. What can't give anything away is shown at once: a cover, a move of the cursor or the
   highlight, the echo of an `edit` key in its field, and all of it at a station with nothing hidden.

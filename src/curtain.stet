@@ -1,9 +1,10 @@
 // Decides when the program's output may be shown. A half-drawn screen may lack the landmarks that
 // would hide it, and a half-erased one may have lost them. So until the program is known to have
 // finished, its output is shown late, and is hidden by every description that matched around then.
+// An unknown screen is hidden as the last recognized one was.
 import extra/tui { Frame }
 import ./display
-import ./grid { Grid }
+import ./grid { Change, Grid }
 import ./keys { Key }
 import ./stations { Region, Screen, Station }
 
@@ -22,6 +23,7 @@ pub type Curtain {
   held: Deque<Sample> = Deque(),
   last_output: MonotonicTime? = none,  // none while `picture` has a finished screen
   matching: List<Text> = [],           // the descriptions that match now
+  last_recognized: List<Text> = [],    // those that count as matching while none does
   last_matched: Map<Text, MonotonicTime> = Map(),
   editing: Editing? = none,
   last_gap: MonotonicTime? = none,  // when output last piled up unread
@@ -31,11 +33,55 @@ pub fn Curtain.new(pane: tui.Pane) -> Curtain {
   Curtain { picture: Frame.new((pane.columns, pane.rows)) }
 }
 
+fn Curtain.in_force(self) -> [Text] {
+  if @matching.is_empty() { @last_recognized } else { @matching }
+}
+
+fn Curtain.matched_around(self, name: Str, at: MonotonicTime) -> Bool {
+  @last_matched.get(name) is some(matched) and at - matched < drawing_time
+}
+
+fn Curtain.note_matching(edit self, names: [Text], now: MonotonicTime) {
+  for name in @in_force() + names { @last_matched[name] = now }
+  if names.any(name => not @matching.has(name)) {
+    @last_recognized = copy names
+  } else if not names.is_empty() {
+    // A message that's still being drawn may overwrite one description's landmark before another's.
+    @last_recognized = @last_recognized.filter(name => @matched_around(name, now))
+  }
+
+  @matching = copy names
+}
+
+// A screen may be drawn and have its landmark overwritten within one read. Such a glimpse only adds
+// to what's hidden, since a half-drawn screen can match by chance.
+fn Curtain.note_glimpses(edit self, station: Station, change: Change) {
+  others = station.screens.filter(screen => {
+    screen.has_secrets()
+      and not @last_recognized.has(screen.name)
+      and change.may_show(screen.landmarks.flat_map(landmark => landmark.text))
+  })
+
+  if others.is_empty() { return }
+  change.each_stage(
+    shown => for screen in others {
+      if screen.matches(shown) { @last_recognized.push_unique(screen.name) }
+    }
+  )
+}
+
 // This has to be called each time that the pane changes.
-pub fn Curtain.note_output(edit self, station: Station, pane: tui.Pane, now: MonotonicTime) {
+pub fn Curtain.note_output(
+  edit self,
+  station: Station,
+  pane: tui.Pane,
+  change: Change,
+  now: MonotonicTime,
+) {
   frame = pane.frame(0)
-  matched_until_now = replace(edit @matching, station.screen_names(Grid.of_frame(frame)))
-  for name in matched_until_now + @matching { @last_matched[name] = now }
+  names = station.screen_names(Grid.of_frame(frame))
+  if names.is_empty() { @note_glimpses(station, change) }
+  @note_matching(names, now)
   @last_output = now
   if @last_gap is some(gap) and now - gap < drawing_time { return }
   if not (@held.last() is some(sample) and now - sample.at < sample_interval) {
@@ -65,15 +111,19 @@ pub fn Curtain.note_key(edit self, station: Station, shown: Grid, key: Key, now:
 
 // Returns the descriptions that may belong to what the program had drawn at that time.
 fn Curtain.screens_around(self, station: Station, at: MonotonicTime) -> List<Screen> {
-  station.screens.filter(screen => {
-    @last_matched.get(screen.name) is some(matched) and at - matched < drawing_time
-  })
+  station.screens.filter(screen => @matched_around(screen.name, at))
+}
+
+pub fn Curtain.covers_unknown_screen(self, station: Station) -> Bool {
+  @matching.is_empty()
+    and station.screens.any(screen => screen.is_covered and @last_recognized.has(screen.name))
 }
 
 // Shows a screen that the program has finished drawing.
 pub fn Curtain.show_finished(edit self, station: Station, pane: tui.Pane, echo: Str) {
-  frame = pane.frame(0)
-  @picture = display.picture(frame, station.matching(Grid.of_frame(frame)), echo)
+  @last_recognized = copy @in_force()
+  screens = station.screens.filter(screen => @last_recognized.has(screen.name))
+  @picture = display.picture(pane.frame(0), screens, echo)
   @held.clear()
   @last_matched.clear()
   @last_output = none
@@ -104,7 +154,7 @@ pub fn Curtain.show_if_harmless(
   drawn_at = @last_output else return @show_finished(station, pane, echo)
   screens = @screens_around(station, drawn_at)
   picture = display.picture(pane.frame(0), screens, echo)
-  has_secrets = station.screens.any(screen => screen.is_covered or not screen.hidden.is_empty())
+  has_secrets = station.screens.any(screen => screen.has_secrets())
   if not has_secrets or screens.any(screen => screen.is_covered) or @adds_nothing(picture, now) {
     @picture = picture
     @held.clear()

@@ -21,7 +21,7 @@ fn seen(output: Str, echo: Str = "") -> Frame {
   picture(pane.frame(0), station_in(rules).matching(Grid.of(pane)), echo)
 }
 
-test "hidden parts are blank, and an unknown screen is shown whole" {
+test "hidden parts are blank, and nothing is hidden without a description" {
   expect seen("Oven\r\nLimit 310 C").text().trim() == "Oven\nLimit     C"
   expect seen("Alarm\r\nLimit 310 C").text().trim() == "Alarm\nLimit 310 C"
 }

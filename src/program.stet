@@ -6,7 +6,7 @@ import tasks
 import extra/tui
 import ./activity { Activity, Process }
 import ./escapes { Filter }
-import ./grid { Grid, InputMode, Prompt }
+import ./grid { Change, Grid, InputMode, Prompt }
 import ./judge { Step }
 import ./keys
 import ./pacing { Elapsed, Pacing }
@@ -27,6 +27,7 @@ pub type Program {
   inside: Inside?,  // This is none if the program ended as soon as it began.
   pub readonly pacing: Pacing,
   pub readonly pane: tui.Pane,
+  pub readonly last_change: Change,
   filter: Filter = Filter.new(),
   unsent: List<u8> = [],
   pub readonly last_output: MonotonicTime,
@@ -71,7 +72,16 @@ pub fn Program.start(command: Command, rules: Rules) -> Program {
   inside = open_inside(child)
   pane = tui.Pane.new(rules.columns, rules.rows, 0)
   now = Clock.monotonic()
-  Program { child, master, inside, pacing: rules.pacing, pane, last_output: now, last_step: now }
+  Program {
+    child,
+    master,
+    inside,
+    pacing: rules.pacing,
+    pane,
+    last_change: Change { before: pane },
+    last_output: now,
+    last_step: now,
+  }
 }
 
 // This never waits, or a program that asks questions and reads no replies could stall both sides.
@@ -103,7 +113,8 @@ fn Program.absorb(edit self, output: [u8]) {
   if output.is_empty() { return }
   @last_output = Clock.monotonic()
   @is_answered = true
-  replies = @pane.push(@filter.push(output))
+  @last_change = Change { before: @pane, output: @filter.push(output) }
+  replies = @pane.push(@last_change.output)
   @write(replies)
 }
 

@@ -20,6 +20,7 @@ const max_lateness = 50ms  // A round that overruns by more than this was held u
 const alert_time = 4s
 const save_retry_time = 5s
 const status_delay = 500ms
+const unknown_status = "input is paused, as this screen isn't recognized"
 
 type Alert { text: Text, until: MonotonicTime }
 
@@ -141,7 +142,12 @@ fn Session.step(edit self) {
   now = Clock.monotonic()
   @look_again_later(now)
   (look, outcome) = found else {
-    if now - @program.last_step > status_delay { @status = "waiting for the program" }
+    // Under a cover, only the bar can tell the operator that there may be an alarm.
+    if now - @program.last_step > status_delay {
+      is_covered = @curtain.covers_unknown_screen(@station)
+      @status = if is_covered { unknown_status } else { "waiting for the program" }
+    }
+
     return
   }
 
@@ -157,11 +163,7 @@ fn Session.step(edit self) {
   }
 
   screens = @station.screen_names(look.prompt.shown)
-  @status = if screens.is_empty() {
-    "input is paused, as this screen isn't recognized"
-  } else {
-    screens.join(" + ")
-  }
+  @status = if screens.is_empty() { unknown_status } else { screens.join(" + ") }
 }
 
 fn Session.handle(edit self, typed: [u8], has_output: Bool) {
@@ -182,7 +184,7 @@ fn Session.handle(edit self, typed: [u8], has_output: Bool) {
 
   now = Clock.monotonic()
   if has_output {
-    @curtain.note_output(@station, @program.pane, now)
+    @curtain.note_output(@station, @program.pane, @program.last_change, now)
     @next_look = now + if @gate.has_keys() { shortest_tick } else { @program.pacing.quiet }
   }
 
@@ -273,6 +275,7 @@ pub fn Session.finish(edit self) -> u8 {
 
   @flush_log()
   exit_code = @program.finish()
+  @curtain.note_output(@station, @program.pane, @program.last_change, Clock.monotonic())
   @curtain.show_finished(@station, @program.pane, @gate.echo())
   exit_code
 }

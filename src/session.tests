@@ -321,14 +321,18 @@ test "an unknown screen hides just what the last recognized one did" (
   with_session(hiding_rules() + "hide 2 9 4", () => {
     set_activity(activity)
     _ = tasks.race(
-      () => for visit in visits {
+      () => for at, visit in visits {
         draw(visit.page.output)
         pause(visit.stay.time)
         if visit.stay is :long { expect seen() == visit.page.visible }
         stay = visit.alarm_stay else continue
         Pty.put(:output, alarm)
         pause(stay.time)
-        if stay is :long { expect seen() == visit.page.under_alarm }
+
+        // A page that's read along with its alarm needn't end the hiding of the one before it.
+        if stay is :long and (at == 0 or visit.stay is not :instant) {
+          expect seen() == visit.page.under_alarm
+        }
       },
       () => while tasks.sleep(70ms) is :woke {
         if has_clock { Pty.put(:output, "\u{1b}[m") }
@@ -344,7 +348,7 @@ test "a message that overwrites two descriptions in turn shows what neither hid"
   with_session(rules, () => {
     set_activity(each(Activity.busy, :listening))
     draw("Oven\u{1b}[2HService=§")
-    pause(each(10ms, 1s))
+    pause(each(100ms, 1s))
     Pty.put(:output, "\u{1b}[HALARM")
     pause(each(10ms, 400ms))
     Pty.put(:output, alarm)

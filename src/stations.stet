@@ -45,6 +45,8 @@ pub fn Screen.matches(self, shown: Grid) -> Bool {
   @landmarks.all(landmark => landmark.is_on(shown))
 }
 
+pub fn Screen.has_secrets(self) -> Bool { @is_covered or not @hidden.is_empty() }
+
 pub fn Station.matching(self, shown: Grid) -> List<Screen> {
   @screens.filter(screen => screen.matches(shown))
 }

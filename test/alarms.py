@@ -43,3 +43,8 @@ for waiting in [READ, "sleep 60"]:
         station.pause(1)
         assert b"available" in station.output, station.output
         assert b"4471" not in station.output and b"ALARM" not in station.output, station.output
+
+# The screen and its alarm are read together, and stay as the program's last screen.
+with start(r"printf 'Menu\033[3H7731\033[HALARM'") as station:
+    same(station.exit_code(), 0)
+    assert b"ALARM" in station.output and b"7731" not in station.output, station.output
