@@ -60,3 +60,11 @@ with start(WHOLE, "lines") as station:
 with start(WHOLE.replace(" space", ""), "lines") as station:
     same(station.type_and_be_refused("ann lee\rx"), ('the line "ann lee"', "not allowed on Name"))
     same(station.received(), [])
+
+# A program that reads octal would take 0200 for 128.
+with start(RULES, "words") as station:
+    station.type("ann\r0200\r")
+    station.wait_until(lambda: station.refusals() or len(station.received()) > 1)
+    station.pause(2)
+    same(station.refusals(), [('the line "0200"', "heat 0200 has a leading zero")])
+    expect_read(station, "200\r", ["ann", "200"])
