@@ -64,3 +64,22 @@ test "a locked field can't be edited, and a free one takes anything" {
   expect Field { ..heat, limit: :locked }.edit_refusal(form("T[1|"), key("1")) == :locked("heat")
   expect Field { ..heat, limit: :free }.edit_refusal(form("T[1|"), key("x")) is none
 }
+
+// Reads the whole part as C's strtol does when it's left to choose the base.
+fn read_by_prefix(value: Str) -> u64? {
+  (whole, _) = value.trim_prefix("-").cut('.')
+  u64(try whole.parse_digits(if whole.starts_with("0") { 8 } else { 10 }))
+}
+
+test "whatever passes means the same to a program that reads octal" {
+  wide = Field { ..heat, limit: :within(Range { low: -999, high: 9999 }) }
+  start = List.filled_by(3, _ => each("0", "1", "9", "-", ".")).join("")
+  last = each("0", "9")
+  value = start + last
+  passes = wide.line_refusal(value) is none
+    or wide.submit_refusal(form("T[{value}]")) is none
+    or wide.edit_refusal(form("T[{start}|"), key(last)) is none
+  if passes {
+    expect read_by_prefix(value) == value.trim_prefix("-").cut('.').0.to_u64()
+  }
+}

@@ -197,6 +197,8 @@ table Press | label: Str {
   tab       | "tab"
 }
 
+fn looks_octal(value: Str) -> Bool { value.trim_prefix("-").bytes is ['0', '0'..='9', ..] }
+
 fn submitted_by(take editor: Editor, presses: [Key]) -> List<Text> {
   station = editor.station() else return []
   var gate = Gate.new()
@@ -231,6 +233,7 @@ test "however a field is edited, and wherever it is, the program only gets value
   typed = presses.flat_map(press => keys_named("{press.label} enter"))
   for value in submitted_by(editor, typed) {
     expect value.to_float() is some(n) and 150 <= n <= 220
+    expect not looks_octal(value)
   }
 }
 
