@@ -19,8 +19,6 @@
   key while it works, can be typed ahead of. A longer one slows every key to such a program.
 - Should `timing-only` feed a terminal that holds keys back (`stty min 2 time 0`)? It does, so two
   keys are judged at one screen. Otherwise such a program couldn't be used at all.
-- Should 0200 count as 200? It does, since some fields are padded with zeros. But a program that
-  reads it as octal gets 128. The alternative is to refuse leading zeros unless the field overtypes.
 - Should the program's bell be passed on? It isn't, so a beep always means a refusal, but an alarm
   that rings it isn't heard.
 
@@ -39,7 +37,7 @@
   second. Time spent waiting for the log doesn't count. The log gets their number, and not the keys.
 - Keys that are typed while the program is busy wait for it, however long, and are judged at the
   screen where it next asks for input. Those still waiting when the session ends aren't logged.
-- A number is digits, with an optional minus and up to six places. Zeros at either end count for
+- A number is digits, with an optional minus and up to six places. Zeros after those count for
   nothing. A blank field is out of range, and spaces and `_` around a number are padding.
 - A field that touches a digit outside its box, or has `-` before it or `.` after it, can't be read,
   so it can't be submitted or filled.

@@ -28,7 +28,8 @@ pub fn picture(drawn: Frame, screens: [Screen], echo: Str) -> Frame {
 
 // Whether the refusal quotes a field that these descriptions keep from the operator's sight.
 pub fn quotes_hidden_field(refusal: Refusal, screens: [Screen], shown: Grid) -> Bool {
-  :not_a_number(name, _) | :out_of_range(name, _, _) = refusal else return false
+  :not_a_number(name, _) | :out_of_range(name, _, _) | :leading_zero(name, _) =
+    refusal else return false
   regions = screens.flat_map(screen => screen.hidden)
   screens.any(screen => screen.is_covered)
     or screens.flat_map(screen => screen.fields).any(field => {

@@ -16,8 +16,9 @@ pub data Field {
   row: Row,
   column: u16,
   width: Width,
-  overtypes: Bool = false,  // A character replaces the one under the cursor, and pushes none along.
-  is_whole_line: Bool = false,  // The program reads all of a line, and doesn't stop at a space.
+  overtypes: Bool = false,       // Typing replaces a character, and pushes none along.
+  is_whole_line: Bool = false,   // The program doesn't stop reading a line at a space.
+  is_zero_padded: Bool = false,  // The program reads 0200 as 200, and not as octal.
   limit: Limit = :locked,
 }
 
@@ -45,8 +46,12 @@ spec fn spaced(cells: [Char]) -> [u8] {
   cells.flat_map(char => if char == '_' { " ".bytes } else { "{char}".bytes })
 }
 
+spec fn Field.takes_value(self, range: Range, value: [u8]) -> Bool {
+  range.holds(value) and (@is_zero_padded or not numbers.is_zero_led(value))
+}
+
 spec fn Field.shows_within(self, shown: Grid, row: Int, range: Range) -> Bool {
-  not @spills(shown, row) and range.holds(spaced(@box(shown, row)).trim())
+  not @spills(shown, row) and @takes_value(range, spaced(@box(shown, row)).trim())
 }
 
 // Whether the field has no range, or shows a number that's in it.
@@ -64,7 +69,7 @@ pub spec fn Field.takes_line(self, line: Str) -> Bool {
   match @limit {
     :locked => false
     :free => line.char_count() <= @width
-    :within(range) => line.char_count() <= @width and range.holds(line)
+    :within(range) => line.char_count() <= @width and @takes_value(range, line)
   }
 }
 
@@ -88,7 +93,7 @@ spec fn Field.takes_char(
 
   is_filled =
     offset == cells.size - 1 or (not @overtypes and typed[cells.size - 1] is not ' ' | '_')
-  not is_filled or (not @spills(shown, row) and range.holds(spaced(typed).trim()))
+  not is_filled or (not @spills(shown, row) and @takes_value(range, spaced(typed).trim()))
 }
 
 // Whether an editing key may go to this field, which has the cursor.
@@ -139,9 +144,10 @@ pub fn Field.value(self, shown: Grid) -> Text? {
 }
 
 pub fn Field.value_refusal(self, range: Range, value: Str) -> Refusal? {
-  claim (result is none) == range.holds(value)
+  claim (result is none) == @takes_value(range, value)
 
   number = numbers.parse(value) else return :not_a_number(@name, value)
+  if numbers.has_leading_zero(value) and not @is_zero_padded { return :leading_zero(@name, value) }
   if range.low <= number <= range.high { none } else { :out_of_range(@name, value, range) }
 }
 

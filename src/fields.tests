@@ -1,7 +1,15 @@
 import ./helpers { drawn, key }
 
 const range = Range { low: 150, high: 220 }
-const heat = Field { name: "heat", row: :fixed(0), column: 2, width: 4, limit: :within(range) }
+
+const heat = Field {
+  name: "heat",
+  row: :fixed(0),
+  column: 2,
+  width: 4,
+  is_zero_padded: true,
+  limit: :within(range),
+}
 
 // Draws the field's line, with the cursor where the | is.
 fn form(line: Str) -> Grid {
@@ -65,6 +73,20 @@ test "a locked field can't be edited, and a free one takes anything" {
   expect Field { ..heat, limit: :free }.edit_refusal(form("T[1|"), key("x")) is none
 }
 
+test "a leading zero is out of range, unless the field is padded with zeros" {
+  plain = Field { ..heat, is_zero_padded: false }
+  expect plain.submit_refusal(form("T[0200]")) == :leading_zero("heat", "0200")
+  expect plain.edit_refusal(form("T[020|"), key("0")) == :leading_zero("heat", "0200")
+  expect plain.edit_refusal(form("T[|0200"), key("left")) == :at_edge("heat")
+  expect Field { ..heat, overtypes: true }.submit_refusal(form("T[0200]")) is none
+  expect Field { ..plain, limit: :free }.line_refusal("007") is none
+
+  small = Field { ..plain, limit: :within(Range { low: -1, high: 1 }) }
+  expect small.line_refusal(each("0", "0.5", "-0.5", "0.05")) is none
+  value = each("00", "-01", "00.5")
+  expect small.line_refusal(value) == :leading_zero("heat", value)
+}
+
 // Reads the whole part as C's strtol does when it's left to choose the base.
 fn read_by_prefix(value: Str) -> u64? {
   (whole, _) = value.trim_prefix("-").cut('.')
@@ -72,7 +94,7 @@ fn read_by_prefix(value: Str) -> u64? {
 }
 
 test "whatever passes means the same to a program that reads octal" {
-  wide = Field { ..heat, limit: :within(Range { low: -999, high: 9999 }) }
+  wide = Field { ..heat, is_zero_padded: false, limit: :within(Range { low: -999, high: 9999 }) }
   start = List.filled_by(3, _ => each("0", "1", "9", "-", ".")).join("")
   last = each("0", "9")
   value = start + last

@@ -215,9 +215,11 @@ pub fn Gate.advance(edit self, station: Station, prompt: Prompt, now: MonotonicT
   claim if @line is some(line) { line.mode == prompt.mode }
   claim if result is :refuse(refused) and (old @line?.mode else prompt.mode) is :hidden_lines {
     (refused.typed == "a hidden line" or refused.typed == "unknown input")
-      and if refused.refusal is :not_a_number(_, value) | :out_of_range(_, value, _) {
-        value == "***"
-      }
+      and if refused.refusal is :not_a_number(_, value)
+          | :out_of_range(_, value, _)
+          | :leading_zero(_, value) {
+            value == "***"
+          }
   }
 
   if @line is some(line)

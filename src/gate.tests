@@ -126,6 +126,12 @@ test "a hidden line is neither shown nor recorded" {
   expect gate.at("Heat: ", :hidden_lines) == refused("a hidden line", :not_a_number("heat", "***"))
 }
 
+test "nor is one with a leading zero" {
+  var gate = gate_with("0 2 0 0 enter")
+  for _ in 0..4 { expect gate.at("Heat: ", :hidden_lines) == :nothing }
+  expect gate.at("Heat: ", :hidden_lines) == refused("a hidden line", :leading_zero("heat", "***"))
+}
+
 // The ways in which a careless program's field may behave.
 data Habits {
   hides_overflow: Bool,
@@ -137,6 +143,7 @@ data Habits {
 type Editor {
   habits: Habits,
   is_declared: Bool = true,  // If it overtypes, the rules say so.
+  is_zero_padded: Bool = false,
   column: Int = 7,
   text: Text = "180",
   at: Int = 3,
@@ -152,7 +159,9 @@ fn Editor.output(self) -> Text {
 // Returns none if the rules can't have the field where this program has it.
 fn Editor.station(self) -> Station? {
   flag = if @habits.overtypes and @is_declared { "overtype" } else { "" }
-  text = "size 40 8\n" + rules.replace("field heat 1 7 4", "field heat 1 {@column} 4 {flag}")
+  padding = if @is_zero_padded { "zero-padded" } else { "" }
+  text =
+    "size 40 8\n" + rules.replace("field heat 1 7 4", "field heat 1 {@column} 4 {padding} {flag}")
   station_in(text) catch _ { return none }
 }
 
@@ -224,6 +233,7 @@ test "however a field is edited, and wherever it is, the program only gets value
   editor = Editor {
     habits,
     is_declared: each(false, true),
+    is_zero_padded: each(false, true),
     column: each(7, 36, 37),
     text,
     at: text.size,
@@ -233,7 +243,7 @@ test "however a field is edited, and wherever it is, the program only gets value
   typed = presses.flat_map(press => keys_named("{press.label} enter"))
   for value in submitted_by(editor, typed) {
     expect value.to_float() is some(n) and 150 <= n <= 220
-    expect not looks_octal(value)
+    expect editor.is_zero_padded or not looks_octal(value)
   }
 }
 

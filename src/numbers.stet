@@ -33,6 +33,18 @@ pub spec fn Range.holds(self, text: [u8]) -> Bool {
   millionths(text) is some(exact) and @low.units <= exact <= @high.units
 }
 
+// Whether a number's whole part has two or more digits, and begins with 0.
+pub spec fn is_zero_led(text: [u8]) -> Bool {
+  start = if text.size > 0 and text[0] == '-' { 1 } else { 0 }
+  text.size >= start + 2 and text[start] == '0' and '0' <= text[start + 1] <= '9'
+}
+
+pub fn has_leading_zero(text: Str) -> Bool {
+  claim result == is_zero_led(text)
+
+  text.trim_prefix("-").bytes is ['0', '0'..='9', ..]
+}
+
 // Reads only plain spellings such as 12 and -0.5, since programs disagree about 1e2, 1,5 and .5.
 pub fn parse(text: Str) -> Number? {
   claim if result is some(number) { millionths(text) == number.units }

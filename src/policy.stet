@@ -5,6 +5,7 @@ import ./fields { Field }
 import ./grid { Grid }
 import ./judge { Step }
 import ./keys { Key }
+import ./numbers
 import ./stations { Screen, Station }
 
 spec fn plain(char: Char) -> Key { Key { key: :char(char), mods: :plain } }
@@ -144,7 +145,10 @@ pub proof fn no_bad_value_is_submitted(
   claim if step is :line(line)
       and not (key_of_line(line) is some(key) and screen.cancel_keys.has(key)) {
     if field.is_entered(shown) {
-      field.limit is :free or (field.limit is :within(range) and range.holds(line))
+      field.limit is :free
+        or (field.limit is :within(range)
+          and range.holds(line)
+          and (field.is_zero_padded or not numbers.is_zero_led(line)))
     } else {
       field.is_in_range(shown) or (is_in_field(screen, shown) and screen.move_keys.has(enter()))
     }

@@ -7,6 +7,7 @@ pub type Refusal =
   | locked(field: Text)
   | not_a_number(field: Text, value: Text)
   | out_of_range(field: Text, value: Text, range: Range)
+  | leading_zero(field: Text, value: Text)
   | has_space(field: Text)
   | unreadable(field: Text)
   | full(field: Text)
@@ -28,6 +29,7 @@ pub fn Refusal.explanation(self) -> Text {
     :out_of_range(field, value, range) => {
       "{field} {value} is outside {numbers.format(range.low)} to {numbers.format(range.high)}"
     }
+    :leading_zero(field, value) => "{field} {value} has a leading zero"
     :has_space(field) => "{field} can't hold a space"
     :unreadable(field) => "{field} can't be read whole"
     :full(field) => "{field} is full"
@@ -47,6 +49,7 @@ pub fn Refusal.without_value(self) -> Refusal {
   match self {
     :not_a_number(field, _) => :not_a_number(field, "***")
     :out_of_range(field, _, range) => :out_of_range(field, "***", range)
+    :leading_zero(field, _) => :leading_zero(field, "***")
     else => self
   }
 }

@@ -76,7 +76,7 @@ fn add_description(edit screen: Screen, rules: Rules, words: [Text]) {
       }
 
       width = count(size, "width", rules.columns)
-      flags = flags_in(words[5..], ["overtype", "whole-line"])
+      flags = flags_in(words[5..], ["overtype", "whole-line", "zero-padded"])
       screen.fields.push(Field {
         name,
         row: row_in(rules, row),
@@ -84,6 +84,7 @@ fn add_description(edit screen: Screen, rules: Rules, words: [Text]) {
         width,
         overtypes: flags.has("overtype"),
         is_whole_line: flags.has("whole-line"),
+        is_zero_padded: flags.has("zero-padded"),
       })
     }
     else => fail problem("expected `landmark ROW COLUMN TEXT` or `field NAME ROW COLUMN WIDTH`")

@@ -66,6 +66,25 @@ test "each station gets every description, and only its own permissions" {
   expect visitor.screens[0].fields.all(field => field.limit is :locked)
 }
 
+test "a field's words may come in any order, but only once" {
+  words = List.filled_by(each(0..4), _ => each("overtype", "whole-line", "zero-padded"))
+  text = "screen A\nlandmark 1 1 A\nfield f 2 1 4 {words.join(" ")}\nstation s"
+  if words.any(word => words.count(other => other == word) > 1) {
+    expect mistake_in(text).ends_with("is already on this line")
+    return
+  }
+
+  field = parse(text).stations[0].screens[0].fields[0]
+  expect field.overtypes == words.has("overtype")
+  expect field.is_whole_line == words.has("whole-line")
+  expect field.is_zero_padded == words.has("zero-padded")
+}
+
+test "the ends of a range may have leading zeros" {
+  rules = parse("{screens}\nstation s\non 'Oven form'\nrange heat -01 0220")
+  expect rules.stations[0].screens[0].fields[0].limit == :within(Range { low: -1, high: 220 })
+}
+
 test "the pacing can be set" {
   expect parse("quiet 5ms\npace 250ms\npatience 3000ms\ntiming-only\nstation s").pacing
     == Pacing { quiet: 5ms, pace: 250ms, patience: 3s, is_by_timing: true }
@@ -83,6 +102,8 @@ test "mistakes in a description" {
   expect mistake_in("screen A\nlandmark 1 1 \u{301}") == "2: a landmark can't be blank"
   expect mistake_in("screen A\nlandmark 1 1 MAIN MENU")
     == "2: only `highlighted` can come at the end of this line"
+  expect mistake_in("screen A\nfield f 1 1 4 padded")
+    == "2: only `overtype`, `whole-line`, `zero-padded` can come at the end of this line"
   expect mistake_in("{screens}\nscreen Service") == "9: Service is already a screen"
   expect mistake_in("{screens}\nstation s\nscreen B") == "10: screens have to come before stations"
 }

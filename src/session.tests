@@ -393,13 +393,14 @@ test "only the echo of an editing key is shown at once while the program may sti
 }
 
 test "a refusal doesn't tell the operator the value of a hidden field, but the log has it" {
+  (held, fault) = each(("999", "is outside 150 to 220"), ("0200", "has a leading zero"))
   (hiding, value) = each(
     ("all", "***"),
     ("1 6 1", "***"),
     ("1 9 3", "***"),
-    ("1 1 5", "999"),
-    ("1 10 3", "999"),
-    ("2 6 4", "999"),
+    ("1 1 5", held),
+    ("1 10 3", held),
+    ("2 6 4", held),
   )
 
   rules = """
@@ -415,10 +416,10 @@ test "a refusal doesn't tell the operator the value of a hidden field, but the l
     """
   Stdin.after(200ms, "\r")
   with_session(rules, () => {
-    draw("Oven 999")
+    draw("Oven {held}")
     pause(1s)
-    expect operators_terminal()[2].trim() == "Refused enter: heat {value} is outside 150 to 220"
+    expect operators_terminal()[2].trim() == "Refused enter: heat {value} {fault}"
   })
 
-  expect log_entries().map(entry => entry.reason) == ["heat 999 is outside 150 to 220"]
+  expect log_entries().map(entry => entry.reason) == ["heat {held} {fault}"]
 }

@@ -68,3 +68,7 @@ with start(RULES, "words") as station:
     station.pause(2)
     same(station.refusals(), [('the line "0200"', "heat 0200 has a leading zero")])
     expect_read(station, "200\r", ["ann", "200"])
+with start(RULES.replace("7 6", "7 6 zero-padded"), "words") as station:
+    refused = station.type_and_be_refused("ann\r0221\rx")
+    same(refused, ('the line "0221"', "heat 0221 is outside 150 to 220"))
+    expect_read(station, "0200\r", ["ann", "0200"])
