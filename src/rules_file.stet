@@ -87,7 +87,10 @@ fn add_description(edit screen: Screen, rules: Rules, words: [Text]) {
         is_zero_padded: flags.has("zero-padded"),
       })
     }
-    else => fail problem("expected `landmark ROW COLUMN TEXT` or `field NAME ROW COLUMN WIDTH`")
+    ["one-key"] => screen.is_one_key = true
+    else => fail problem(
+      "expected `landmark ROW COLUMN TEXT`, `field NAME ROW COLUMN WIDTH` or `one-key`"
+    )
   }
 }
 

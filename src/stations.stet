@@ -17,6 +17,7 @@ pub data Screen {
   name: Text,
   landmarks: List<Landmark>,
   fields: List<Field> = [],
+  is_one_key: Bool = false,     // In line mode, the program still reads just one character here.
   edit_keys: List<Key> = [],    // These change the field under the cursor, and submit nothing.
   move_keys: List<Key> = [],    // These leave that field, which may submit it.
   submit_keys: List<Key> = [],  // These may do anything, such as submit every field.

@@ -1,0 +1,39 @@
+#!/usr/bin/env python3
+"""A program in line mode that reads one character for each screen gets nothing after it."""
+import sys
+
+sys.dont_write_bytecode = True
+from station import Station, same
+
+RULES = """
+screen Menu
+  landmark 1 1 Menu
+  one-key
+screen Confirm
+  landmark 1 1 Confirm
+  one-key
+station s
+  on Menu
+    allow 1 enter
+  on Confirm
+    allow n enter
+"""
+
+PROGRAM = r"""
+import os
+with open("received", "w", buffering=1) as received:
+    for screen in ["Menu", "Confirm"] * 9:
+        os.write(1, f"\x1b[2J\x1b[H{screen} ".encode())
+        print(screen, os.read(0, 1), file=received)
+"""
+
+with Station(RULES, [sys.executable, "-c", PROGRAM], "s") as station:
+    station.type("1\r")
+    station.wait_until(station.received)
+    station.pause(0.3)
+    same(station.received(), ["Menu b'1'"])
+    same(station.type_and_be_refused("y\rx"), ('the line "y"', "not allowed on Confirm"))
+    station.type("n\r\r")
+    station.wait_until(lambda: len(station.received()) >= 3)
+    station.pause(0.3)
+    same(station.received(), ["Menu b'1'", "Confirm b'n'", r"Menu b'\n'"])
