@@ -170,6 +170,11 @@ pub fn Gate.advance(edit self, station: Station, prompt: Prompt, now: MonotonicT
   claim if result is :release(step) { (step is :key(_)) == (prompt.mode is :keys) }
   claim if result is :release(:line(line)) { arrives_whole(line, prompt) }
 
+  // No Enter is left over for a screen that hasn't judged it.
+  claim if result is :release(:line(line)) and policy.reads_one_character(station, prompt.shown) {
+    line.size == 0
+  }
+
   // What's released is what was typed, in order.
   claim if result is :release(step) {
     old @waiting.size > 0 and match step {

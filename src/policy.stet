@@ -98,6 +98,14 @@ pub spec fn may_skip(station: Station, shown: Grid, key: Key) -> Bool {
     }
 }
 
+// Whether the program will read one character here, and leave any more for its next screen.
+pub spec fn reads_one_character(station: Station, shown: Grid) -> Bool {
+  (any screen in station.screens { screen.describes(shown) and screen.is_one_key })
+    and every screen in station.screens {
+      not screen.describes(shown) or not is_in_field(screen, shown)
+    }
+}
+
 // The rest says what must never happen, whatever the rules above come to say.
 
 spec fn lists(screen: Screen, key: Key) -> Bool {
