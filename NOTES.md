@@ -8,10 +8,6 @@
 - Is it acceptable that a program such as telnet has its new screens shown half a second late? I
   took hiding to matter more, since nothing else tells its half-drawn screens from finished ones.
   Its keys aren't held up.
-- Should a one-key line be sent to a program that has its terminal in line mode but reads one
-  character for each screen? It is, since that looks just like a program that reads the whole line.
-  Such a program gives the line's Enter to its next screen, where it isn't judged. The alternative
-  is a setting that sends the key without its Enter.
 - What if a program only acts on Esc when the next key comes? That key is judged at the old screen,
   and reaches the new one. It looks just like a program that ignores Esc. The alternative is to
   refuse keys until the program draws, which would lock a station wherever Esc is ignored.
@@ -56,6 +52,9 @@
   unfinished line. A line that's typed unseen isn't logged.
 - A line is refused if the program's terminal would split or change it, as with a comma after
   `stty eol ,`, or with anything but ASCII after `stty istrip`.
+- `one-key` doesn't apply while the cursor is in a field of any matching description.
+- A `one-key` character is handed over by the terminal's end-of-file character. If the program has
+  turned that off, as by `stty eof undef`, its terminal is given one, which the operator can't send.
 - Hiding goes by landmarks, so a screen that takes over half a second to draw may be seen before its
   landmarks are there. So may one that's never finished.
 - If a screen's descriptions stop matching within half a second of each other, with no wait for a

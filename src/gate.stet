@@ -144,7 +144,8 @@ fn Gate.add_to_line(
   screens = station.screen_names(prompt.shown)
   var line = @line.take() else Line { text: "", screens, mode: prompt.mode }
   if key == keys.enter {
-    refusal = line.refusal(station, prompt) else return :release(:line(line.text))
+    refusal = line.refusal(station, prompt)
+      else return :release(judge.step_of_line(station, prompt.shown, line.text))
     return @refuse(
       line.description(),
       if line.mode is :hidden_lines { refusal.without_value() } else { refusal },
@@ -168,18 +169,24 @@ fn Gate.add_to_line(
 pub fn Gate.advance(edit self, station: Station, prompt: Prompt, now: MonotonicTime) -> Outcome {
   claim if result is :release(step) { policy.permits(station, prompt.shown, step) }
   claim if result is :release(step) { (step is :key(_)) == (prompt.mode is :keys) }
-  claim if result is :release(:line(line)) { arrives_whole(line, prompt) }
+  claim if result is :release(:line(line) | :bare_line(line)) { arrives_whole(line, prompt) }
 
   // No Enter is left over for a screen that hasn't judged it.
   claim if result is :release(:line(line)) and policy.reads_one_character(station, prompt.shown) {
     line.size == 0
   }
 
+  // Any other line keeps its Enter.
+  claim if result is :release(:bare_line(line)) {
+    policy.reads_one_character(station, prompt.shown) and line.chars.remaining().size == 1
+  }
+
   // What's released is what was typed, in order.
   claim if result is :release(step) {
     old @waiting.size > 0 and match step {
       :key(key) => old @waiting[0] == key
-      :line(line) => old @waiting[0] == keys.enter and line.bytes == (old self).line_so_far()
+      :line(line) | :bare_line(line) =>
+        old @waiting[0] == keys.enter and line.bytes == (old self).line_so_far()
     }
   }
 

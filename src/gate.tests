@@ -119,6 +119,42 @@ test "a line is refused if the terminal would act on one of its characters" {
     == [:release(:line("180")), refused("the line \"180.5\"", :reserved_character)]
 }
 
+test "a character goes without its Enter if any description is one-key, and none has a field there" {
+  station = station_in("""
+    screen Menu
+      landmark 1 1 Menu
+    screen Short
+      landmark any 1 Short
+      one-key
+    screen Count
+      landmark cursor 1 Count:
+      field count cursor 8 2
+    station oven
+      on Menu
+        allow 1 enter
+      on Short
+        allow 1 enter
+      on Count
+        edit 0-9
+        allow enter
+        free count
+    """)
+  (output, names, expected) = each<(Str, Str, Outcome)>(
+    ("Short", "1 enter", :release(:bare_line("1"))),
+    ("Menu\nShort", "1 enter", :release(:bare_line("1"))),
+    ("Short", "enter", :release(:line(""))),
+    ("Menu", "1 enter", :release(:line("1"))),
+    ("Short\nCount: ", "1 enter", :release(:line("1"))),
+    ("Short", "2 enter", refused("the line \"2\"", :not_allowed("Short"))),
+    ("Short", "1 1 enter", refused("the line \"11\"", :several_keys("Short"))),
+  )
+
+  var gate = gate_with(names), outcome = Outcome.nothing
+  prompt = Prompt { shown: drawn(output), mode: :lines }
+  while gate.has_keys() { outcome = gate.advance(station, prompt, Clock.monotonic()) }
+  expect outcome == expected
+}
+
 test "a hidden line is neither shown nor recorded" {
   var gate = gate_with("x enter")
   expect gate.at("Heat: ", :hidden_lines) == :nothing

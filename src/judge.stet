@@ -7,8 +7,9 @@ import ./policy
 import ./refusals { Refusal }
 import ./stations { Screen, Station }
 
-// What's sent to the program in one go. A line is sent with an Enter after it.
-pub type Step = key(Key) | line(Text)
+// What's sent to the program in one go. A line is sent with an Enter after it, and a bare one
+// without.
+pub type Step = key(Key) | line(Text) | bare_line(Text)
 
 type Role = edits | moves | submits | cancels
 
@@ -110,7 +111,7 @@ fn line_refusal(screen: Screen, shown: Grid, line: Str) -> Refusal? {
 fn screen_refusal(screen: Screen, shown: Grid, step: Step) -> Refusal? {
   match step {
     :key(key) => key_refusal(screen, shown, key)
-    :line(line) => line_refusal(screen, shown, line)
+    :line(line) | :bare_line(line) => line_refusal(screen, shown, line)
   }
 }
 
@@ -146,4 +147,21 @@ pub fn refusal(station: Station, shown: Grid, step: Step) -> Refusal? {
   }
 
   at_edge
+}
+
+// Returns the step that gives this line to the screen, and nothing to the one after it.
+pub fn step_of_line(station: Station, shown: Grid, line: Str) -> Step {
+  claim result is :line(sent) | :bare_line(sent) and sent == line
+  claim (result is :bare_line(_)) == (line.size > 0 and policy.reads_one_character(station, shown))
+
+  is_one_key = station.screens.any(screen => screen.is_one_key and screen.matches(shown))
+  is_in_field = station.screens.any(screen => {
+    screen.matches(shown) and screen.fields.any(field => field.has_cursor(shown))
+  })
+
+  if is_one_key and not is_in_field and not line.is_empty() {
+    :bare_line(line)
+  } else {
+    :line(line)
+  }
 }

@@ -77,7 +77,7 @@ pub spec fn allows_line(screen: Screen, shown: Grid, line: Str) -> Bool {
 pub spec fn allows(screen: Screen, shown: Grid, step: Step) -> Bool {
   match step {
     :key(key) => allows_key(screen, shown, key)
-    :line(line) => allows_line(screen, shown, line)
+    :line(line) | :bare_line(line) => allows_line(screen, shown, line)
   }
 }
 
@@ -120,12 +120,12 @@ pub proof fn nothing_reaches_an_unknown_screen(station: Station, shown: Grid, st
 pub proof fn no_unlisted_key_passes(station: Station, shown: Grid, step: Step, screen: Screen) {
   require permits(station, shown, step), station.screens.has(screen), screen.describes(shown)
   claim if step is :key(key) { lists(screen, key) }
-  claim if step is :line(line) {
+  claim if step is :line(line) | :bare_line(line) {
     lists(screen, enter()) and every char in line.chars.remaining() { lists(screen, plain(char)) }
   }
 
   // The program could give a second character to its next screen.
-  claim if step is :line(line) and not is_in_field(screen, shown) {
+  claim if step is :line(line) | :bare_line(line) and not is_in_field(screen, shown) {
     line.chars.remaining().size <= 1
   }
 }
@@ -150,7 +150,7 @@ pub proof fn no_bad_value_is_submitted(
   claim if step is :key(key) and may_submit(screen, shown, key, field) { field.is_in_range(shown) }
 
   // A line is the value of the field that has the cursor, and its Enter may submit the others.
-  claim if step is :line(line)
+  claim if step is :line(line) | :bare_line(line)
       and not (key_of_line(line) is some(key) and screen.cancel_keys.has(key)) {
     if field.is_entered(shown) {
       field.limit is :free
@@ -173,5 +173,5 @@ pub proof fn no_line_answers_two_prompts(
 ) {
   require permits(station, shown, step), station.screens.has(screen), screen.describes(shown)
   require screen.fields.has(field), field.is_entered(shown), not field.is_whole_line
-  claim if step is :line(line) { not line.chars.remaining().has(' ') }
+  claim if step is :line(line) | :bare_line(line) { not line.chars.remaining().has(' ') }
 }

@@ -225,12 +225,39 @@ pub fn Program.look(edit self) -> Look? {
   }
 }
 
+// Whether the byte would work as the end-of-file character. 0 turns that off, and any other meaning
+// that a byte has may come first.
+fn can_be_eof(byte: u8, modes: exec.TerminalModes) -> Bool {
+  byte is not 0 | '\n' | '\r' | 128..=255
+    and exec.ControlCharacter.all.all(
+      which => which is :eof | :min | :time or modes.character(which) != byte
+    )
+}
+
+// Returns the terminal's end-of-file character, after giving it one if it has none that works. That
+// can stay, as the operator can't send it. The result is none if the terminal has gone.
+fn Program.ensure_eof(self) -> u8? {
+  :ok(found) = Exec.modes(@master) else return none
+  if can_be_eof(found.character(:eof), found) { return found.character(:eof) }
+  controls = List.filled_by(32, code => u8(code))
+  spare = controls.first_where(byte => can_be_eof(byte, found))
+    else panic("there are more control bytes than uses")
+  var modes = copy found
+  modes.set_character(:eof, spare)
+  if Exec.set_modes(@master, modes) is :done { spare } else { none }
+}
+
 pub fn Program.send(edit self, step: Step) {
   claim Program.write.calls.size == 1
   claim before Program.write(_, bytes) {
     match step {
       :key(key) => bytes == (old @pane).encode_event(:key(key.key, key.mods), 0, 0)
       :line(line) => bytes == line.bytes + ['\n']
+      :bare_line(line) => if last Program.ensure_eof returned some(eof) {
+        bytes == line.bytes + [eof]
+      } else {
+        bytes.size == 0
+      }
     }
   }
 
@@ -247,10 +274,12 @@ pub fn Program.send(edit self, step: Step) {
 
   // After Esc, a program waits a while for the rest of a sequence, whatever it draws meanwhile.
   may_echo = not (Exec.modes(@master) is :ok(modes) and not modes.has(:echo))
-  @needs_patience = may_echo or step is :line(_) or step == :key(keys.escape)
+  @needs_patience = may_echo or step is not :key(_) or step == :key(keys.escape)
   @write(match step {
     :key(key) => @pane.encode_event(:key(key.key, key.mods), 0, 0)
     :line(line) => concat([line, "\n"])
+    // After some text, that character hands it over, and is neither read nor an end of file.
+    :bare_line(line) => if @ensure_eof() is some(eof) { concat([line, [eof]]) } else { [] }
   })
 
   @last_step = Clock.monotonic()

@@ -27,13 +27,17 @@ with open("received", "w", buffering=1) as received:
         print(screen, os.read(0, 1), file=received)
 """
 
-with Station(RULES, [sys.executable, "-c", PROGRAM], "s") as station:
-    station.type("1\r")
-    station.wait_until(station.received)
-    station.pause(0.3)
-    same(station.received(), ["Menu b'1'"])
-    same(station.type_and_be_refused("y\rx"), ('the line "y"', "not allowed on Confirm"))
-    station.type("n\r\r")
-    station.wait_until(lambda: len(station.received()) >= 3)
-    station.pause(0.3)
-    same(station.received(), ["Menu b'1'", "Confirm b'n'", r"Menu b'\n'"])
+for modes in ["echo", "-echo", "eof ,", "eof undef", "eof ^U", "eof ^M", "eof undef intr ^A"]:
+    print(modes)
+    command = ["sh", "-c", f'stty {modes} && exec "$@"', "sh", sys.executable, "-c", PROGRAM]
+    with Station(RULES, command, "s") as station:
+        station.type("1\r")
+        station.wait_until(station.received)
+        station.pause(0.3)
+        same(station.received(), ["Menu b'1'"])
+        typed = "a hidden line" if modes == "-echo" else 'the line "y"'
+        same(station.type_and_be_refused("y\rx"), (typed, "not allowed on Confirm"))
+        station.type("n\r\r")
+        station.wait_until(lambda: len(station.received()) >= 3)
+        station.pause(0.3)
+        same(station.received(), ["Menu b'1'", "Confirm b'n'", r"Menu b'\n'"])
