@@ -1,5 +1,5 @@
 #!/usr/bin/env python3
-"""An alarm that overwrites a landmark doesn't show what was hidden."""
+"""An alarm is heard, and one that overwrites a landmark doesn't show what was hidden."""
 import sys
 
 sys.dont_write_bytecode = True
@@ -48,3 +48,14 @@ for waiting in [READ, "sleep 60"]:
 with start(r"printf 'Menu\033[3H7731\033[HALARM'") as station:
     same(station.exit_code(), 0)
     assert b"ALARM" in station.output and b"7731" not in station.output, station.output
+
+# The bell rings, even as the program ends, and a window's title doesn't ring it.
+with start(r"printf 'Menu\033]0;Line 4\007'", AWAIT_FILE, r"printf '\007'", READ, r"printf '\007'") as station:
+    station.wait_for("Menu")
+    station.pause(1)
+    same(station.output.count(7), 0)
+    open(f"{station.folder}/cleared", "w").close()
+    station.wait_until(lambda: 7 in station.output, seconds=10)
+    station.type("1")
+    same(station.exit_code(), 0)
+    same((station.output.count(7), station.refusals()), (2, []))
