@@ -423,3 +423,36 @@ test "a refusal doesn't tell the operator the value of a hidden field, but the l
 
   expect log_entries().map(entry => entry.reason) == ["heat {held} {fault}"]
 }
+
+test "a bell rings at once on any screen, unless its byte ends a title or another string" {
+  set_time_limit(120s)
+  (before, rings) = each(
+    ("", true),
+    ("]", true),
+    ("\u{1b}", true),
+    ("\u{1b}[1", true),
+    ("\u{1b}[?2", true),
+    ("\u{1b}[P", true),
+    ("\u{1b}]0;Line 4\u{7}", true),
+    ("\u{1b}]0;Line 4\u{1b}\\", true),
+    ("\u{1b}]0;Line 4\u{18}", true),
+    ("\u{1b}]0;Line 4", false),
+    ("\u{1b}]2;Ü\n[?", false),
+    ("\u{1b}Pq", false),
+    ("\u{1b}X", false),
+    ("\u{1b}^", false),
+    ("\u{1b}_", false),
+  )
+
+  screen = each("Menu", "\u{1b}[2HService", "Alarm")
+  with_session(hiding_rules(), () => {
+    set_activity(each(Activity.all))
+    draw(screen + before)
+    pause(100ms)
+    Pty.put(:output, "\u{7}")
+    pause(200ms)
+    expect Stdout.out.count(byte => byte == 7) == Int(rings)
+  })
+
+  expect logged().is_empty()
+}
