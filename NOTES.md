@@ -15,8 +15,6 @@
   key while it works, can be typed ahead of. A longer one slows every key to such a program.
 - Should `timing-only` feed a terminal that holds keys back (`stty min 2 time 0`)? It does, so two
   keys are judged at one screen. Otherwise such a program couldn't be used at all.
-- Should the program's bell be passed on? It isn't, so a beep always means a refusal, but an alarm
-  that rings it isn't heard.
 
 ## What must always hold
 1. Every key is judged against the screen that will receive it, however fast I type.

@@ -1,6 +1,7 @@
-// Reads the program's output on its way to the pane, which ignores the selective erases, ESC[?J and
-// ESC[?K. It has to agree with the pane on where each escape sequence begins and ends.
+// Reads the program's output on its way to the pane, which ignores the bell and the selective
+// erases, ESC[?J and ESC[?K. It has to agree with the pane on where each sequence begins and ends.
 
+const bell = 0x07
 const escape = 0x1b
 const cancel = 0x18
 const substitute = 0x1a
@@ -13,20 +14,22 @@ type State =
   | after_escape
   | after_bracket
   | private  // This is a sequence that begins with ESC[?.
+  | string   // This is a window's title, or other text for the terminal itself.
 
 fn State.after(self, byte: u8) -> State {
   if byte == escape { return :after_escape }
-  if byte == cancel or byte == substitute { return :text }
+  if byte == cancel or byte == substitute or (byte == bell and self is :string) { return :text }
   if byte < ' ' or byte == delete { return self }  // These act in the middle of a sequence.
   match (self, byte) {
     (:after_escape, '[') => :after_bracket
     (:after_bracket, '?') | (:private, ' '..='?') => :private
+    (:after_escape, ']' | 'P' | 'X' | '^' | '_') | (:string, _) => :string
     else => :text
   }
 }
 
 // A private sequence is held from its ? on, since only its last byte says whether it's an erase.
-pub type Filter { state: State = :text, held: List<u8> = [] }
+pub type Filter { state: State = :text, held: List<u8> = [], has_bell: Bool = false }
 
 pub fn Filter.new() -> Filter { Filter {} }
 
@@ -34,6 +37,7 @@ pub fn Filter.new() -> Filter { Filter {} }
 pub fn Filter.push(edit self, output: [u8]) -> List<u8> {
   var passed = List<u8>()
   for byte in output {
+    if byte == bell and @state is not :string { @has_bell = true }
     @state = @state.after(byte)
     if @state is :private and ' ' <= byte <= '?' {
       if @held.size < max_held_bytes { @held.push(byte) }
@@ -50,3 +54,6 @@ pub fn Filter.push(edit self, output: [u8]) -> List<u8> {
 
   passed
 }
+
+// Returns whether the output has had a bell since the last call.
+pub fn Filter.take_bell(edit self) -> Bool { replace(edit @has_bell, false) }

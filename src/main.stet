@@ -94,8 +94,11 @@ fn run_on_terminal(edit running: Session) -> u8 {
   last_screen = running.curtain.picture.text().trim_end()
   if signal is some(received) {
     Signals.exit_with_signal(received)
-  } else if not last_screen.is_empty() {
-    Console.print(last_screen)  // It may say why the program ended.
+  } else {
+    if running.take_last_bell() { Stdout.write("\u{7}") }
+
+    // The last screen may say why the program ended.
+    if not last_screen.is_empty() { Console.print(last_screen) }
   }
 
   exit_code

@@ -126,6 +126,8 @@ pub fn Program.wait_for_output(edit self) -> Bool {
   not output.is_empty()
 }
 
+pub fn Program.take_bell(edit self) -> Bool { @filter.take_bell() }
+
 pub fn Program.has_unread_output(self) -> Bool { Net.peek(@master) is :has_input }
 
 // `is_ready` means that a step sent now will be read at this prompt, and `is_settled` that the

@@ -225,6 +225,7 @@ fn Session.relay(edit self, screen: terminal.Screen, palette: colors.ColorSuppor
   var last_listened = Clock.monotonic()
   while not tasks.is_canceled() and not @program.has_ended() {
     var drawing = output.draw(display.with_bar(@curtain.picture, @bar(), screen.size()))
+    if @program.take_bell() { @should_beep = true }
     if replace(edit @should_beep, false) { drawing.add("\u{7}") }
     io.write_stdout(drawing) catch _ { return }
 
@@ -279,3 +280,6 @@ pub fn Session.finish(edit self) -> u8 {
   @curtain.show_finished(@station, @program.pane, @gate.echo())
   exit_code
 }
+
+// Returns whether the program rang its bell too late for `run` to pass it on.
+pub fn Session.take_last_bell(edit self) -> Bool { @program.take_bell() }
