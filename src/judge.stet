@@ -153,6 +153,9 @@ pub fn refusal(station: Station, shown: Grid, step: Step) -> Refusal? {
 pub fn step_of_line(station: Station, shown: Grid, line: Str) -> Step {
   claim result is :line(sent) | :bare_line(sent) and sent == line
   claim (result is :bare_line(_)) == (line.size > 0 and policy.reads_one_character(station, shown))
+  claim if result is :bare_line(_) and policy.permits(station, shown, result) {
+    line.chars.remaining().size == 1
+  }
 
   is_one_key = station.screens.any(screen => screen.is_one_key and screen.matches(shown))
   is_in_field = station.screens.any(screen => {
