@@ -1,20 +1,7 @@
 # Notes
 
 ## Open questions
-- Does "pause" keep the keys for later? It doesn't: keys typed at an unknown screen are refused, since
-  nobody could say which screen they would reach.
-- How does a station leave an unknown screen that only a key can close? It can't. The supervisor has
-  to add a description and restart it. There's no override, as the spec gives none.
-- Is it acceptable that a program such as telnet has its new screens shown half a second late? I
-  took hiding to matter more, since nothing else tells its half-drawn screens from finished ones.
-  Its keys aren't held up.
-- What if a program only acts on Esc when the next key comes? That key is judged at the old screen,
-  and reaches the new one. It looks just like a program that ignores Esc. The alternative is to
-  refuse keys until the program draws, which would lock a station wherever Esc is ignored.
-- Should `pace` have a longer default? At 100 ms, a program that prints "wait", and listens for a
-  key while it works, can be typed ahead of. A longer one slows every key to such a program.
-- Should `timing-only` feed a terminal that holds keys back (`stty min 2 time 0`)? It does, so two
-  keys are judged at one screen. Otherwise such a program couldn't be used at all.
+None.
 
 ## What must always hold
 1. Every key is judged against the screen that will receive it, however fast I type.
@@ -29,6 +16,8 @@
 ## Other rules that a user would notice
 - After a refusal, the terminal beeps, and keys are dropped until typing has stopped for half a
   second. Time spent waiting for the log doesn't count. The log gets their number, and not the keys.
+- Keys that are typed at an unknown screen are refused, and aren't kept. If only a key can close that
+  screen, the station has to be restarted. There's no override.
 - Keys that are typed while the program is busy wait for it, however long, and are judged at the
   screen where it next asks for input. Those still waiting when the session ends aren't logged.
 - A number is digits, with an optional minus and up to six places. Zeros after those count for
