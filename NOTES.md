@@ -12,14 +12,27 @@ None.
 5. Once a key is refused, the keys that I typed after it don't land on the wrong screen.
 6. The supervisor can see everything that was refused, and why.
 7. What's hidden from my station doesn't appear just because its screen is no longer recognized.
+8. After a key with `leads`, nothing more that I type is sent until a screen that it names has come,
+   or the wait has been given up and logged.
+9. What was held for a screen that didn't come is never sent.
+10. `leads` never lets through a key or value that my station's rules forbid.
 
 ## Other rules that a user would notice
 - After a refusal, the terminal beeps, and keys are dropped until typing has stopped for half a
   second. Time spent waiting for the log doesn't count. The log gets their number, and not the keys.
-- Keys that are typed at an unknown screen are refused, and aren't kept. If only a key can close that
-  screen, the station has to be restarted. There's no override.
+- Keys that are typed at an unknown screen are refused, and aren't kept, except during the wait after
+  a key with `leads`. If only a key can close that screen, the station has to be restarted. There's
+  no override.
 - Keys that are typed while the program is busy wait for it, however long, and are judged at the
   screen where it next asks for input. Those still waiting when the session ends aren't logged.
+- Each matching description decides for itself which key a line counts as for `leads`. In one of its
+  fields that's `enter`, unless the line is a single `cancel` key.
+- If several `leads` lines apply, the bar and the log give them all, as in "expected Oven or Error,
+  and Alarm". For the first half second of a wait, the bar stays as it was.
+- `patience` doesn't put off giving up, even if it's longer than `give-up`. It does still hold back
+  what's typed afterwards. A wait that the end of the session cuts short isn't logged.
+- For the warnings of `check`, a station has each screen that it names with `on`, even with `hide all`
+  or no keys. `run` doesn't warn.
 - A number is digits, with an optional minus and up to six places. Zeros after those count for
   nothing. A blank field is out of range, and spaces and `_` around a number are padding.
 - A field that touches a digit outside its box, or has `-` before it or `.` after it, can't be read,
