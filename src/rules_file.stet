@@ -6,7 +6,7 @@ import ./grid
 import ./keys { Key }
 import ./landmarks { Landmark, Row }
 import ./numbers { Number, Range }
-import ./stations { Region, Rules, Screen, Station }
+import ./stations { Lead, Region, Rules, Screen, Station }
 
 const max_dimension = 0xffff  // A terminal's size has 16 bits.
 
@@ -58,6 +58,22 @@ fn flags_in(words: [Text], known: [Str]) -> Set<Text> {
   flags
 }
 
+// Reads what follows `leads`. The screens may be described later, so they aren't looked up yet.
+fn lead_in(screen: Screen, words: [Text]) -> Lead {
+  to = words.find_where(word => word == "to") else fail problem("expected `leads KEYS to SCREENS`")
+  lead = Lead { keys: keys_in(words[..to]), screens: Set.of(words[to + 1..]).keys() }
+  if lead.keys.is_empty() { fail problem("expected a key before `to`") }
+  if lead.screens.is_empty() { fail problem("expected a screen after `to`") }
+  if lead.screens.has(screen.name) { fail problem("{screen.name} can't lead to itself") }
+  for at, key in lead.keys {
+    if lead.keys[..at].has(key) or screen.leads.any(earlier => earlier.keys.has(key)) {
+      fail problem("{keys.name_of(key)} already has `leads` on this screen")
+    }
+  }
+
+  lead
+}
+
 fn add_description(edit screen: Screen, rules: Rules, words: [Text]) {
   match words {
     ["landmark", row, column, text, ..] => {
@@ -88,8 +104,10 @@ fn add_description(edit screen: Screen, rules: Rules, words: [Text]) {
       })
     }
     ["one-key"] => screen.is_one_key = true
+    ["leads", ..] => screen.leads.push(lead_in(screen, words[1..]))
     else => fail problem(
-      "expected `landmark ROW COLUMN TEXT`, `field NAME ROW COLUMN WIDTH` or `one-key`"
+      "expected `landmark ROW COLUMN TEXT`, `field NAME ROW COLUMN WIDTH`, "
+        + "`leads KEYS to SCREENS` or `one-key`"
     )
   }
 }
@@ -169,6 +187,7 @@ type Reader {
   screens: List<Screen> = [],
   stations: List<Station> = [],
   opened: List<Size> = [],  // The screens that the last station has named with `on`, in order.
+  destinations: List<(Int, Text)> = [],  // Each screen that `leads` names, after its line's number.
 }
 
 fn Reader.add_setting(edit self, words: [Text]) {
@@ -192,7 +211,7 @@ fn Reader.end_description(self) {
   }
 }
 
-fn Reader.add_line(edit self, words: [Text]) {
+fn Reader.add_line(edit self, line_number: Int, words: [Text]) {
   match words {
     [] => {}
     ["screen", name] => {
@@ -222,6 +241,9 @@ fn Reader.add_line(edit self, words: [Text]) {
         add_permission(edit station.screens[index], @rules, words)
       } else if edit @screens.last() is some(screen) {
         add_description(edit screen, @rules, words)
+        if words[0] == "leads" and screen.leads.last() is some(lead) {
+          for name in lead.screens { @destinations.push((line_number, name)) }
+        }
       } else {
         @add_setting(words)
       }
@@ -233,9 +255,16 @@ pub fn parse(text: Str) -> Rules {
   var reader = Reader {}
   lines = text.lines()
   for index, line in lines {
+    line_number = index + 1
     words = shlex.split(line, skip_comments: true)
-      else fail Mistake { line_number: index + 1, message: "a quote is left open" }
-    reader.add_line(words) catch e { fail Mistake { line_number: index + 1, message: e.message } }
+      else fail Mistake { line_number, message: "a quote is left open" }
+    reader.add_line(line_number, words) catch e { fail Mistake { line_number, message: e.message } }
+  }
+
+  for (line_number, name) in reader.destinations {
+    if not reader.screens.any(screen => screen.name == name) {
+      fail Mistake { line_number, message: "there's no screen {name}" }
+    }
   }
 
   if reader.stations.is_empty() {

@@ -108,6 +108,54 @@ test "mistakes in a description" {
   expect mistake_in("{screens}\nstation s\nscreen B") == "10: screens have to come before stations"
 }
 
+fn menu_with(line: Str) -> Text {
+  """
+    screen Oven
+      landmark 1 1 Oven
+    screen Menu
+      landmark 1 1 Menu
+      leads 2 to Status
+      {line}
+    screen Status
+      landmark 1 1 Status
+      leads 2 to Menu
+    screen to
+      landmark 1 1 To
+    station s
+    """
+}
+
+test "`leads` may name earlier and later screens, and allows nothing" {
+  menu = parse(menu_with("leads 0-1 enter to Oven to Status Oven")).stations[0].screens[1]
+  expect menu == Screen {
+    name: "Menu",
+    landmarks: menu.landmarks,
+    leads: [
+      Lead { keys: [key("2")], screens: ["Status"] },
+      Lead { keys: keys_named("0 1 enter"), screens: ["Oven", "to", "Status"] },
+    ],
+  }
+}
+
+test "mistakes in `leads`" {
+  (line, message) = each(
+    ("leads 3 to Nowhere", "there's no screen Nowhere"),
+    ("leads 3 to Oven Nowhere", "there's no screen Nowhere"),
+    ("leads 3 to Menu", "Menu can't lead to itself"),
+    ("leads 3 to Oven Menu", "Menu can't lead to itself"),
+    ("leads 3 to", "expected a screen after `to`"),
+    ("leads to Status", "expected a key before `to`"),
+    ("leads 3 Status", "expected `leads KEYS to SCREENS`"),
+    ("leads", "expected `leads KEYS to SCREENS`"),
+    ("leads entre to Oven", "entre isn't a key"),
+    ("leads 2 to Oven", "2 already has `leads` on this screen"),
+    ("leads 0-9 to Oven", "2 already has `leads` on this screen"),
+    ("leads enter ctrl+j to Oven", "enter already has `leads` on this screen"),
+  )
+
+  expect mistake_in(menu_with(line)) == "6: {message}"
+}
+
 test "no description that's accepted matches an empty screen" (text: Text) {
   landmark = shlex.quote(each("", " ", "\u{301}", " \u{fe0f}") + text)
   rules = parse("screen A\nlandmark 1 1 {landmark}\nstation s") catch _ { return }

@@ -12,11 +12,15 @@ pub fn Region.has(self, row: Int, column: Int) -> Bool {
   row == @row and 0 <= column - @column < @width
 }
 
+// Each of these keys takes the program to one of the screens that are named.
+pub data Lead { keys: List<Key>, screens: List<Text> }
+
 // One description of a screen, with what one station may do there.
 pub data Screen {
   name: Text,
   landmarks: List<Landmark>,
   fields: List<Field> = [],
+  leads: List<Lead> = [],
   is_one_key: Bool = false,     // In line mode, the program still reads just one character here.
   edit_keys: List<Key> = [],    // These change the field under the cursor, and submit nothing.
   move_keys: List<Key> = [],    // These leave that field, which may submit it.
