@@ -19,3 +19,35 @@ pub fn key(name: Str) -> Key { keys_named(name)[0] }
 
 // Returns the first station in a rules file.
 pub fn station_in(rules: Str) -> Station { rules_file.parse(rules).stations[0] }
+
+// A menu and a form, whose keys say where they lead. `described` goes after Menu's description, and
+// `allowed` after what the station may do there.
+pub fn leading_rules(described: Str = "", allowed: Str = "") -> Text {
+  """
+    screen Status
+      landmark 1 1 Status
+    screen Oven
+      landmark 1 1 Oven
+      field heat 2 1 5
+      leads 1 enter to Menu
+    screen Error
+      landmark 1 1 Error
+    screen Menu
+      landmark 1 1 Menu
+      leads 2 to Status
+      leads 1 to Oven Error
+      {described}
+    station s
+      on Status
+        allow b
+      on Error
+        allow b
+      on Oven
+        edit 0-9 backspace
+        allow enter
+        range heat 150 220
+      on Menu
+        allow 1 2
+        {allowed}
+    """
+}

@@ -11,11 +11,12 @@ import unix { Process }
 import zone
 import ./gate { Gate }
 import ./journal { Journal }
+import ./keys
 import ./program { Program }
 import ./report
 import ./rules_file
 import ./session { Session }
-import ./stations { Rules }
+import ./stations { Rules, Station }
 
 // Typing only reaches the program through the one function that's proved to judge it first.
 claim never uses Program.send except [session.take_step]
@@ -116,8 +117,21 @@ fn run_session(edit running: Session) -> u8 {
   complain(3, "those refusals couldn't be written to the log")
 }
 
+fn warn_of_dead_ends(station: Station) {
+  for screen in station.screens {
+    for key in station.dead_ends(screen) {
+      io.print_error(
+        "warning: {station.name}: {keys.name_of(key)} on {screen.name} "
+          + "leads only to screens that this station doesn't have"
+      )
+    }
+  }
+}
+
 fn check_rules(path: Path) -> u8 {
-  names = read_rules(path).stations.map(station => station.name)
+  rules = read_rules(path)
+  for station in rules.stations { warn_of_dead_ends(station) }
+  names = rules.stations.map(station => station.name)
   Console.print("The rules are valid. Stations: {names.join(", ")}")
   0
 }

@@ -1,5 +1,6 @@
 // These tests run the real main on a simulated machine.
 import server/scenarios { CommandResult, run_command, write_file }
+import ./helpers { leading_rules }
 
 const demo_rules: [u8] = embed "../demo/line.rules"
 
@@ -18,6 +19,29 @@ test "check lists the stations, or says what's wrong" with scenarios {
     write_file("bad", "\nscreen A\n  landmark 99 1 x\n")
     expect run_command("check bad") == failure("bad:3: the row has to be from 1 to 24")
     expect run_command("check x") == failure("\"x\": no such file or folder")
+  })
+}
+
+test "check warns once of each key that leads only to screens its station lacks" with scenarios {
+  (packing, dead_ends) = each<(Str, List<Str>)>(
+    ("on Menu\nallow 1 2\non Error\nallow b", ["2 on Menu"]),
+    ("on Menu\nallow 1 2 2 3", ["1 on Menu", "2 on Menu"]),
+    ("on Menu\nmove 1\ncancel 2", ["1 on Menu", "2 on Menu"]),
+    ("on Oven\nedit 0-9\nallow enter", ["enter on Oven"]),
+    ("on Menu\nallow 2\non Status\nhide all", []),
+    ("", []),
+  )
+
+  warnings = dead_ends.map(dead_end => {
+    "warning: packing: {dead_end} leads only to screens that this station doesn't have\n"
+  })
+
+  with_tool(() => {
+    write_file("leading", "{leading_rules()}\nstation packing\n{packing}")
+    expect run_command("check leading") == CommandResult {
+      stdout: "The rules are valid. Stations: s, packing\n",
+      stderr: warnings.join(""),
+    }
   })
 }
 

@@ -233,6 +233,7 @@ fn Reader.add_line(edit self, line_number: Int, words: [Text]) {
         else fail problem("there's no screen {name}")
       if @opened.has(index) { fail problem("this station already has {name}") }
       @opened.push(index)
+      station.screens[index].is_granted = true
       station.screens[index].is_covered = false
     }
     else => {

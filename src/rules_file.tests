@@ -56,6 +56,7 @@ test "each station gets every description, and only its own permissions" {
     move_keys: [key("tab")],
     submit_keys: keys_named("enter #"),
     cancel_keys: [key("esc")],
+    is_granted: true,
     is_covered: false,
     hidden: [Region { row: 2, column: 1, width: 10 }],
   }

@@ -26,6 +26,7 @@ pub data Screen {
   move_keys: List<Key> = [],    // These leave that field, which may submit it.
   submit_keys: List<Key> = [],  // These may do anything, such as submit every field.
   cancel_keys: List<Key> = [],  // These submit nothing.
+  is_granted: Bool = false,     // The station names it with `on`.
   is_covered: Bool = true,      // The operator sees none of it.
   hidden: List<Region> = [],    // The operator doesn't see these parts.
 }
@@ -58,4 +59,13 @@ pub fn Station.matching(self, shown: Grid) -> List<Screen> {
 
 pub fn Station.screen_names(self, shown: Grid) -> List<Text> {
   @screens.filter_map(screen => if screen.matches(shown) { screen.name } else { none })
+}
+
+// Returns the keys that are listed for this screen, and lead to none that the station has.
+pub fn Station.dead_ends(self, screen: Screen) -> List<Key> {
+  listed = Set.of(screen.submit_keys + screen.move_keys + screen.cancel_keys).keys()
+  listed.filter(key => {
+    screen.leads.first_where(lead => lead.keys.has(key)) is some(lead)
+      and not @screens.any(other => other.is_granted and lead.screens.has(other.name))
+  })
 }
