@@ -81,6 +81,18 @@ fn only_key(line: Str) -> Key? {
   }
 }
 
+// Returns the key that a step counts as on this screen, or none if it only edits a field.
+pub fn command_of(screen: Screen, shown: Grid, step: Step) -> Key? {
+  is_in_field = screen.fields.any(field => field.has_cursor(shown))
+  match step {
+    :key(key) => if role_of(screen, key, is_in_field) is some(:edits) { none } else { key }
+    :line(line) | :bare_line(line) => {
+      key = only_key(line) else return keys.enter
+      if not is_in_field or role_of(screen, key, true) is some(:cancels) { key } else { keys.enter }
+    }
+  }
+}
+
 fn line_refusal(screen: Screen, shown: Grid, line: Str) -> Refusal? {
   claim (result is none) == policy.allows_line(screen, shown, line)
   claim is_apt(result, :line(line))
