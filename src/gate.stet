@@ -2,6 +2,7 @@
 import ./grid { InputMode, Prompt }
 import ./judge { Step }
 import ./keys { Key }
+import ./leads
 import ./policy
 import ./refusals { Refusal }
 import ./stations { Station }
@@ -21,9 +22,11 @@ type Dropping { count: Size, until: MonotonicTime }
 // screen, or differ from its echo.
 type Line { text: Text, screens: List<Text>, mode: InputMode }
 
-fn Line.description(self) -> Text {
-  if @mode is :hidden_lines { "a hidden line" } else { "the line \"{@text}\"" }
+fn describe_line(text: Str, mode: InputMode) -> Text {
+  if mode is :hidden_lines { "a hidden line" } else { "the line \"{text}\"" }
 }
+
+fn Line.description(self) -> Text { describe_line(@text, @mode) }
 
 spec fn arrives_whole(line: Str, prompt: Prompt) -> Bool {
   every byte in line.bytes { not prompt.reserved.has(byte) }
@@ -34,11 +37,25 @@ fn Line.refusal(self, station: Station, prompt: Prompt) -> Refusal? {
   judge.refusal(station, prompt.shown, :line(@text))
 }
 
+// A step that has `leads`, and the prompt that got it.
+type Sent { step: Step, prompt: Prompt }
+
+fn Sent.description(self) -> Text {
+  match @step {
+    :key(key) => keys.name_of(key)
+    :line(text) | :bare_line(text) => describe_line(text, @prompt.mode)
+  }
+}
+
+// While a wait is pending, typing is held for the screen that the last step leads to.
+type Wait = idle | pending(Sent)
+
 pub type Gate {
   waiting: Deque<Key?> = Deque(),  // A none stands for input that isn't a key.
   line: Line? = none,
   dropping: Dropping? = none,
   escaped_on: List<Text>? = none,  // The screens that got the last key, if that was Esc.
+  wait: Wait = :idle,
 }
   // While keys are being dropped, there's nothing left that could be sent.
   claim if @dropping is not none { @waiting.size == 0 and @line is none }
@@ -52,6 +69,8 @@ spec fn Gate.line_so_far(self) -> [u8] {
 pub fn Gate.new() -> Gate { Gate {} }
 
 pub fn Gate.has_keys(self) -> Bool { not @waiting.is_empty() }
+
+pub fn Gate.awaits_screen(self) -> Bool { @wait is :pending(_) }
 
 // Returns the unfinished line, for the operator to see.
 pub fn Gate.echo(self) -> Str {
@@ -165,7 +184,27 @@ fn Gate.add_to_line(
   :nothing
 }
 
-// Decides on the oldest key. `prompt` has to be the one at which the program is now waiting.
+// Ends the wait if its screen has come, or gives it up if that's no longer expected.
+fn Gate.review_wait(
+  edit self,
+  station: Station,
+  prompt: Prompt,
+  sent: Sent,
+  now: MonotonicTime,
+) -> Outcome {
+  if leads.have_arrived(station, sent.prompt.shown, sent.step, prompt.shown) {
+    @wait = :idle
+    return :nothing
+  }
+
+  if not prompt.is_final { return :nothing }
+  @wait = :idle
+  screens = leads.expected(station, sent.prompt.shown, sent.step)
+  @refuse("typing after {sent.description()}", :expected(screens), now)
+}
+
+// Decides on the oldest key, or during a wait, on that. `prompt` has to be the one at which the
+// program is now waiting.
 pub fn Gate.advance(edit self, station: Station, prompt: Prompt, now: MonotonicTime) -> Outcome {
   claim if result is :release(step) { policy.permits(station, prompt.shown, step) }
   claim if result is :release(step) { (step is :key(_)) == (prompt.mode is :keys) }
@@ -234,6 +273,7 @@ pub fn Gate.advance(edit self, station: Station, prompt: Prompt, now: MonotonicT
           }
   }
 
+  if @wait is :pending(sent) { return @review_wait(station, prompt, sent, now) }
   if @line is some(line)
       and (line.mode != prompt.mode or line.screens != station.screen_names(prompt.shown)) {
     return @refuse(line.description(), :screen_changed, now)
@@ -241,8 +281,15 @@ pub fn Gate.advance(edit self, station: Station, prompt: Prompt, now: MonotonicT
 
   input = @waiting.pop_front() else return :nothing
   key = input else return @refuse("unknown input", :not_a_key, now)
-  match prompt.mode {
+  outcome = match prompt.mode {
     :keys => @offer_key(station, prompt, key, now)
     :lines | :hidden_lines => @add_to_line(station, prompt, key, now)
   }
+
+  if outcome is :release(step) {
+    has_leads = not leads.applying(station, prompt.shown, step).is_empty()
+    @wait = if has_leads { :pending(Sent { step, prompt }) } else { :idle }
+  }
+
+  outcome
 }

@@ -1,4 +1,4 @@
-import ./helpers { drawn, key, keys_named, station_in }
+import ./helpers { drawn, key, keys_named, leading_rules, station_in }
 
 const rules = """
   screen Menu
@@ -166,6 +166,49 @@ test "nor is one with a leading zero" {
   var gate = gate_with("0 2 0 0 enter")
   for _ in 0..4 { expect gate.at("Heat: ", :hidden_lines) == :nothing }
   expect gate.at("Heat: ", :hidden_lines) == refused("a hidden line", :leading_zero("heat", "***"))
+}
+
+// Advances the gate as far as it will go at one prompt, which is no further than a step or a
+// refusal.
+fn Gate.drain_at(edit self, station: Station, prompt: Prompt) -> Outcome {
+  for _ in 0..=@waiting.size {
+    outcome = @advance(station, prompt, Clock.monotonic())
+    if outcome is not :nothing { return outcome }
+  }
+
+  :nothing
+}
+
+test "typing is held, unjudged and unechoed, until the screen that a key leads to has come" {
+  station = station_in(leading_rules())
+  var gate = gate_with("2 b 1")
+  expect gate.drain_at(station, Prompt { shown: drawn("Menu"), mode: :keys }) == released("2")
+  for output in ["Menu wait", "Please wait", "Error", "Menu"] {
+    prompt = Prompt { shown: drawn(output), mode: each(InputMode.keys, :lines) }
+    expect gate.drain_at(station, prompt) == :nothing and gate.echo() == ""
+  }
+
+  status = Prompt { shown: drawn("Status"), mode: :keys, is_final: each(false, true) }
+  expect gate.drain_at(station, status) == released("b")
+  expect gate.drain_at(station, status) == refused("1", :not_allowed("Status"))
+}
+
+test "giving up names the key or the line as any refusal does, and drops what was held" {
+  station = station_in(leading_rules(each("", "one-key"), "allow enter"))
+  (mode, names, typed) = each<(InputMode, Str, Str)>(
+    (:keys, "1", "1"),
+    (:lines, "1 enter", "the line \"1\""),
+    (:hidden_lines, "1 enter", "a hidden line"),
+  )
+
+  (held, count) = each<(Str, Str?)>(("", none), ("b", "1 more key"), ("b enter", "2 more keys"))
+  var gate = gate_with("{names} {held}")
+  expect gate.drain_at(station, Prompt { shown: drawn("Menu"), mode }) is :release(_)
+  output = each("Menu", "Status", "Alarm")
+  last = Prompt { shown: drawn(output), mode: each(InputMode.all), is_final: true }
+  expect gate.drain_at(station, last) == refused("typing after {typed}", :expected("Oven or Error"))
+  expect gate.drain_at(station, Prompt { shown: drawn("Error"), mode: :keys }) == :nothing
+  expect gate.end_dropping().map(dropped => dropped.typed) == count
 }
 
 // The ways in which a careless program's field may behave.

@@ -12,8 +12,9 @@ pub data Grid { rows: List<List<Cell>>, cursor: Position? }
 pub type InputMode = keys | lines | hidden_lines
 
 // The screen at which the program is waiting for input. `reserved` has the bytes that its terminal
-// wouldn't pass on as part of a line.
-pub data Prompt { shown: Grid, mode: InputMode, reserved: List<u8> = [] }
+// wouldn't pass on as part of a line. `is_final` means that the last step is no longer expected to
+// bring another screen.
+pub data Prompt { shown: Grid, mode: InputMode, reserved: List<u8> = [], is_final: Bool = false }
 
 // Returns one Char for each column that the text takes up, so a wide character is repeated.
 pub fn columns_of(text: Str) -> List<Char> {

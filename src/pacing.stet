@@ -7,6 +7,7 @@ pub data Pacing {
   quiet: Duration = 30ms,       // the least time since its last output
   pace: Duration = 100ms,       // the least time since the last step
   patience: Duration = 1500ms,  // the same, if it hasn't answered that step
+  give_up: Duration = 10s,      // the most time for a step to bring the screen that it leads to
   is_by_timing: Bool = false,   // whether to take it as always listening, and not ask the kernel
 }
 
@@ -29,6 +30,12 @@ pub fn Pacing.is_ready(self, activity: Activity, elapsed: Elapsed) -> Bool {
   is_paced =
     elapsed.since_step >= @pace and (elapsed.is_answered or elapsed.since_step >= @patience)
   @is_drawn(activity, elapsed) and (activity is :waiting or is_paced)
+}
+
+// Returns whether it's no use waiting for another screen than the one at which the program is
+// ready.
+pub fn Pacing.is_final(self, activity: Activity, elapsed: Elapsed) -> Bool {
+  activity is :waiting or elapsed.since_step >= @give_up
 }
 
 test "a program that can only wait is ready at once, and a busy one never" {

@@ -220,8 +220,9 @@ pub fn Program.look(edit self) -> Look? {
   now = Clock.monotonic()
   elapsed = Elapsed { since_output: now - @last_output, since_step: now - @last_step, is_answered }
   if not @pacing.is_drawn(found, elapsed) { return none }
+  is_final = @pacing.is_final(found, elapsed)
   Look {
-    prompt: Prompt { shown, mode: mode_of(modes), reserved: reserved_bytes(modes) },
+    prompt: Prompt { shown, mode: mode_of(modes), reserved: reserved_bytes(modes), is_final },
     is_ready: @pacing.is_ready(found, elapsed),
     is_settled: found is :waiting,
   }

@@ -19,6 +19,7 @@ pub type Refusal =
   | several_keys(screen: Text)
   | screen_changed
   | reserved_character
+  | expected(screens: Text)
 
 pub fn Refusal.explanation(self) -> Text {
   match self {
@@ -41,6 +42,7 @@ pub fn Refusal.explanation(self) -> Text {
     :several_keys(screen) => "{screen} takes one key before Enter"
     :screen_changed => "the screen changed before Enter"
     :reserved_character => "the program's terminal would split or change it"
+    :expected(screens) => "expected {screens}"
   }
 }
 

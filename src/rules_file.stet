@@ -199,6 +199,7 @@ fn Reader.add_setting(edit self, words: [Text]) {
     ["quiet", time] => @rules.pacing.quiet = duration(time)
     ["pace", time] => @rules.pacing.pace = duration(time)
     ["patience", time] => @rules.pacing.patience = duration(time)
+    ["give-up", time] => @rules.pacing.give_up = duration(time)
     ["timing-only"] => @rules.pacing.is_by_timing = true
     else => fail problem("expected a setting or `screen NAME`")
   }

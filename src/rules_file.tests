@@ -90,6 +90,9 @@ test "the pacing can be set" {
   expect parse("quiet 5ms\npace 250ms\npatience 3000ms\ntiming-only\nstation s").pacing
     == Pacing { quiet: 5ms, pace: 250ms, patience: 3s, is_by_timing: true }
   expect mistake_in("pace 5") == "1: expected a time in milliseconds, such as 100ms"
+  expect parse("station s").pacing.give_up == 10s
+  expect parse("give-up 2000ms\nstation s").pacing == Pacing { give_up: 2s }
+  expect mistake_in("give-up 5") == "1: expected a time in milliseconds, such as 100ms"
 }
 
 test "mistakes in a description" {

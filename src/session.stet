@@ -35,7 +35,7 @@ pub type Session {
   alert: Alert? = none,
   should_beep: Bool = false,
   last_refusal: Entry? = none,
-  next_look: MonotonicTime?,         // none while the program is ready and no key is waiting
+  next_look: MonotonicTime?,         // none while the program is ready and the gate is idle
   next_save: MonotonicTime? = none,  // none unless a save has failed
 }
 
@@ -158,6 +158,7 @@ fn Session.step(edit self) {
   }
 
   @update_picture(look, outcome, now)
+  if @gate.awaits_screen() { return }
   if look.is_ready and outcome is not :release(_) {
     @next_look = if @gate.has_keys() { now } else { none }
   }
@@ -185,7 +186,8 @@ fn Session.handle(edit self, typed: [u8], has_output: Bool) {
   now = Clock.monotonic()
   if has_output {
     @curtain.note_output(@station, @program.pane, @program.last_change, now)
-    @next_look = now + if @gate.has_keys() { shortest_tick } else { @program.pacing.quiet }
+    is_urgent = @gate.has_keys() or @gate.awaits_screen()
+    @next_look = now + if is_urgent { shortest_tick } else { @program.pacing.quiet }
   }
 
   for key in @keyboard.decode(typed, now) {

@@ -1,9 +1,11 @@
 // These tests run whole sessions, against a simulated program and in simulated time.
 import exec { FakeExec, Scripts }
+import sim
 import sockets { FakeSignals }
 import system { FakeDisk, FakeStdin, FakeStdout }
 import unix { FakeTerminal }
 import ./activity { Activity }
+import ./helpers { leading_rules }
 import ./inspect { Inspect }
 import ./machine { FakeInspect, FakePty, Pty, PtyStreams, set_activity }
 import ./rules_file
@@ -176,6 +178,103 @@ test "a key isn't judged at a menu that has been erased selectively" {
 
   expect log_entries().map(entry => "{entry.typed}: {entry.reason}")
     == ["1: the screen isn't recognized"]
+}
+
+fn with_leading_session(settings: Str, scene: concurrent fn()) {
+  sim.set_max_delay(0ms)  // Only the sleeps are counted.
+  with_session("size 12 2\n{settings}\n{leading_rules()}", () => {
+    set_activity(:listening)
+    draw("Menu")
+    pause(2s)
+    scene()
+  })
+}
+
+// Types a burst, and returns what the program can read a moment later.
+fn read_after_typing(burst: Str) -> Text {
+  Stdin.after(0s, burst)
+  pause(50ms)
+  read_input()
+}
+
+fn read_input() -> Text { Pty.drain(:input).utf8_lossy() }
+
+fn logged_in_full() -> List<Text> {
+  log_entries().map(entry => "{entry.screens.join(" + ")}: {entry.typed}: {entry.reason}")
+}
+
+test "typing waits for a slow screen that its key leads to, and is judged there" {
+  with_leading_session(each("", "timing-only"), () => {
+    expect read_after_typing("21") == "2"
+    draw(each("Menu wait", "Please wait", "Error"))
+    pause(3s)
+    draw("Status")
+    pause(200ms)
+    expect read_input() == ""
+  })
+
+  expect logged_in_full() == ["Status: 1: not allowed on Status"]
+}
+
+test "a wait is given up after `give-up`, even with nothing held, and typing then goes on" {
+  (burst, count) = each<(Str, List<Text>)>(("1", []), ("122", ["2 more keys"]))
+  with_leading_session("give-up 2000ms", () => {
+    expect read_after_typing(burst) == "1"
+    pause(1800ms)
+    expect logged().is_empty() and not Stdout.out.has(7)
+    pause(400ms)
+    expect logged_in_full() == ["Menu: typing after 1: expected Oven or Error"]
+    expect Stdout.out.count(byte => byte == 7) == 1
+    pause(1s)
+    expect read_after_typing("2") == "2"
+  })
+
+  expect logged()[1..] == count
+}
+
+test "a wait is given up at once if the program can only be waiting for a key" {
+  (output, screen) = each(("Status", "Status"), ("Menu", "Menu"), ("Alarm", ""))
+  with_leading_session("", () => {
+    expect read_after_typing("1b") == "1"
+    draw(output)
+    set_activity(:waiting)
+    pause(100ms)
+    expect logged() == ["typing after 1"]
+    draw("Error")
+    pause(2s)
+    expect read_input() == ""
+  })
+
+  expect logged_in_full() == [
+    "{screen}: typing after 1: expected Oven or Error",
+    "{screen}: 1 more key: typed on after a refusal",
+  ]
+}
+
+test "a busy program is waited for beyond `give-up`" {
+  with_leading_session("give-up 2000ms", () => {
+    expect read_after_typing("1b") == "1"
+    set_activity(:busy)
+    pause(3s)
+    draw("Error")
+    set_activity(each(Activity.waiting, :listening))
+    pause(200ms)
+    expect read_input() == "b"
+  })
+
+  expect logged().is_empty()
+}
+
+test "a wait ends with nothing held, so a later change of screen isn't refused" {
+  with_leading_session("give-up 2000ms", () => {
+    expect read_after_typing("2") == "2"
+    draw("Status")
+    pause(300ms)
+    draw("Menu")
+    pause(3s)
+  })
+
+  expect logged().is_empty()
 }
 
 // The station has either a covered screen or a hidden part, so that each is tried by itself.
