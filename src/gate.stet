@@ -47,8 +47,9 @@ fn Sent.description(self) -> Text {
   }
 }
 
-// While a wait is pending, typing is held for the screen that the last step leads to.
-type Wait = idle | pending(Sent)
+// While a wait is pending, typing is held for the screen that the last step leads to. Once that
+// has come, the wait counts as ended until the next step.
+type Wait = idle | pending(Sent) | ended
 
 pub type Gate {
   waiting: Deque<Key?> = Deque(),  // A none stands for input that isn't a key.
@@ -71,6 +72,9 @@ pub fn Gate.new() -> Gate { Gate {} }
 pub fn Gate.has_keys(self) -> Bool { not @waiting.is_empty() }
 
 pub fn Gate.awaits_screen(self) -> Bool { @wait is :pending(_) }
+
+// Whether the screen says when the program is done with the last step, so that `patience` needn't.
+pub fn Gate.goes_by_screen(self) -> Bool { @wait is not :idle }
 
 // Returns the unfinished line, for the operator to see.
 pub fn Gate.echo(self) -> Str {
@@ -193,7 +197,7 @@ fn Gate.review_wait(
   now: MonotonicTime,
 ) -> Outcome {
   if leads.have_arrived(station, sent.prompt.shown, sent.step, prompt.shown) {
-    @wait = :idle
+    @wait = :ended
     return :nothing
   }
 

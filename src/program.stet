@@ -166,7 +166,7 @@ spec fn was_seen_waiting() -> Bool {
 }
 
 // Returns the screen, unless the program is still working on it.
-pub fn Program.look(edit self) -> Look? {
+pub fn Program.look(edit self, skips_patience: Bool = false) -> Look? {
   claim before Program.write(_, bytes) { bytes.size == 0 }
   claim identical(self, Program { ..old self, unsent: @unsent })
 
@@ -216,7 +216,7 @@ pub fn Program.look(edit self) -> Look? {
   found = observed.map(each => allow_for_modes(each, modes)) else :listening
 
   // The kernel's echo is no answer, and it may have been turned on just as the step was sent.
-  is_answered = @is_answered and not modes.has(:echo) and not @needs_patience
+  is_answered = skips_patience or (@is_answered and not modes.has(:echo) and not @needs_patience)
   now = Clock.monotonic()
   elapsed = Elapsed { since_output: now - @last_output, since_step: now - @last_step, is_answered }
   if not @pacing.is_drawn(found, elapsed) { return none }

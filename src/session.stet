@@ -63,7 +63,7 @@ fn take_step(edit program: Program, edit gate: Gate, station: Station) -> (Look,
       and policy.permits(station, look.prompt.shown, step)
   }
 
-  look = try program.look()
+  look = try program.look(skips_patience: gate.goes_by_screen())
   if not look.is_ready { return (look, :nothing) }
   outcome = gate.advance(station, look.prompt, Clock.monotonic())
   if outcome is :release(step) { program.send(step) }

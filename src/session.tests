@@ -7,7 +7,7 @@ import unix { FakeTerminal }
 import ./activity { Activity }
 import ./helpers { leading_rules }
 import ./inspect { Inspect }
-import ./machine { FakeInspect, FakePty, Pty, PtyStreams, set_activity }
+import ./machine { FakeInspect, FakePty, Pty, PtyStreams, modes_without, set_activity }
 import ./rules_file
 
 with Exec, Scripts = FakeExec.new(), Pty = FakePty {}, Net = PtyStreams {}
@@ -190,10 +190,11 @@ fn with_leading_session(settings: Str, scene: concurrent fn()) {
   })
 }
 
-// Types a burst, and returns what the program can read a moment later.
+// Types a burst, and returns what the program can read 50 ms later. The fake only gives it to a
+// read that has yet to begin, so it's typed a tick from now.
 fn read_after_typing(burst: Str) -> Text {
-  Stdin.after(0s, burst)
-  pause(50ms)
+  Stdin.after(longest_tick, burst)
+  pause(longest_tick + 50ms)
   read_input()
 }
 
@@ -272,6 +273,85 @@ test "a wait ends with nothing held, so a later change of screen isn't refused" 
     pause(300ms)
     draw("Menu")
     pause(3s)
+  })
+
+  expect logged().is_empty()
+}
+
+test "`quiet` and `pace` have to pass before a wait ends" {
+  (setting, early) = each(("quiet 700ms", 600ms), ("pace 700ms", 550ms))
+  with_leading_session(setting, () => {
+    expect read_after_typing("2b") == "2"
+    draw("Status")
+    pause(early)
+    expect read_input() == ""
+    pause(300ms)
+    expect read_input() == "b"
+  })
+}
+
+test "`patience` is skipped once a named screen has come, but only until the next step" {
+  with_leading_session("", () => {
+    Exec.terminal = modes_without([:icanon])  // The terminal echoes, so no output is an answer.
+    expect read_after_typing("2") == "2"
+    draw("Status")
+    pause(300ms)
+    expect read_after_typing("bb") == "b"
+    draw("Status")
+    pause(1300ms)
+    expect read_input() == ""
+    pause(400ms)
+    expect read_input() == "b"
+  })
+}
+
+test "`patience` doesn't put off giving up, but holds back what's typed afterwards" {
+  with_leading_session("give-up 300ms\npatience 3000ms", () => {
+    expect read_after_typing("1") == "1"
+    pause(1s)
+    expect logged() == ["typing after 1"]
+    expect read_after_typing("2") == ""
+    pause(2100ms)
+    expect read_input() == "2"
+  })
+}
+
+test "lines that say where they lead are each read at their own prompt, without `patience`" {
+  sim.set_max_delay(0ms)
+  rules = """
+    size 20 2
+    screen Heat
+      landmark cursor 1 Heat:
+      field heat cursor 7 6
+      leads enter to Speed
+    screen Speed
+      landmark cursor 1 Speed:
+      field speed cursor 8 6
+      leads enter to Heat
+    station test
+      on Heat
+        edit 0-9
+        allow enter
+        range heat 150 220
+      on Speed
+        edit 0-9
+        allow enter
+        range speed 1 4
+    """
+  with_session(rules, () => {
+    Exec.terminal = modes_without([])
+    set_activity(:listening)
+    Pty.put(:output, "Heat: ")
+    pause(2s)
+    Stdin.after(0s, "180\r2\r190\r3\r200\r4\r")
+    for at, line in ["180", "2", "190", "3", "200", "4"] {
+      pause(200ms)
+      expect read_input() == "{line}\n"
+      Pty.put(:output, "{line}\r\n")
+      pause(200ms)
+      expect read_input() == ""
+      Pty.put(:output, if at % 2 == 0 { "Speed: " } else { "Heat: " })
+    }
   })
 
   expect logged().is_empty()
