@@ -28,7 +28,7 @@ None.
 - Each matching description decides for itself which key a line counts as for `leads`. In one of its
   fields that's `enter`, unless the line is a single `cancel` key.
 - If several `leads` lines apply, the bar and the log give them all, as in "expected Oven or Error,
-  and Alarm". For the first half second of a wait, the bar stays as it was.
+  and Alarm". The bar doesn't mention an unknown screen during a wait, even under a cover.
 - `patience` doesn't put off giving up, even if it's longer than `give-up`. It does still hold back
   what's typed afterwards. A wait that the end of the session cuts short isn't logged.
 - For the warnings of `check`, a station has each screen that it names with `on`, even with `hide all`

@@ -73,6 +73,12 @@ pub fn Gate.has_keys(self) -> Bool { not @waiting.is_empty() }
 
 pub fn Gate.awaits_screen(self) -> Bool { @wait is :pending(_) }
 
+// Returns the screens that typing is being held for, in words.
+pub fn Gate.awaited(self, station: Station) -> Text? {
+  :pending(sent) = @wait else return none
+  leads.expected(station, sent.prompt.shown, sent.step)
+}
+
 // Whether the screen says when the program is done with the last step, so that `patience` needn't.
 pub fn Gate.goes_by_screen(self) -> Bool { @wait is not :idle }
 

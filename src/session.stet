@@ -158,12 +158,12 @@ fn Session.step(edit self) {
   }
 
   @update_picture(look, outcome, now)
-  if @gate.awaits_screen() { return }
-  if look.is_ready and outcome is not :release(_) {
+  if look.is_ready and outcome is not :release(_) and not @gate.awaits_screen() {
     @next_look = if @gate.has_keys() { now } else { none }
   }
 
   screens = @station.screen_names(look.prompt.shown)
+  if screens.is_empty() and @gate.awaits_screen() { return }  // It may just be on the way there.
   @status = if screens.is_empty() { unknown_status } else { screens.join(" + ") }
 }
 
@@ -216,8 +216,15 @@ fn Session.time_to_wait(self) -> Duration {
 
 fn Session.bar(self) -> Bar {
   warning = if @next_save is none { "" } else { "[the log can't be written] " }
+  is_late = Clock.monotonic() - @program.last_step >= status_delay
+  status = if is_late and @gate.awaited(@station) is some(screens) {
+    "waiting for {screens}"
+  } else {
+    @status
+  }
+
   Bar {
-    status: "{warning}{@station.name}: {@status}",
+    status: "{warning}{@station.name}: {status}",
     alert: @alert.map(alert => "{warning}{alert.text}"),
   }
 }

@@ -217,6 +217,22 @@ test "typing waits for a slow screen that its key leads to, and is judged there"
   expect logged_in_full() == ["Status: 1: not allowed on Status"]
 }
 
+test "after half a second, the bar says which screens are waited for, whatever is showing" {
+  with_leading_session("", () => {
+    expect read_after_typing("1") == "1"
+    draw(each("Menu wait", "Please wait"))
+    set_activity(each(Activity.listening, :busy))
+    pause(400ms)
+    expect operators_terminal()[2].trim() == "s: Menu"
+    pause(200ms)
+    expect operators_terminal()[2].trim() == "s: waiting for Oven or Error"
+    draw("Error")
+    set_activity(:listening)
+    pause(200ms)
+    expect operators_terminal()[2].trim() == "s: Error"
+  })
+}
+
 test "a wait is given up after `give-up`, even with nothing held, and typing then goes on" {
   (burst, count) = each<(Str, List<Text>)>(("1", []), ("122", ["2 more keys"]))
   with_leading_session("give-up 2000ms", () => {
