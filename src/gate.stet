@@ -39,6 +39,7 @@ fn Line.refusal(self, station: Station, prompt: Prompt) -> Refusal? {
 
 // A step that has `leads`, and the prompt that got it.
 type Sent { step: Step, prompt: Prompt }
+  claim (@step is :key(_)) == (@prompt.mode is :keys)
 
 fn Sent.description(self) -> Text {
   match @step {
@@ -60,6 +61,10 @@ pub type Gate {
 }
   // While keys are being dropped, there's nothing left that could be sent.
   claim if @dropping is not none { @waiting.size == 0 and @line is none }
+
+  // During a wait, typing is neither dropped nor put into a line, where it would be echoed.
+  claim if @wait is :pending(_) { @dropping is none and @line is none }
+  claim if @line is some(line) { line.mode is not :keys }
 
 spec fn Gate.queue(self) -> [Key?] { range_list(0, @waiting.size).map(at => @waiting[at]) }
 
@@ -93,6 +98,7 @@ pub fn Gate.echo(self) -> Str {
 pub fn Gate.dropping_until(self) -> MonotonicTime? { @dropping?.until }
 
 pub fn Gate.press(edit self, key: Key?, now: MonotonicTime) {
+  claim @wait == old @wait
   claim if old @dropping is some(earlier) {
     @dropping is some(dropping)
       and dropping.count == earlier.count + 1
@@ -112,13 +118,14 @@ pub fn Gate.press(edit self, key: Key?, now: MonotonicTime) {
 // Time in which nobody was reading the keyboard is no sign that the typing has stopped.
 pub fn Gate.discount(edit self, time: Duration) {
   claim @dropping?.count == old @dropping?.count and @queue() == (old self).queue()
+  claim @wait == old @wait
 
   if edit @dropping is some(dropping) { dropping.until += time }
 }
 
 // Takes keys again, and returns a record of any that were dropped.
 pub fn Gate.end_dropping(edit self) -> Refused? {
-  claim @dropping is none and @queue() == (old self).queue()
+  claim @dropping is none and @queue() == (old self).queue() and @wait == old @wait
   claim (result is not none) == (old @dropping is some(dropping) and dropping.count > 0)
   claim if result is some(dropped) and old @dropping is some(dropping) {
     dropped.typed == dropping.count.with_noun("more key", "more keys")
@@ -130,6 +137,8 @@ pub fn Gate.end_dropping(edit self) -> Refused? {
 }
 
 fn Gate.refuse(edit self, typed: Str, refusal: Refusal, now: MonotonicTime) -> Outcome {
+  proved require @wait is not :pending(_)
+
   @dropping = Dropping { count: @waiting.size, until: now + typing_pause }
   @waiting.clear()
   @line = none
@@ -148,6 +157,8 @@ fn Gate.offer_key(
   key: Key,
   now: MonotonicTime,
 ) -> Outcome {
+  proved require @wait is not :pending(_)
+
   screens = station.screen_names(prompt.shown)
   match judge.refusal(station, prompt.shown, :key(key)) {
     // A Backspace too many changes nothing, so it's no reason to stop the operator.
@@ -168,7 +179,7 @@ fn Gate.add_to_line(
   key: Key,
   now: MonotonicTime,
 ) -> Outcome {
-  proved require @dropping is none
+  proved require @dropping is none and @wait is not :pending(_) and prompt.mode is not :keys
 
   screens = station.screen_names(prompt.shown)
   var line = @line.take() else Line { text: "", screens, mode: prompt.mode }
@@ -239,18 +250,41 @@ pub fn Gate.advance(edit self, station: Station, prompt: Prompt, now: MonotonicT
     }
   }
 
+  spec was_held = old @wait is :pending(_)
   claim if result is not :refuse(_) and old @waiting.size > 0 {
-    @queue() == (old self).queue()[1..]
+    @queue() == if was_held { (old self).queue() } else { (old self).queue()[1..] }
+  }
+
+  // A step starts a wait exactly if it has `leads`, and nothing else starts one.
+  claim if result is :release(step) {
+    if policy.starts_wait(station, prompt.shown, step) {
+      @wait is :pending(sent) and sent.step == step and sent.prompt == prompt
+    } else {
+      @wait is :idle
+    }
+  } else {
+    was_held or @wait == old @wait
+  }
+
+  // It lasts until its screen has come, or else it's given up, which is a refusal.
+  claim if old @wait is :pending(sent) {
+    if policy.ends_wait(station, sent.prompt.shown, sent.step, prompt.shown) {
+      result is :nothing and @wait is :ended
+    } else if prompt.is_final {
+      result is :refuse(refused) and refused.refusal is :expected(_) and @wait is :idle
+    } else {
+      result is :nothing and @wait == old @wait
+    }
   }
 
   // A refusal drops the keys behind it, and counts them.
   claim if result is :refuse(refused) {
-    behind = old @waiting.size - if refused.refusal is :screen_changed { 0 } else { 1 }
+    behind = old @waiting.size - if was_held or refused.refusal is :screen_changed { 0 } else { 1 }
     @dropping is some(dropping) and dropping.count == behind and dropping.until == now + 500ms
   }
 
   // An allowed key gets through, and any other is refused, unless it's skipped at a field's edge.
-  claim if prompt.mode is :keys and old @line is none and old @waiting.size > 0 {
+  claim if not was_held and prompt.mode is :keys and old @line is none and old @waiting.size > 0 {
     if old @waiting[0] is some(key) and policy.permits(station, prompt.shown, :key(key)) {
       result is :release(_) or (old @escaped_on is not none and key.key is :char('[' | 'O'))
     } else {
@@ -262,7 +296,7 @@ pub fn Gate.advance(edit self, station: Station, prompt: Prompt, now: MonotonicT
   // A finished line is sent if it's allowed, would arrive whole and its screen is still up. It's
   // otherwise refused.
   claim if prompt.mode is not :keys and old @waiting.size > 0 and old @waiting[0] == keys.enter {
-    result is not :nothing
+    was_held or result is not :nothing
   }
 
   claim if old @line is some(line) and result is :refuse(refused) and prompt.mode is not :keys {
@@ -274,7 +308,13 @@ pub fn Gate.advance(edit self, station: Station, prompt: Prompt, now: MonotonicT
 
   // A line that's typed unseen stays so, even if it's refused.
   claim if @line is some(line) { line.mode == prompt.mode }
-  claim if result is :refuse(refused) and (old @line?.mode else prompt.mode) is :hidden_lines {
+  claim if old @wait is :pending(sent) and sent.prompt.mode is :hidden_lines {
+    if result is :refuse(refused) { refused.typed == "typing after a hidden line" }
+  }
+
+  claim if not was_held
+      and result is :refuse(refused)
+      and (old @line?.mode else prompt.mode) is :hidden_lines {
     (refused.typed == "a hidden line" or refused.typed == "unknown input")
       and if refused.refusal is :not_a_number(_, value)
           | :out_of_range(_, value, _)

@@ -83,6 +83,8 @@ fn only_key(line: Str) -> Key? {
 
 // Returns the key that a step counts as on this screen, or none if it only edits a field.
 pub fn command_of(screen: Screen, shown: Grid, step: Step) -> Key? {
+  claim result == policy.counted_key(screen, shown, step)
+
   is_in_field = screen.fields.any(field => field.has_cursor(shown))
   match step {
     :key(key) => if role_of(screen, key, is_in_field) is some(:edits) { none } else { key }

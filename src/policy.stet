@@ -6,7 +6,7 @@ import ./grid { Grid }
 import ./judge { Step }
 import ./keys { Key }
 import ./numbers
-import ./stations { Screen, Station }
+import ./stations { Lead, Screen, Station }
 
 spec fn plain(char: Char) -> Key { Key { key: :char(char), mods: :plain } }
 
@@ -106,6 +106,43 @@ pub spec fn reads_one_character(station: Station, shown: Grid) -> Bool {
     }
 }
 
+// The key that a step counts as for this description's `leads`. One that edits a field has none.
+pub spec fn counted_key(screen: Screen, shown: Grid, step: Step) -> Key? {
+  match step {
+    :key(key) => if is_edit(screen, shown, key) { none } else { key }
+    :line(line) | :bare_line(line) => if key_of_line(line) is some(key)
+        and (not is_in_field(screen, shown) or only_cancels(screen, key)) {
+      key
+    } else {
+      enter()
+    }
+  }
+}
+
+pub spec fn applies(screen: Screen, lead: Lead, shown: Grid, step: Step) -> Bool {
+  screen.describes(shown) and counted_key(screen, shown, step) is some(key) and lead.keys.has(key)
+}
+
+pub spec fn starts_wait(station: Station, shown: Grid, step: Step) -> Bool {
+  any screen in station.screens {
+    any lead in screen.leads { applies(screen, lead, shown, step) }
+  }
+}
+
+spec fn is_met(station: Station, lead: Lead, shown: Grid) -> Bool {
+  any screen in station.screens { lead.screens.has(screen.name) and screen.describes(shown) }
+}
+
+// Whether the screen `after` ends the wait for a step that was sent to `before`.
+pub spec fn ends_wait(station: Station, before: Grid, step: Step, after: Grid) -> Bool {
+  (any screen in station.screens { screen.describes(before) != screen.describes(after) })
+    and every screen in station.screens {
+      every lead in screen.leads {
+        not applies(screen, lead, before, step) or is_met(station, lead, after)
+      }
+    }
+}
+
 // The rest says what must never happen, whatever the rules above come to say.
 
 spec fn lists(screen: Screen, key: Key) -> Bool {
@@ -174,4 +211,11 @@ pub proof fn no_line_answers_two_prompts(
   require permits(station, shown, step), station.screens.has(screen), screen.describes(shown)
   require screen.fields.has(field), field.is_entered(shown), not field.is_whole_line
   claim if step is :line(line) | :bare_line(line) { not line.chars.remaining().has(' ') }
+}
+
+// Held keys mustn't be let out at the screen that's about to go, or at one that nobody described.
+pub proof fn no_wait_ends_early(station: Station, before: Grid, step: Step, after: Grid) {
+  require starts_wait(station, before, step), ends_wait(station, before, step, after)
+  claim before != after
+  claim any screen in station.screens { screen.describes(after) }
 }

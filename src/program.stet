@@ -199,7 +199,15 @@ pub fn Program.look(edit self, skips_patience: Bool = false) -> Look? {
     last Clock.monotonic returned now
       and now - @last_output >= @pacing.quiet
       and now - @last_step >= @pacing.pace
-      and (now - @last_step >= @pacing.patience or (@is_answered and not @needs_patience))
+      and (skips_patience
+        or now - @last_step >= @pacing.patience
+        or (@is_answered and not @needs_patience))
+  }
+
+  // Another screen is expected until the program can only wait for a key, or `give-up` has passed.
+  claim if result is some(look) {
+    last Clock.monotonic returned now
+      and look.prompt.is_final == (was_seen_waiting() or now - @last_step >= @pacing.give_up)
   }
 
   @write([])

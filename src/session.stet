@@ -63,6 +63,10 @@ fn take_step(edit program: Program, edit gate: Gate, station: Station) -> (Look,
       and policy.permits(station, look.prompt.shown, step)
   }
 
+  // Nothing is sent during a wait, and only a wait lets the program off `patience`.
+  claim if (old gate).awaits_screen() { Program.send never called }
+  claim before Program.look(_, skips_patience) { skips_patience == (old gate).goes_by_screen() }
+
   look = try program.look(skips_patience: gate.goes_by_screen())
   if not look.is_ready { return (look, :nothing) }
   outcome = gate.advance(station, look.prompt, Clock.monotonic())
