@@ -35,11 +35,14 @@ with Station(LINE_RULES, line_program("naps", "none")) as station:
     same(station.received(), [])
 try_to_run_ahead(line_program("naps", "none"), "timing-only\npace 500ms")
 
-# A long paste: every key arrives, in order, and on its own screen.
-with Station(LINE_RULES, line_program()) as station:
-    started = time.monotonic()
-    station.type("1bx" * 300 + "q")
-    same(station.exit_code(), 7)
-    same(station.received(), ["Menu 1", "Status b", "Menu x"] * 300)
-    same(station.refusals(), [])
-    print(f"{900 / (time.monotonic() - started):.0f} keys a second")
+# A long paste, with and without `leads`: every key arrives, in order, and on its own screen.
+LEADING_RULES = (LINE_RULES.replace("1 1 Menu", "1 1 Menu\nleads 1 to Status")
+                 .replace("1 1 Status", "1 1 Status\nleads b to Menu"))
+for rules in [LINE_RULES, LEADING_RULES]:
+    with Station(rules, line_program()) as station:
+        started = time.monotonic()
+        station.type("1bx" * 300 + "q")
+        same(station.exit_code(), 7)
+        same(station.received(), ["Menu 1", "Status b", "Menu x"] * 300)
+        same(station.refusals(), [])
+        print(f"{900 / (time.monotonic() - started):.0f} keys a second")
