@@ -1,7 +1,9 @@
 # Notes
 
 ## Open questions
-None.
+- Should Enter keep an offered value that's outside the station's range? The ticket for `default`
+  makes no exception, but that would submit the value, against rule 2. So it's refused, and the
+  operator has to type one that's in range. A station with no range for the field keeps any value.
 
 ## What must always hold
 1. Every key is judged against the screen that will receive it, however fast I type.
@@ -16,6 +18,8 @@ None.
    or the wait has been given up and logged.
 9. What was held for a screen that didn't come is never sent.
 10. `leads` never lets through a key or value that my station's rules forbid.
+11. Keeping an offered value sends the program nothing but Enter.
+12. A `default` changes nothing for any other field, or for anything but Enter alone.
 
 ## Other rules that a user would notice
 - After a refusal, the terminal beeps, and keys are dropped until typing has stopped for half a
@@ -34,9 +38,15 @@ None.
 - For the warnings of `check`, a station has each screen that it names with `on`, even with `hide all`
   or no keys. `run` doesn't warn.
 - A number is digits, with an optional minus and up to six places. Zeros after those count for
-  nothing. A blank field is out of range, and spaces and `_` around a number are padding.
+  nothing. A blank field is out of range, unless Enter is keeping what's offered for it. Spaces and
+  `_` around a number are padding.
 - A field that touches a digit outside its box, or has `-` before it or `.` after it, can't be read,
   so it can't be submitted or filled.
+- In a field with a range, an offered value is read and refused just as one in the field would be,
+  with the same words. So it can't be kept if it touches a digit outside its cells, or has a leading
+  zero without `zero-padded`. It may be wider than the field.
+- Enter only keeps the value of the field that has the cursor. Another blank field of the form is
+  out of range even if it has a `default`, so such a form needs `move enter`.
 - The character that fills a ranged field has to leave it in range, since some programs submit then.
   A full field takes no more until something is deleted, unless it overtypes. So a field that fills
   from the right, as a calculator's does, takes only one digit.
@@ -67,7 +77,7 @@ None.
   If the session is held up, as by the log or by Scroll Lock, the wait begins again.
 - A bar shows the station and its screen if the terminal has a spare row. A refusal is shown there,
   or over the last row, for four seconds or until a key passes. It leaves out the value of a field
-  that's hidden, which the log has. A smaller terminal crops the screen.
+  that's hidden, or an offered value that is, which the log has. A smaller terminal crops the screen.
 - If the log fails during a session, the station works on with a warning, and the log is tried again
   every five seconds. What's still unsaved at the end is printed on standard error. A write that
   fails partway is followed by a line of 4 KB of spaces, and the report skips blank lines.
