@@ -11,6 +11,9 @@ pub type Width = u16 where it >= 1
 // What a station may put in a field.
 pub type Limit = locked | free | within(Range)
 
+// The cells where the program shows the value that a bare Enter keeps.
+pub data Default { row: Row, column: u16, width: Width }
+
 pub data Field {
   name: Text,
   row: Row,
@@ -19,6 +22,7 @@ pub data Field {
   overtypes: Bool = false,       // Typing replaces a character, and pushes none along.
   is_whole_line: Bool = false,   // The program doesn't stop reading a line at a space.
   is_zero_padded: Bool = false,  // The program reads 0200 as 200, and not as octal.
+  default: Default? = none,
   limit: Limit = :locked,
 }
 

@@ -20,6 +20,29 @@ pub fn key(name: Str) -> Key { keys_named(name)[0] }
 // Returns the first station in a rules file.
 pub fn station_in(rules: Str) -> Station { rules_file.parse(rules).stations[0] }
 
+// Two prompts that offer a value, as in "Heat [180]: ". `heat_default` is the fourth line.
+pub fn offering_rules(heat_default: Str = "default heat cursor 7 3") -> Text {
+  """
+    screen Heat
+      landmark cursor 1 Heat
+      field heat cursor 13 6
+      {heat_default}
+    screen Speed
+      landmark cursor 1 Speed
+      field speed cursor 14 6
+      default speed cursor 8 3
+    station s
+      on Speed
+        edit 0-9 . backspace
+        allow enter
+        range speed 1 4
+      on Heat
+        edit 0-9 . backspace
+        allow enter
+        range heat 150 220
+    """
+}
+
 // A menu and a form, whose keys say where they lead. `described` goes after Menu's description, and
 // `allowed` after what the station may do there.
 pub fn leading_rules(described: Str = "", allowed: Str = "") -> Text {

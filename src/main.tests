@@ -1,6 +1,6 @@
 // These tests run the real main on a simulated machine.
 import server/scenarios { CommandResult, run_command, write_file }
-import ./helpers { leading_rules }
+import ./helpers { leading_rules, offering_rules }
 
 const demo_rules: [u8] = embed "../demo/line.rules"
 
@@ -41,6 +41,36 @@ test "check warns once of each key that leads only to screens its station lacks"
     expect run_command("check leading") == CommandResult {
       stdout: "The rules are valid. Stations: s, packing\n",
       stderr: warnings.join(""),
+    }
+  })
+}
+
+test "check accepts `default`, and gives the line of a mistake in one" with scenarios {
+  usage = "expected `landmark ROW COLUMN TEXT`, `field NAME ROW COLUMN WIDTH`, "
+    + "`default FIELD ROW COLUMN WIDTH`, `leads KEYS to SCREENS` or `one-key`"
+  valid = "default heat cursor 7 3"
+  mistakes: List<(Text, Text)> = [
+    (offering_rules("default speed cursor 7 3"), "4: this screen has no field speed yet"),
+    (offering_rules("default heat cursor 79 3"), "4: that runs off the right of the screen"),
+    (offering_rules("default heat 25 7 3"), "4: the row has to be from 1 to 24"),
+    (offering_rules("default heat any 7 3"), "4: the row has to be from 1 to 24"),
+    (offering_rules("default heat cursor 7 0"), "4: the width has to be from 1 to 80"),
+    (offering_rules("default heat cursor 7"), "4: {usage}"),
+    (offering_rules("{valid} overtype"), "4: {usage}"),
+    (offering_rules("{valid}\n{valid}"), "5: heat already has a default"),
+    (
+      offering_rules("").replace("field heat", "{valid}\nfield heat"),
+      "3: this screen has no field heat yet",
+    ),
+  ]
+
+  with_tool(() => {
+    write_file("offering", offering_rules())
+    expect run_command("check offering")
+      == CommandResult { stdout: "The rules are valid. Stations: s\n" }
+    for (rules, message) in mistakes {
+      write_file("bad", rules)
+      expect run_command("check bad") == failure("bad:{message}")
     }
   })
 }

@@ -1,7 +1,7 @@
 // Reads a rules file, whose format README.md gives. Anything doubtful is a mistake, since a line
 // that was skipped or misread could leave a station with more than it should have.
 import shlex
-import ./fields { Field, Limit, Width }
+import ./fields { Default, Field, Limit, Width }
 import ./grid
 import ./keys { Key }
 import ./landmarks { Landmark, Row }
@@ -103,11 +103,22 @@ fn add_description(edit screen: Screen, rules: Rules, words: [Text]) {
         is_zero_padded: flags.has("zero-padded"),
       })
     }
+    ["default", name, row, column, size] => {
+      edit field = screen.fields.first_where(each => each.name == name)
+        else fail problem("this screen has no field {name} yet")
+      if field.default is not none { fail problem("{name} already has a default") }
+      width = count(size, "width", rules.columns)
+      field.default = Default {
+        row: row_in(rules, row),
+        column: column_in(rules, column, width),
+        width,
+      }
+    }
     ["one-key"] => screen.is_one_key = true
     ["leads", ..] => screen.leads.push(lead_in(screen, words[1..]))
     else => fail problem(
       "expected `landmark ROW COLUMN TEXT`, `field NAME ROW COLUMN WIDTH`, "
-        + "`leads KEYS to SCREENS` or `one-key`"
+        + "`default FIELD ROW COLUMN WIDTH`, `leads KEYS to SCREENS` or `one-key`"
     )
   }
 }

@@ -1,4 +1,4 @@
-import ./helpers { drawn, key, keys_named }
+import ./helpers { drawn, key, keys_named, offering_rules }
 import ./pacing { Pacing }
 
 const screens = """
@@ -158,6 +158,16 @@ test "mistakes in `leads`" {
   )
 
   expect mistake_in(menu_with(line)) == "6: {message}"
+}
+
+test "`default` gives a field the cells where its value is offered" {
+  (line, expected) = each<(Str, Default?)>(
+    ("default heat cursor 7 3", Default { row: :cursor, column: 6, width: 3 }),
+    ("default heat 24 78 3", Default { row: :fixed(23), column: 77, width: 3 }),
+    ("", none),
+  )
+
+  expect parse(offering_rules(line)).stations[0].screens[0].fields[0].default == expected
 }
 
 test "no description that's accepted matches an empty screen" (text: Text) {
