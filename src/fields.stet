@@ -164,6 +164,14 @@ pub fn Field.submit_refusal(self, shown: Grid) -> Refusal? {
   @value_refusal(range, value)
 }
 
+// Returns the field as it would be in its default's cells, or none if nothing is offered there.
+pub fn Field.offer(self, shown: Grid) -> Field? {
+  cells = try @default
+  row = try cells.row.number(shown)
+  if shown.chars(row, cells.column, cells.width).all(char => is_padding(char)) { return none }
+  Field { ..self, row: cells.row, column: cells.column, width: cells.width }
+}
+
 fn Field.typing_refusal(self, shown: Grid, cursor: Position, char: Char, range: Range) -> Refusal? {
   require shown.cursor == cursor and @has_cursor(shown)
   claim (result is none) == @takes_char(shown, cursor.row, cursor.column - @column, char, range)

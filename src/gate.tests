@@ -1,4 +1,4 @@
-import ./helpers { drawn, key, keys_named, leading_rules, station_in }
+import ./helpers { drawn, key, keys_named, leading_rules, offering_rules, station_in }
 
 const rules = """
   screen Menu
@@ -209,6 +209,12 @@ test "giving up names the key or the line as any refusal does, and drops what wa
   expect gate.drain_at(station, last) == refused("typing after {typed}", :expected("Oven or Error"))
   expect gate.drain_at(station, Prompt { shown: drawn("Error"), mode: :keys }) == :nothing
   expect gate.end_dropping().map(dropped => dropped.typed) == count
+}
+
+test "a line that's rubbed out keeps the offered value, and none of it is sent" {
+  var gate = gate_with(each("enter", "1 9 backspace backspace enter"))
+  prompt = Prompt { shown: drawn("Heat [180]: "), mode: each(InputMode.lines, :hidden_lines) }
+  expect gate.drain_at(station_in(offering_rules()), prompt) == :release(:line(""))
 }
 
 // The ways in which a careless program's field may behave.

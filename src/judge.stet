@@ -95,6 +95,12 @@ pub fn command_of(screen: Screen, shown: Grid, step: Step) -> Key? {
   }
 }
 
+// An empty line submits whatever is offered, so that has to be in range.
+fn answer_refusal(field: Field, shown: Grid, line: Str) -> Refusal? {
+  if line.is_empty() and field.offer(shown) is some(offer) { return offer.submit_refusal(shown) }
+  field.line_refusal(line)
+}
+
 fn line_refusal(screen: Screen, shown: Grid, line: Str) -> Refusal? {
   claim (result is none) == policy.allows_line(screen, shown, line)
   claim is_apt(result, :line(line))
@@ -108,7 +114,9 @@ fn line_refusal(screen: Screen, shown: Grid, line: Str) -> Refusal? {
 
   if only_key(line) is some(key) and role_of(screen, key, true) is some(:cancels) { return none }
   for field in screen.fields {
-    if field.has_cursor(shown) and field.line_refusal(line) is some(found) { return found }
+    if field.has_cursor(shown) and answer_refusal(field, shown, line) is some(found) {
+      return found
+    }
   }
 
   // The Enter after a value may submit the whole form, unless it's known just to leave the field.

@@ -1,4 +1,4 @@
-import ./helpers { drawn, key, keys_named, station_in }
+import ./helpers { drawn, key, keys_named, offering_rules, station_in }
 import ./landmarks { Landmark }
 import ./numbers { Range }
 
@@ -179,4 +179,93 @@ test "a line whose Enter only moves needs just its own value in range" {
 
 test "an empty line whose Enter cancels passes whatever the form holds" {
   expect answer_on_form("cancel", "999", "") is none
+}
+
+fn offered(output: Str, step: Step, rules: Str = offering_rules()) -> Text? {
+  refusal(station_in(rules), drawn(output), step).map(found => found.explanation())
+}
+
+const needs_number = "heat needs a number, not \"\""
+
+test "an empty line keeps the value that's offered, however it's padded" {
+  output = each("Heat [150]: ", "\nHeat [220]: ", "Speed [2.5]: ", "Speed [  3]: ", "Speed [3__]: ")
+  expect offered(output, :line("")) is none
+}
+
+test "it doesn't if nothing is offered, or the field has no default" {
+  expect offered(each("Heat [   ]: ", "Heat [___]: ", "Heat 9_ _9: "), :line("")) == needs_number
+  expect offered("Heat [180]: ", :line(""), offering_rules("")) == needs_number
+}
+
+test "a typed line is judged by itself, whatever is offered" {
+  output = each("Heat [180]: ", "Heat [999]: ")
+  expect offered(output, :line("200")) is none
+  expect offered(output, :line("300")) == "heat 300 is outside 150 to 220"
+  expect offered(output, :line(" ")) == "heat can't hold a space"
+  expect offered(output, :line("_")) == "heat needs a number, not \"_\""
+}
+
+test "an offered value that's out of range isn't kept" {
+  (output, reason) = each(
+    ("Heat [149]: ", "heat 149 is outside 150 to 220"),
+    ("Heat [221]: ", "heat 221 is outside 150 to 220"),
+    ("Heat [off]: ", "heat needs a number, not \"off\""),
+    ("Heat [1800] ", "heat can't be read whole"),
+    ("Heat -180]: ", "heat can't be read whole"),
+    ("Speed [003]: ", "speed 003 has a leading zero"),
+  )
+
+  expect offered(output, :line("")) == reason
+  expect offered("Speed [003]: ", :line(""), offering_rules().replace("14 6", "14 6 zero-padded"))
+    is none
+}
+
+test "a field without a range keeps anything, even if it can't be edited" {
+  locked = offering_rules().replace("range heat 150 220", "")
+  output = each("Heat [180]: ", "Heat [off]: ", "Heat [1800] ")
+  expect offered(output, :line(""), each(locked, "{locked}\nfree heat")) is none
+  expect offered(output, :line("200"), locked) == "heat can't be changed at this station"
+  expect offered("Heat [   ]: ", :line(""), locked) == "heat can't be changed at this station"
+}
+
+test "keeping a value needs Enter to be listed" {
+  rules = offering_rules().replace("allow enter", "")
+  expect offered("Heat [180]: ", :line(""), rules) == "not allowed on Heat"
+}
+
+test "every description that matches has to let the value be kept" {
+  (other, reason) = each<(Str, Str?)>(
+    (offering_rules(), none),
+    (offering_rules(""), needs_number),
+    (offering_rules().replace("150 220", "100 160"), "heat 180 is outside 100 to 160"),
+  )
+
+  var screens = station_in(offering_rules()).screens + station_in(other).screens
+  if each(false, true) { screens.reverse() }
+  found = refusal(station_with(screens), drawn("Heat [180]: "), :line(""))
+  expect found.map(reported => reported.explanation()) == reason
+}
+
+test "only the field that has the cursor is kept, and the form's others have to be in range" {
+  (enter_rule, heat, reason) = each<(Str, Str, Str?)>(
+    ("allow", "200", none),
+    ("allow", "999", "heat 999 is outside 150 to 220"),
+    ("allow", "", needs_number),
+    ("move", "", none),
+  )
+
+  form = """
+    screen Form
+      landmark 1 1 Form
+      field heat 2 1 5
+      default heat 1 6 3
+      field speed 3 1 2
+      default speed 1 10 3
+    station oven
+      on Form
+        {enter_rule} enter
+        range heat 150 220
+        range speed 1 4
+    """
+  expect offered("Form 180 2.5\n{heat}\n", :line(""), form) == reason
 }
