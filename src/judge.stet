@@ -39,16 +39,28 @@ fn role_of(screen: Screen, key: Key, is_in_field: Bool) -> Role? {
   if screen.cancel_keys.has(key) { :cancels } else { none }
 }
 
+// Enter in a blank field submits whatever is offered, and not the blank.
+fn leaving_refusal(field: Field, shown: Grid, key: Key) -> Refusal? {
+  if key == keys.enter
+      and field.has_cursor(shown)
+      and field.offer(shown) is some(offer)
+      and field.value(shown) is some("") {
+    return offer.submit_refusal(shown)
+  }
+
+  field.submit_refusal(shown)
+}
+
 fn field_refusal(field: Field, shown: Grid, key: Key, role: Role, is_in_field: Bool) -> Refusal? {
   match role {
     :edits => if field.has_cursor(shown) { field.edit_refusal(shown, key) } else { none }
     // With the cursor hidden or parked elsewhere, any field may be the one that's being left.
     :moves => if field.has_cursor(shown) or not is_in_field {
-      field.submit_refusal(shown)
+      leaving_refusal(field, shown, key)
     } else {
       none
     }
-    :submits => field.submit_refusal(shown)
+    :submits => leaving_refusal(field, shown, key)
     :cancels => none
   }
 }

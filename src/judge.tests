@@ -187,14 +187,18 @@ fn offered(output: Str, step: Step, rules: Str = offering_rules()) -> Text? {
 
 const needs_number = "heat needs a number, not \"\""
 
-test "an empty line keeps the value that's offered, however it's padded" {
+// Enter alone, as an empty line and as a single key.
+fn bare_enter() -> Step { each(Step.line(""), press("enter")) }
+
+test "Enter alone keeps the value that's offered, however it's padded" {
   output = each("Heat [150]: ", "\nHeat [220]: ", "Speed [2.5]: ", "Speed [  3]: ", "Speed [3__]: ")
-  expect offered(output, :line("")) is none
+  expect offered(output, bare_enter()) is none
 }
 
 test "it doesn't if nothing is offered, or the field has no default" {
-  expect offered(each("Heat [   ]: ", "Heat [___]: ", "Heat 9_ _9: "), :line("")) == needs_number
-  expect offered("Heat [180]: ", :line(""), offering_rules("")) == needs_number
+  step = bare_enter()
+  expect offered(each("Heat [   ]: ", "Heat [___]: ", "Heat 9_ _9: "), step) == needs_number
+  expect offered("Heat [180]: ", step, offering_rules("")) == needs_number
 }
 
 test "a typed line is judged by itself, whatever is offered" {
@@ -215,22 +219,23 @@ test "an offered value that's out of range isn't kept" {
     ("Speed [003]: ", "speed 003 has a leading zero"),
   )
 
-  expect offered(output, :line("")) == reason
-  expect offered("Speed [003]: ", :line(""), offering_rules().replace("14 6", "14 6 zero-padded"))
+  step = bare_enter()
+  expect offered(output, step) == reason
+  expect offered("Speed [003]: ", step, offering_rules().replace("14 6", "14 6 zero-padded"))
     is none
 }
 
 test "a field without a range keeps anything, even if it can't be edited" {
   locked = offering_rules().replace("range heat 150 220", "")
   output = each("Heat [180]: ", "Heat [off]: ", "Heat [1800] ")
-  expect offered(output, :line(""), each(locked, "{locked}\nfree heat")) is none
+  expect offered(output, bare_enter(), each(locked, "{locked}\nfree heat")) is none
   expect offered(output, :line("200"), locked) == "heat can't be changed at this station"
   expect offered("Heat [   ]: ", :line(""), locked) == "heat can't be changed at this station"
 }
 
 test "keeping a value needs Enter to be listed" {
   rules = offering_rules().replace("allow enter", "")
-  expect offered("Heat [180]: ", :line(""), rules) == "not allowed on Heat"
+  expect offered("Heat [180]: ", bare_enter(), rules) == "not allowed on Heat"
 }
 
 test "every description that matches has to let the value be kept" {
@@ -242,7 +247,7 @@ test "every description that matches has to let the value be kept" {
 
   var screens = station_in(offering_rules()).screens + station_in(other).screens
   if each(false, true) { screens.reverse() }
-  found = refusal(station_with(screens), drawn("Heat [180]: "), :line(""))
+  found = refusal(station_with(screens), drawn("Heat [180]: "), bare_enter())
   expect found.map(reported => reported.explanation()) == reason
 }
 
@@ -267,5 +272,25 @@ test "only the field that has the cursor is kept, and the form's others have to 
         range heat 150 220
         range speed 1 4
     """
-  expect offered("Form 180 2.5\n{heat}\n", :line(""), form) == reason
+  expect offered("Form 180 2.5\n{heat}\n", bare_enter(), form) == reason
+}
+
+test "Enter as a key only keeps a value while the field is blank, and has the cursor" {
+  (output, reason) = each<(Str, Str?)>(
+    ("Heat [180]: ______\u{1b}[6D", none),
+    ("Heat [999]: 200", none),
+    ("Heat [180]: 2", "heat 2 is outside 150 to 220"),
+    ("Heat [180]: 300\u{1b}[3D", "heat 300 is outside 150 to 220"),
+    ("Heat [180]:       9\u{1b}[7D", "heat can't be read whole"),
+    ("Heat [180]:", needs_number),
+  )
+
+  rules = offering_rules().replace("allow enter", each("allow enter", "move enter"))
+  expect offered(output, press("enter"), rules) == reason
+}
+
+test "no other key may leave a blank field" {
+  rules = "{offering_rules()}\n{each("allow", "move")} tab f5"
+  expect offered("Heat [180]: ", press(each("tab", "f5")), rules) == needs_number
+  expect offered("Heat [180]: ", press("backspace"), rules) == "the cursor is at the edge of heat"
 }
