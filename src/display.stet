@@ -28,17 +28,22 @@ pub fn picture(drawn: Frame, screens: [Screen], echo: Str) -> Frame {
 
 // Whether the refusal quotes a field that these descriptions keep from the operator's sight.
 pub fn quotes_hidden_field(refusal: Refusal, screens: [Screen], shown: Grid) -> Bool {
+  var reason = refusal, quotable = screens.flat_map(screen => screen.fields)
+  if refusal is :offered(inner) {
+    reason = inner
+    quotable = quotable.filter_map(field => field.offer(shown))
+  }
+
   :not_a_number(name, _) | :out_of_range(name, _, _) | :leading_zero(name, _) =
-    refusal else return false
+    reason else return false
   regions = screens.flat_map(screen => screen.hidden)
-  screens.any(screen => screen.is_covered)
-    or screens.flat_map(screen => screen.fields).any(field => {
-      field.name == name and regions.any(region => {
-        field.row.number(shown) == region.row
-          and region.column < Int(field.column) + field.width
-          and field.column < Int(region.column) + region.width
-      })
+  screens.any(screen => screen.is_covered) or quotable.any(field => {
+    field.name == name and regions.any(region => {
+      field.row.number(shown) == region.row
+        and region.column < Int(field.column) + field.width
+        and field.column < Int(region.column) + region.width
     })
+  })
 }
 
 // `alert` is shown briefly, and `status` the rest of the time.

@@ -39,13 +39,17 @@ fn role_of(screen: Screen, key: Key, is_in_field: Bool) -> Role? {
   if screen.cancel_keys.has(key) { :cancels } else { none }
 }
 
-// Enter in a blank field submits whatever is offered, and not the blank.
+// Keeping a value submits it, so it has to be in range like any other.
+fn keeping_refusal(offer: Field, shown: Grid) -> Refusal? {
+  :offered(try offer.submit_refusal(shown))
+}
+
 fn leaving_refusal(field: Field, shown: Grid, key: Key) -> Refusal? {
   if key == keys.enter
       and field.has_cursor(shown)
       and field.offer(shown) is some(offer)
       and field.value(shown) is some("") {
-    return offer.submit_refusal(shown)
+    return keeping_refusal(offer, shown)
   }
 
   field.submit_refusal(shown)
@@ -107,9 +111,8 @@ pub fn command_of(screen: Screen, shown: Grid, step: Step) -> Key? {
   }
 }
 
-// An empty line submits whatever is offered, so that has to be in range.
 fn answer_refusal(field: Field, shown: Grid, line: Str) -> Refusal? {
-  if line.is_empty() and field.offer(shown) is some(offer) { return offer.submit_refusal(shown) }
+  if line.is_empty() and field.offer(shown) is some(offer) { return keeping_refusal(offer, shown) }
   field.line_refusal(line)
 }
 

@@ -8,6 +8,7 @@ pub type Refusal =
   | not_a_number(field: Text, value: Text)
   | out_of_range(field: Text, value: Text, range: Range)
   | leading_zero(field: Text, value: Text)
+  | offered(reason: Refusal)  // The reason is about the value in a field's `default` cells.
   | has_space(field: Text)
   | unreadable(field: Text)
   | full(field: Text)
@@ -31,6 +32,7 @@ pub fn Refusal.explanation(self) -> Text {
       "{field} {value} is outside {numbers.format(range.low)} to {numbers.format(range.high)}"
     }
     :leading_zero(field, value) => "{field} {value} has a leading zero"
+    :offered(reason) => reason.explanation()
     :has_space(field) => "{field} can't hold a space"
     :unreadable(field) => "{field} can't be read whole"
     :full(field) => "{field} is full"
@@ -52,6 +54,7 @@ pub fn Refusal.without_value(self) -> Refusal {
     :not_a_number(field, _) => :not_a_number(field, "***")
     :out_of_range(field, _, range) => :out_of_range(field, "***", range)
     :leading_zero(field, _) => :leading_zero(field, "***")
+    :offered(reason) => :offered(reason.without_value())
     else => self
   }
 }

@@ -5,7 +5,7 @@ import sockets { FakeSignals }
 import system { FakeDisk, FakeStdin, FakeStdout }
 import unix { FakeTerminal }
 import ./activity { Activity }
-import ./helpers { leading_rules }
+import ./helpers { leading_rules, offering_rules }
 import ./inspect { Inspect }
 import ./machine { FakeInspect, FakePty, Pty, PtyStreams, modes_without, set_activity }
 import ./rules_file
@@ -617,6 +617,29 @@ test "a refusal doesn't tell the operator the value of a hidden field, but the l
   })
 
   expect log_entries().map(entry => entry.reason) == ["heat {held} {fault}"]
+}
+
+test "nor does it tell an offered value that's hidden, though it does one that was typed" {
+  (hiding, typed, value) = each(
+    ("all", "", "***"),
+    ("1 7 1", "", "***"),
+    ("1 9 2", "", "***"),
+    ("1 1 6", "", "300"),
+    ("1 10 9", "", "300"),
+    ("2 7 3", "", "300"),
+    ("1 7 3", "300", "300"),
+  )
+
+  is_by_lines = each(false, true)
+  with_session("size 20 2\n{offering_rules()}\nhide {hiding}", () => {
+    if is_by_lines { Exec.terminal = modes_without([]) }
+    draw("Heat [300]: {if is_by_lines { "" } else { typed }}")
+    Stdin.after(200ms, "{if is_by_lines { typed } else { "" }}\r")
+    pause(1s)
+    expect operators_terminal()[2].contains(": heat {value} is outside 150 to 220")
+  })
+
+  expect log_entries().map(entry => entry.reason) == ["heat 300 is outside 150 to 220"]
 }
 
 test "a bell rings at once on any screen, unless its byte ends a title or another string" {
