@@ -67,6 +67,29 @@ pub spec fn Field.is_in_range(self, shown: Grid) -> Bool {
   }
 }
 
+// Whether nothing is typed in this field, which has the cursor.
+pub spec fn Field.is_blank(self, shown: Grid) -> Bool {
+  shown.cursor is some(cursor)
+    and not @spills(shown, cursor.row)
+    and spaced(@box(shown, cursor.row)).trim().size == 0
+}
+
+spec fn Field.shows_something(self, shown: Grid, row: Int) -> Bool {
+  any char in @box(shown, row) { char is not ' ' | '_' }
+}
+
+// The default's cells as a field with the same limit, if they hold anything but padding.
+pub spec fn Field.offered(self, shown: Grid) -> Field? {
+  cells = @default else return none
+  moved = Field { ..self, row: cells.row, column: cells.column, width: cells.width }
+  has_value = match cells.row {
+    :fixed(row) => moved.shows_something(shown, row)
+    :cursor => shown.cursor is some(cursor) and moved.shows_something(shown, cursor.row)
+  }
+
+  if has_value { moved } else { none }
+}
+
 // Whether a line may be this field's value.
 pub spec fn Field.takes_line(self, line: Str) -> Bool {
   if line.chars.remaining().has(' ') and not @is_whole_line { return false }
@@ -166,6 +189,8 @@ pub fn Field.submit_refusal(self, shown: Grid) -> Refusal? {
 
 // Returns the field as it would be in its default's cells, or none if nothing is offered there.
 pub fn Field.offer(self, shown: Grid) -> Field? {
+  claim result == @offered(shown)
+
   cells = try @default
   row = try cells.row.number(shown)
   if shown.chars(row, cells.column, cells.width).all(char => is_padding(char)) { return none }

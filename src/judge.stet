@@ -45,6 +45,9 @@ fn keeping_refusal(offer: Field, shown: Grid) -> Refusal? {
 }
 
 fn leaving_refusal(field: Field, shown: Grid, key: Key) -> Refusal? {
+  claim (result is none) == policy.may_leave(field, shown, key)
+  claim is_apt(result, :key(key))
+
   if key == keys.enter
       and field.has_cursor(shown)
       and field.offer(shown) is some(offer)
@@ -56,6 +59,8 @@ fn leaving_refusal(field: Field, shown: Grid, key: Key) -> Refusal? {
 }
 
 fn field_refusal(field: Field, shown: Grid, key: Key, role: Role, is_in_field: Bool) -> Refusal? {
+  claim is_apt(result, :key(key))
+
   match role {
     :edits => if field.has_cursor(shown) { field.edit_refusal(shown, key) } else { none }
     // With the cursor hidden or parked elsewhere, any field may be the one that's being left.
@@ -112,6 +117,9 @@ pub fn command_of(screen: Screen, shown: Grid, step: Step) -> Key? {
 }
 
 fn answer_refusal(field: Field, shown: Grid, line: Str) -> Refusal? {
+  claim if field.is_entered(shown) { (result is none) == policy.may_answer(field, shown, line) }
+  claim is_apt(result, :line(line))
+
   if line.is_empty() and field.offer(shown) is some(offer) { return keeping_refusal(offer, shown) }
   field.line_refusal(line)
 }
@@ -132,6 +140,10 @@ fn line_refusal(screen: Screen, shown: Grid, line: Str) -> Refusal? {
     if field.has_cursor(shown) and answer_refusal(field, shown, line) is some(found) {
       return found
     }
+  }
+
+  prove every field in screen.fields {
+    not field.is_entered(shown) or policy.may_answer(field, shown, line)
   }
 
   // The Enter after a value may submit the whole form, unless it's known just to leave the field.

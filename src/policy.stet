@@ -29,6 +29,29 @@ pub spec fn is_edit(screen: Screen, shown: Grid, key: Key) -> Bool {
   is_in_field(screen, shown) and screen.edit_keys.has(key)
 }
 
+// What Enter alone would keep in this field, if the step is that and something is offered.
+spec fn kept(field: Field, shown: Grid, step: Step) -> Field? {
+  is_enter_alone = match step {
+    :key(key) => key == enter() and field.is_blank(shown)
+    :line(line) | :bare_line(line) => line.size == 0
+  }
+
+  if is_enter_alone and field.is_entered(shown) { field.offered(shown) } else { none }
+}
+
+// Whether the value that this key would submit is in range. That's the offered one, if it's kept.
+pub spec fn may_leave(field: Field, shown: Grid, key: Key) -> Bool {
+  (kept(field, shown, :key(key)) else field).is_in_range(shown)
+}
+
+pub spec fn may_answer(field: Field, shown: Grid, line: Str) -> Bool {
+  if kept(field, shown, :line(line)) is some(offer) {
+    offer.is_in_range(shown)
+  } else {
+    field.takes_line(line)
+  }
+}
+
 pub spec fn allows_key(screen: Screen, shown: Grid, key: Key) -> Bool {
   in_field = is_in_field(screen, shown)
   if is_edit(screen, shown, key) {
@@ -36,9 +59,9 @@ pub spec fn allows_key(screen: Screen, shown: Grid, key: Key) -> Bool {
   } else if is_numeric(key) and (in_field or (shown.cursor is none and screen.fields.size > 0)) {
     false
   } else if screen.submit_keys.has(key) or (screen.move_keys.has(key) and not in_field) {
-    every field in screen.fields { field.is_in_range(shown) }
+    every field in screen.fields { may_leave(field, shown, key) }
   } else if screen.move_keys.has(key) {
-    every field in screen.fields { not field.is_entered(shown) or field.is_in_range(shown) }
+    every field in screen.fields { not field.is_entered(shown) or may_leave(field, shown, key) }
   } else {
     screen.cancel_keys.has(key)
   }
@@ -67,7 +90,7 @@ pub spec fn allows_line(screen: Screen, shown: Grid, line: Str) -> Bool {
   (every char in line.chars.remaining() { screen.edit_keys.has(plain(char)) })
     and every field in screen.fields {
       if field.is_entered(shown) {
-        field.takes_line(line)
+        may_answer(field, shown, line)
       } else {
         only_moves or field.is_in_range(shown)
       }
@@ -175,6 +198,15 @@ spec fn may_submit(screen: Screen, shown: Grid, key: Key, field: Field) -> Bool 
     and not (screen.move_keys.has(key) and in_field and not field.is_entered(shown))
 }
 
+// Whether the field has the cursor, and its default's cells show a value that the field could hold.
+spec fn offers_in_range(field: Field, shown: Grid) -> Bool {
+  field.is_entered(shown)
+    and field.default is some(cells)
+    and Field { ..field, row: cells.row, column: cells.column, width: cells.width }.is_in_range(
+      shown
+    )
+}
+
 pub proof fn no_bad_value_is_submitted(
   station: Station,
   shown: Grid,
@@ -184,19 +216,48 @@ pub proof fn no_bad_value_is_submitted(
 ) {
   require permits(station, shown, step), station.screens.has(screen), screen.describes(shown)
   require screen.fields.has(field)
-  claim if step is :key(key) and may_submit(screen, shown, key, field) { field.is_in_range(shown) }
+  claim if step is :key(key) and may_submit(screen, shown, key, field) {
+    field.is_in_range(shown)
+      or (key == enter() and field.is_blank(shown) and offers_in_range(field, shown))
+  }
 
   // A line is the value of the field that has the cursor, and its Enter may submit the others.
   claim if step is :line(line) | :bare_line(line)
       and not (key_of_line(line) is some(key) and screen.cancel_keys.has(key)) {
     if field.is_entered(shown) {
       field.limit is :free
+        or (line.size == 0 and offers_in_range(field, shown))
         or (field.limit is :within(range)
           and range.holds(line)
           and (field.is_zero_padded or not numbers.is_zero_led(line)))
     } else {
       field.is_in_range(shown) or (is_in_field(screen, shown) and screen.move_keys.has(enter()))
     }
+  }
+}
+
+// A field that the station can't edit gets no line but an empty one, which keeps what's offered.
+pub proof fn no_locked_value_is_changed(
+  station: Station,
+  shown: Grid,
+  line: Str,
+  screen: Screen,
+  field: Field,
+) {
+  require permits(station, shown, :line(line)), station.screens.has(screen), screen.describes(shown)
+  require screen.fields.has(field), field.is_entered(shown), field.limit is :locked
+  claim (key_of_line(line) is some(key) and screen.cancel_keys.has(key))
+    or (line.size == 0 and field.offered(shown) is not none)
+}
+
+// A field is judged by what's typed in it, unless Enter alone is keeping what its `default` offers.
+pub proof fn a_default_only_affects_enter(field: Field, shown: Grid, key: Key, line: Str) {
+  claim if field.default is none or not field.is_entered(shown) or key != enter() {
+    may_leave(field, shown, key) == field.is_in_range(shown)
+  }
+
+  claim if field.default is none or line.size > 0 {
+    may_answer(field, shown, line) == field.takes_line(line)
   }
 }
 
