@@ -80,3 +80,98 @@ Keys that were judged at one screen and read at the next:
 Two more, which nothing mentions:
 - `report --station` with a misspelled name says "Nothing was refused."
 - The program's output is taken as UTF-8. Latin-1 or CP437 text is garbled, and its columns may shift.
+
+## 2027-01-08, a second look, at b2786d6
+
+The code hasn't changed, so the bugs above are still open. I ran the built program on real terminals,
+and looked elsewhere: other `stty` modes, programs of several processes or threads, a crowded machine,
+the end of a session, and hiding when the log fails.
+
+I found nothing wrong with:
+- random editing of a real ncurses form, set up in eight ways. All 267 saves were in range
+- 400 screens of random bytes, or of wide, joined and broken characters. None caused a panic
+- typing ahead in the demo, behind `script`, `tee`, `timeout` or `flock`
+- a terminal that's resized, from 0 by 0 to 500 by 300, or a wrapper that's stopped and continued
+- the Linux console's function keys, and the arguments, environment and descriptors that the program gets
+- `report --since` at midnight and at a change of the clocks, and control characters in the log
+
+### Bugs, worst first
+
+6. **Where the program's Backspace is Ctrl-H, a value outside the range is submitted.**
+   - Input: the program is started after `stty erase ^H`, and asks "Heat: ". It takes single keys,
+     erases on the terminal's erase character, keeps and echoes any byte from Space up, and reads the
+     result by `atoi`. The rules have `field heat 1 7 6`, `edit 0-9 backspace`, `allow enter` and
+     `range heat 150 220`. Type 2, Ctrl-H, 0, 0 and Enter.
+   - Right: the 2 is erased, as it is without the wrapper, and 00 is refused (NOTES.md, rule 2 and
+     "Ctrl-H is Backspace").
+   - Seen: the program reads 0x7F for the Ctrl-H, and the screen shows 200. Enter passes, **the heat
+     is set to 2**, and nothing is logged. No typo can be rubbed out in such a program. It gets 0x7F
+     even if the rules say `ctrl+h`, and it has asked for Ctrl-H by `ESC[?67h`.
+7. **A program that saves its work when the terminal closes is killed before it can.**
+   - Input: the program catches SIGHUP, prints 500 lines of 60 characters, and then saves a file.
+     Close the operator's terminal.
+   - Right: the file is saved, as it is without the wrapper. That takes far less than the two seconds
+     that NOTES.md gives it.
+   - Seen: there's no file. With 300 lines there is. A program that ignores SIGHUP, prints nothing,
+     and saves when its input ends loses its file too, and only under the wrapper.
+8. **A failed log shows the operator a covered screen.**
+   - Input: `screen Service` has `landmark 1 1 Service`, and the station doesn't name it. The program
+     draws it, with "Door code 4471" on row 2, and then writes ALARM over the title. Once the session
+     has started, hold a shared `flock` on the log, or put a folder in its place. Type 1, and let the
+     program end.
+   - Right: the operator never sees the code (NOTES.md, rule 7). Unsaved refusals are meant to go to
+     standard error, but for a login command that's the operator's terminal.
+   - Seen: "Service isn't available at this station.", and under it the log's entry, which ends in
+     `"picture":["ALARM","Door code 4471"]`.
+9. **A key runs ahead to the next screen, if a child reads it while its parent has the alarm.**
+   - Input: after Esc at Oven, the program forks a child to read the rest of a sequence. It catches
+     SIGALRM, calls `alarm(1)` and `waitpid`, and kills the child when the alarm comes. It then draws
+     Menu, which takes any key that the child read. The rules have `pace 3000ms`, `patience 3000ms`,
+     `allow esc 3` on Oven and `allow 1` on Menu. Type Esc and 3 at once.
+   - Right: 3 is "not allowed on Menu". README.md says that those times apply to a program that
+     catches SIGALRM.
+   - Seen: Menu gets the 3, and nothing is logged. With `leads esc to Menu`, the wait is given up and
+     logged instead, though Menu comes in a second.
+10. **A line that the program's terminal changes isn't always refused.**
+    - Input: the program is `sh -c 'stty iuclc; printf "Menu "; read x'`, and the station has
+      `allow M enter`. Type M and Enter.
+    - Right: "A line is refused if the program's terminal would split or change it" (NOTES.md).
+    - Seen: the program reads m, which the station isn't allowed, and nothing is logged. After
+      `stty inlcr`, an allowed line passes but never ends, and each Enter only adds ^M to the screen.
+11. **Ctrl-S stops the station and its program for good.**
+    - Input: a curses program redraws a count every 300 ms, in cbreak mode. The station has
+      `allow ctrl+s ctrl+q`, to pause it. Type Ctrl-S, and a second later Ctrl-Q.
+    - Right: the count goes on, as it does without the wrapper.
+    - Seen: 20 s later, the program hadn't moved, and the bar said "waiting for the program".
+12. **Unrelated processes on the machine keep a station from getting any key.**
+    - Input: the program waits in `getchar`, and has a second thread that sleeps 5 ms at a time, as
+      for polling a controller. Start 900 idle `sleep` processes outside the session. Type an allowed key.
+    - Right: it's sent in about 0.1 s, as it is with only 100 processes on the machine.
+    - Seen: it was neither sent nor logged in 90 s. A curses program with `timeout(5)` got no key in
+      8 s, and nor did a 2 ms thread among 400 processes. `timing-only` gets round it.
+13. **One character too many in a `free` field can't be rubbed out, but can be submitted.**
+    - Input: the program is `bash -c 'read -e -p "Name: " n'`. The rules have `field name 1 7 5`,
+      `edit a-z backspace left`, `allow enter` and `free name`. Type abcdef. Then type Backspace, Left
+      and Enter, a second apart.
+    - Right: either the f is refused, as such a line is at a line prompt, or Backspace removes it.
+    - Seen: the f passes, Backspace and Left are "not allowed on Name", and Enter submits abcdef.
+
+### For the owner to decide
+
+I saw each of these. An owner might accept them, but each could hurt a user.
+
+- **`landmark cursor` never matches while the cursor is hidden,** which README.md doesn't say. In an
+  ncurses menu, a second description with `landmark cursor 4 Service` and no `enter` forbids that item.
+  After `curs_set(0)`, Enter opens it, unlogged. `highlighted` still works.
+- If "press any key" only waits for a key, by `select`, and leaves it unread, the next screen reads it
+  unjudged. Nothing mentions that.
+- Bug 9 also happens if the child sets the alarm itself and dies of it, with no handler anywhere.
+- `allow ctrl+j`, as for a program where that's Down, allows Enter, and sends Enter for both keys.
+- A background job holds every key for as long as it computes. With a 20 s `gzip &` in the start
+  script, the demo's menu took 19 s to get a key.
+- A job that the program starts by `nohup JOB &` is killed halfway when the operator quits normally.
+  Without the wrapper it finishes.
+- A program that's run by `setsid -w` stays at "waiting for the program". README.md's list of those
+  that need `timing-only` leaves it out.
+- A label that's sent to the terminal's printer, between `ESC[5i` and `ESC[4i`, is drawn on the screen
+  instead, and isn't printed.
