@@ -1,14 +1,9 @@
 # Notes
 
-## Open questions
-- Should Enter keep an offered value that's outside the station's range? The ticket for `default`
-  makes no exception, but that would submit the value, against rule 2. So it's refused, and the
-  operator has to type one that's in range. A station with no range for the field keeps any value.
-
 ## What must always hold
 1. Every key is judged against the screen that will receive it, however fast I type.
 2. A value outside my station's range is never submitted, however I edited it, and even as part of
-   my answer to another prompt.
+   my answer to another prompt. Nor does Enter ever keep one that's offered.
 3. When a screen matches several descriptions, only keys that all of them allow get through.
 4. Nothing that I type reaches a screen that nobody has described.
 5. Once a key is refused, the keys that I typed after it don't land on the wrong screen.
