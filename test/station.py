@@ -121,3 +121,16 @@ station test
 
 def line_program(reader="read", stall="none"):
     return [sys.executable, f"{HERE}/line_program.py", reader, stall]
+
+
+def key_program(source, *arguments, modes="erase ^?"):
+    """A Python program that takes single keys unechoed, and is started after `stty modes`."""
+    preamble = """
+import os, signal, sys, termios, threading, time, tty
+def draw(text): os.write(1, text.encode())
+def note(line): print(line, file=open("received", "a"), flush=True)
+keys = iter(lambda: os.read(0, 1).decode(), "")
+tty.setraw(0)
+"""
+    return ["sh", "-c", f'stty {modes} && exec "$@"', "sh",
+            sys.executable, "-c", preamble + source, *arguments]
