@@ -1,3 +1,4 @@
+import extra/tui
 import ./helpers { drawn }
 
 fn mark(row: Row?, column: u16, text: Str) -> Landmark {
@@ -24,7 +25,44 @@ test "a landmark may be on the cursor's row, or on any" {
   expect not mark(:cursor, 0, "Speed:").is_on(shown)
   expect mark(none, 0, "Speed:").is_on(shown)
   expect not mark(none, 1, "Speed:").is_on(shown)
-  expect not mark(:cursor, 0, "Heat:").is_on(drawn("Heat: \u{1b}[?25l"))
+  expect mark(:cursor, 0, "Heat:").is_on(drawn("Heat: \u{1b}[?25l"))
+}
+
+// Ways to move the cursor, or the text under it.
+table Move | output: Str {
+  down     | "\n"
+  up       | "\u{1b}M"
+  home     | "\u{1b}[H"
+  corner   | "\u{1b}[9;99H"
+  fill_row | "\u{1b}[99Gb"
+  letter   | "a"
+  save     | "\u{1b}7"
+  restore  | "\u{1b}8"
+  region   | "\u{1b}[2;4r"
+  origin   | "\u{1b}[?6h"
+  insert   | "\u{1b}[L"
+  switch   | "\u{1b}[?1049h"
+  back     | "\u{1b}[?1049l"
+}
+
+type Moves = List<Move> where it.size <= 6
+
+test "hiding the cursor changes no landmark, wherever it is and wherever the output stops" (
+  moves: Moves,
+) {
+  output =
+    concat(["a\nb\nc\nd\u{1b}[2H", moves.map(move => move.output).join(""), "\u{1b}]0;\u{7}温"])
+  var visible = tui.Pane.new(8, 5, 0), hidden = tui.Pane.new(8, 5, 0)
+  _ = hidden.push("\u{1b}[?25l")
+  for byte in output.replace("\n", "\r\n") {
+    _ = (visible.push([byte]), hidden.push([byte]))
+    (expected, found) = (Grid.of(visible), Grid.of(hidden))
+    for text in ["a", "b", "c", "d"] {
+      for landmark in [mark(:cursor, 0, text), mark(:fixed(1), 0, text), mark(none, 0, text)] {
+        expect landmark.is_on(found) == landmark.is_on(expected)
+      }
+    }
+  }
 }
 
 test "a highlighted landmark needs reverse video" {

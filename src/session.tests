@@ -554,6 +554,19 @@ test "a message that overwrites two descriptions in turn shows what neither hid"
   expect not Stdout.out.contains("§")
 }
 
+test "a description that goes by the cursor's row hides its part, even if the cursor is hidden" {
+  rules = "size 12 2\nscreen Oven\nlandmark cursor 1 Oven\nstation test\non Oven\nhide 1 6 1"
+  (output, expected) = each(("Oven §", "Oven"), ("Oven §\rHalt", "Halt"))
+  with_session(rules, () => {
+    set_activity(each(Activity.all))
+    draw(each("", "\u{1b}[?25l") + output)
+    pause(1s)
+    expect seen() == expected
+  })
+
+  expect not Stdout.out.contains("§")
+}
+
 test "a finished screen is shown at once, and so is any if the station has nothing hidden" {
   (rules, activity) =
     each((hiding_rules(), Activity.waiting), (copy menu_rules, Activity.listening))
