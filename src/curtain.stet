@@ -78,14 +78,13 @@ pub fn Curtain.note_output(
   change: Change,
   now: MonotonicTime,
 ) {
-  frame = pane.frame(0)
-  names = station.screen_names(Grid.of_frame(frame))
+  names = station.screen_names(Grid.of(pane))
   if names.is_empty() { @note_glimpses(station, change) }
   @note_matching(names, now)
   @last_output = now
   if @last_gap is some(gap) and now - gap < drawing_time { return }
   if not (@held.last() is some(sample) and now - sample.at < sample_interval) {
-    @held.push_back(Sample { frame, at: now })
+    @held.push_back(Sample { frame: pane.frame(0), at: now })
   }
 }
 
@@ -131,11 +130,11 @@ pub fn Curtain.show_finished(edit self, station: Station, pane: tui.Pane, echo: 
 
 // Whether every character is already on show, apart from those in the field that's being edited.
 fn Curtain.adds_nothing(self, picture: Frame, now: MonotonicTime) -> Bool {
-  before = Grid.of_frame(@picture)
-  after = Grid.of_frame(picture)
+  before = grid.rows_of(@picture)
+  after = grid.rows_of(picture)
   every row in 0..picture.rows {
     every column in 0..picture.columns {
-      after.cell(row, column).char == before.cell(row, column).char
+      grid.cell_in(after[row], column).char == grid.cell_in(before[row], column).char
         or (@editing is some(editing)
           and now < editing.until
           and editing.boxes.any(box => box.has(row, column)))

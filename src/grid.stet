@@ -5,8 +5,9 @@ import extra/tui
 pub data Cell { char: Char = ' ', is_highlighted: Bool = false }
 pub data Position { row: u16, column: u16 }
 
-// A row may stop short of the right edge. `cursor` is none while the program hides it.
-pub data Grid { rows: List<List<Cell>>, cursor: Position? }
+// A row may stop short of the right edge. `cursor` is none while the program hides it, but
+// `cursor_row` follows it even then.
+pub data Grid { rows: List<List<Cell>>, cursor: Position?, cursor_row: u16 }
 
 // How the program is reading. In the two line modes, it gets nothing until Enter.
 pub type InputMode = keys | lines | hidden_lines
@@ -26,7 +27,31 @@ pub fn columns_of(text: Str) -> List<Char> {
   columns
 }
 
-pub fn Grid.of(pane: tui.Pane) -> Grid { Grid.of_frame(pane.frame(0)) }
+fn cursor_once_shown(take pane: tui.Pane) -> (Int, Int) {
+  _ = pane.push("\u{18}\u{1b}[?25h")  // The first byte cancels any unfinished sequence.
+  pane.frame(0).cursor else panic("the cursor is shown")
+}
+
+// A pane only says where its cursor is while that's shown, so this shows it on a copy.
+fn hidden_cursor(pane: tui.Pane) -> (Int, Int) {
+  (column, row) = cursor_once_shown(copy pane)
+  if column > 1 { return (column, row) }
+
+  // Canceling half a character draws U+FFFD, which may have wrapped. This slower way leaves it out.
+  var rebuilt = tui.Pane.new(pane.columns, pane.rows, 0)
+  _ = rebuilt.push(pane.snapshot(0).trim_partial_char())
+  cursor_once_shown(rebuilt)
+}
+
+pub fn Grid.of(pane: tui.Pane) -> Grid {
+  frame = pane.frame(0)
+  (_, cursor_row) = frame.cursor else hidden_cursor(pane)
+  Grid {
+    rows: rows_of(frame),
+    cursor: frame.cursor.map(((x, y)) => Position { row: u16(y), column: u16(x) }),
+    cursor_row: u16(cursor_row),
+  }
+}
 
 // One read of the program's output, with the pane as it was before.
 pub data Change { before: tui.Pane, output: List<u8> = [] }
@@ -97,15 +122,13 @@ fn has_joined_chars(text: Str) -> Bool {
   not text.is_ascii() and unicode.graphemes(text).any(grapheme => grapheme.char_count() > 1)
 }
 
-pub fn Grid.of_frame(frame: tui.Frame) -> Grid {
+pub fn rows_of(frame: tui.Frame) -> List<List<Cell>> {
   texts = frame.runs()
-  rows = if texts.any(runs => runs.any(run => has_joined_chars(run.text))) {
+  if texts.any(runs => runs.any(run => has_joined_chars(run.text))) {
     measure_rows(frame)
   } else {
     texts.map(runs => runs.flat_map(run => cells_of(columns_of(run.text), run.style)))
   }
-
-  Grid { rows, cursor: frame.cursor.map(((x, y)) => Position { row: u16(y), column: u16(x) }) }
 }
 
 // What claims take a cell to hold. It's kept apart from `cell`, so that a slip there is caught.
@@ -118,11 +141,13 @@ pub spec fn Grid.drawn_at(self, row: Int, column: Int) -> Cell {
 }
 
 // Everything beyond what was drawn is blank.
+pub fn cell_in(row: [Cell], column: Int) -> Cell { row.get(column) else Cell {} }
+
 pub fn Grid.cell(self, row: Int, column: Int) -> Cell {
   claim result == @drawn_at(row, column)
 
   cells = @rows.get(row) else return Cell {}
-  cells.get(column) else Cell {}
+  cell_in(cells, column)
 }
 
 pub fn Grid.chars(self, row: Int, column: u16, width: u16) -> List<Char> {

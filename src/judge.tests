@@ -294,3 +294,12 @@ test "no other key may leave a blank field" {
   expect offered("Heat [180]: ", press(each("tab", "f5")), rules) == needs_number
   expect offered("Heat [180]: ", press("backspace"), rules) == "the cursor is at the edge of heat"
 }
+
+test "no field has a hidden cursor, even at a prompt that's recognized by the cursor's row" {
+  station = station_in(offering_rules())
+  shown = drawn("\u{1b}[?25lHeat [180]: {each("", "180")}")
+  expect refusal(station, shown, each(press("1"), press("backspace"), :line("1")))
+    == :not_allowed("Heat")
+  expect refusal(station, shown, each(press("enter"), :line(""))) == :unreadable("heat")
+  expect refusal(station, shown, :line("180")) == :several_keys("Heat")
+}

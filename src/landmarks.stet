@@ -11,6 +11,7 @@ pub spec fn Row.is_at(self, shown: Grid, row: Int) -> Bool {
   }
 }
 
+// Returns the row of a field or its default. Unlike a landmark, those don't follow a hidden cursor.
 pub fn Row.number(self, shown: Grid) -> u16? {
   match self {
     :fixed(row) => row
@@ -32,7 +33,7 @@ spec fn Landmark.is_spelled(self, shown: Grid, row: Int) -> Bool {
 pub spec fn Landmark.is_there(self, shown: Grid) -> Bool {
   match @row {
     some(:fixed(row)) => @is_spelled(shown, row)
-    some(:cursor) => shown.cursor is some(cursor) and @is_spelled(shown, cursor.row)
+    some(:cursor) => @is_spelled(shown, shown.cursor_row)
     none => any row in 0..shown.rows.size { @is_spelled(shown, row) }
   }
 }
@@ -51,13 +52,9 @@ fn Landmark.is_on_row(self, shown: Grid, row: Int) -> Bool {
 pub fn Landmark.is_on(self, shown: Grid) -> Bool {
   claim result == @is_there(shown)
 
-  if @row is some(row) {
-    return row.number(shown) is some(number) and @is_on_row(shown, number)
+  match @row {
+    some(:fixed(row)) => @is_on_row(shown, row)
+    some(:cursor) => @is_on_row(shown, shown.cursor_row)
+    none => any row in 0..shown.rows.size { @is_on_row(shown, row) }
   }
-
-  for row in 0..shown.rows.size {
-    if @is_on_row(shown, row) { return true }
-  }
-
-  false
 }

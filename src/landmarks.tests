@@ -65,6 +65,12 @@ test "hiding the cursor changes no landmark, wherever it is and wherever the out
   }
 }
 
+test "half of a character doesn't take a hidden cursor to the next row" {
+  var pane = tui.Pane.new(4, 2, 0)
+  _ = pane.push(concat(["\u{1b}[?25lOven", "温".bytes[..each(1, 2)]]))
+  expect mark(:cursor, 0, "Oven").is_on(Grid.of(pane))
+}
+
 test "a highlighted landmark needs reverse video" {
   chosen = Landmark { ..mark(none, 0, "Service"), is_highlighted: true }
   expect chosen.is_on(drawn("Oven\n\u{1b}[7mService"))
