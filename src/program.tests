@@ -199,3 +199,47 @@ test "output without a selective erase is drawn as it came" (pieces: Pieces, rea
   output = output_of(pieces) + each("", "x[?2J", "\u{18}2J", "é2J", "\u{1b}([?2J", "\u{1b}[2?J")
   expect_drawn_as(output, output, read_size)
 }
+
+// Output that asks for Ctrl-H as Backspace or takes that back, as in an xterm, or only seems to.
+table Request     | output: Str              | asks: Bool? {
+  set             | "\u{1b}[?67h"            | true
+  set_among       | "\u{1b}[?1;067;25h"      | true
+  set_interrupted | "\u{1b}[?6\r\u{7f}7h"    | true
+  set_after_title | "\u{1b}]0;a\u{1b}[?;67h" | true
+  reset           | "\u{1b}[?67l"            | false
+  reset_among     | "\u{1b}[?67;1l"          | false
+  full_reset      | "\u{1b}c"                | false
+  soft_reset      | "\u{1b}[!p"              | none
+  set_others      | "\u{1b}[?6;7;167;670h"   | none
+  reset_others    | "\u{1b}[?25l"            | none
+  not_private     | "\u{1b}[67h"             | none
+  question        | "\u{1b}[?67$p"           | none
+  other_command   | "\u{1b}[?67;1 h"         | none
+  canceled        | "\u{1b}[?67\u{18}h"      | none
+  restarted       | "\u{1b}[?67\u{1b}[l"     | none
+  text            | "[?67hc"                 | none
+  character_set   | "\u{1b}(c"               | none
+  title           | "\u{1b}]0;[?67h\u{7}"    | none
+}
+
+type Requests = List<Request> where it.size <= 6
+
+test "Backspace is Ctrl-H just while the program has said so, and no other key changes" (
+  requests: Requests,
+  read_size: ReadSize,
+) {
+  var program = machine.start(), has_asked = false
+  for request in requests {
+    for chunk in request.output.bytes.chunks(read_size) { program.absorb(chunk) }
+    _ = Pty.drain(:input)  // This has the reply to a question.
+    has_asked = request.asks else has_asked
+    for erase in "\u{8}\u{7f}#\u{0}".bytes {
+      var modes = modes_without([:icanon, :echo])
+      modes.set_character(:erase, erase)
+      Exec.terminal = modes
+      for name in ["backspace", "h", "delete"] { program.send(:key(key(name))) }
+      expected = if has_asked or erase == 0x08 { "\u{8}" } else { "\u{7f}" }
+      expect Pty.drain(:input) == "{expected}h\u{1b}[3~".bytes
+    }
+  }
+}
