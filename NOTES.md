@@ -2,8 +2,9 @@
 
 ## What must always hold
 1. Every key is judged against the screen that will receive it, however fast I type.
-2. A value outside my station's range is never submitted, however I edited it, and even as part of
-   my answer to another prompt. Nor does Enter ever keep one that's offered.
+2. A value outside my station's range is never submitted, however I edited it, whichever Backspace
+   the program uses, and even as part of my answer to another prompt. Nor does Enter ever keep one
+   that's offered.
 3. When a screen matches several descriptions, only keys that all of them allow get through.
 4. Nothing that I type reaches a screen that nobody has described.
 5. Once a key is refused, the keys that I typed after it don't land on the wrong screen.
@@ -53,6 +54,7 @@
   spell a function key.
 - Ctrl-H is Backspace, and Ctrl-J is Enter. Ctrl-C and Ctrl-Z are keys like any other. Alt with a
   key is Esc and then that key. The mouse doesn't work.
+- `ESC[?67h` lasts until `ESC[?67l` or a full reset, `ESC c`. A soft reset leaves it, as in an xterm.
 - At a line prompt only characters, Backspace and Enter work, and a change of screen discards the
   unfinished line. A line that's typed unseen isn't logged.
 - A line is refused if the program's terminal would split or change it, as with a comma after

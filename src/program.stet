@@ -15,6 +15,8 @@ import ./stations { Rules }
 const chunk_bytes = 64 << 10
 const max_last_bytes = 1 << 20  // This is more than a terminal holds, but a child may write on.
 const hangup_grace = 2s
+const ctrl_h = 0x08
+const delete = 0x7f
 
 pub data CannotRun { reason: Text }
 
@@ -262,6 +264,11 @@ pub fn Program.send(edit self, step: Step) {
   claim Program.write.calls.size == 1
   claim before Program.write(_, bytes) {
     match step {
+      :key(key) if key.key is :backspace and key.mods is :plain => {
+        is_erase =
+          last Exec.modes(old @master) returned :ok(modes) and modes.character(:erase) == 0x08
+        bytes == [if is_erase or old @filter.wants_ctrl_h { 0x08 } else { 0x7f }]
+      }
       :key(key) => bytes == (old @pane).encode_event(:key(key.key, key.mods), 0, 0)
       :line(line) => bytes == line.bytes + ['\n']
       :bare_line(line) => if last Program.ensure_eof returned some(eof) {
@@ -283,10 +290,14 @@ pub fn Program.send(edit self, step: Step) {
       and not modes.has(:echo))
   claim before Program.write(_, _) { Exec.modes called }
 
+  found = Exec.modes(@master)
+  wants_ctrl_h = @filter.wants_ctrl_h or (found is :ok(modes) and modes.character(:erase) == ctrl_h)
+
   // After Esc, a program waits a while for the rest of a sequence, whatever it draws meanwhile.
-  may_echo = not (Exec.modes(@master) is :ok(modes) and not modes.has(:echo))
+  may_echo = not (found is :ok(modes) and not modes.has(:echo))
   @needs_patience = may_echo or step is not :key(_) or step == :key(keys.escape)
   @write(match step {
+    :key(key) if key == keys.backspace => [if wants_ctrl_h { ctrl_h } else { delete }]
     :key(key) => @pane.encode_event(:key(key.key, key.mods), 0, 0)
     :line(line) => concat([line, "\n"])
     // After some text, that character hands it over, and is neither read nor an end of file.
