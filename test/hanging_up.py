@@ -1,9 +1,10 @@
 #!/usr/bin/env python3
 """When a session ends, the program has time to save its work, however it was started."""
 import sys
+import time
 
 sys.dont_write_bytecode = True
-from station import LINE_RULES, Station, same
+from station import LINE_RULES, Station, key_program, same
 
 # After SIGHUP, it takes as many seconds to save as its argument says.
 PROGRAM = """
@@ -36,3 +37,62 @@ for launcher in [[], SCRIPT, SCRIPT + SCRIPT, PIPELINE]:
             station.exit_code()
             station.wait_until(lambda: not is_running(station.lines_of("pid")[0]))
             same(station.received(), expected)
+
+
+def close_terminal(station):
+    """Returns how many seconds the program then took to go."""
+    started = time.monotonic()
+    station.hang_up()
+    station.wait_until(lambda: not is_running(station.lines_of("pid")[0]))
+    seconds = time.monotonic() - started
+    station.exit_code()
+    return seconds
+
+
+# After SIGHUP, it prints as many lines as its argument says, and then saves.
+PRINTING = r"""
+signal.pthread_sigmask(signal.SIG_BLOCK, [signal.SIGHUP])
+print(os.getpid(), file=open("pid", "w"), flush=True)
+draw("Menu")
+signal.sigtimedwait([signal.SIGHUP], 60)
+for _ in range(int(sys.argv[1])):
+    draw("x" * 60 + "\r\n")
+note("saved")
+"""
+for launcher in [[], SCRIPT]:
+    for lines, expected in [(500, ["saved"]), (5000, ["saved"]), (10**12, [])]:
+        print(launcher, lines)
+        with Station(LINE_RULES, launcher + key_program(PRINTING, str(lines))) as station:
+            station.wait_for("Menu")
+            assert close_terminal(station) < 3
+            same(station.received(), expected)
+
+# It ignores SIGHUP, and takes Enter or the end of its input as the end of a value.
+HEAT = r"""
+signal.signal(signal.SIGHUP, signal.SIG_IGN)
+print(os.getpid(), file=open("pid", "w"), flush=True)
+draw("Heat: ")
+try:
+    while (key := next(keys)) not in "\r\n":
+        draw(key)
+        note(key)
+finally:
+    note("set")
+"""
+HEAT_RULES = """
+screen Heat
+  landmark 1 1 Heat:
+  field heat 1 7 6
+station test
+  on Heat
+    edit 0-9 backspace
+    allow enter
+    range heat 150 220
+"""
+for launcher in [[], SCRIPT]:
+    print(launcher)
+    with Station(HEAT_RULES, launcher + key_program(HEAT)) as station:
+        station.type("999")
+        station.wait_until(lambda: len(station.received()) == 3)
+        assert close_terminal(station) < 3
+        same(station.received(), ["9", "9", "9"])
