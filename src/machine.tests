@@ -99,7 +99,7 @@ pub fn set_activity(activity: Activity) {
 
 // Starts a program that reads single keys, and is waiting for one.
 pub fn start(rules: Rules = Rules {}) -> Program {
-  Exec.register("line", Script { steps: [:sleep(24h)] })
+  Exec.register("line", Script { steps: [:sleep(24h)], ignores_signals: true })
   Exec.streams = ["/dev/pts/3"]
   Exec.terminal = modes_without([:icanon, :echo])
   Exec.pid.answer_next(pid)

@@ -243,3 +243,38 @@ test "Backspace is Ctrl-H just while the program has said so, and no other key c
     }
   }
 }
+
+// After a pause, the program fills its terminal several times over, perhaps with questions.
+data Outburst { pause_ms: u8, fills: Fills, has_questions: Bool }
+type Fills = Int where 0 <= it <= 20
+type Outbursts = List<Outburst> where it.size <= 4
+
+// Like a real write, this waits for room. Once it's killed, it returns whether it had finished.
+fn print_after_hangup(outbursts: [Outburst]) -> Bool {
+  while not Exec.signals.has(:hup) { _ = tasks.sleep(1ms) }
+  for outburst in outbursts {
+    _ = tasks.sleep(1ms * outburst.pause_ms)
+    for _ in 0..outburst.fills {
+      Pty.put(:output, (if outburst.has_questions { "\u{1b}[6n" } else { "ab\r\n" }).repeat(1024))
+      while Pty.size(:output) > 0 {
+        if tasks.sleep(1ms) is not :woke { return false }
+      }
+    }
+  }
+
+  _ = tasks.sleep(1h)
+  true
+}
+
+test "after SIGHUP, a program can print for two seconds, is sent nothing, and is then killed" (
+  outbursts: Outbursts,
+) {
+  sim.set_max_delay(0ms)
+  var program = machine.start()
+  started = Clock.monotonic()
+  (_, has_printed) = tasks.race(() => program.finish(), () => print_after_hangup(outbursts))
+  expect has_printed
+  expect Pty.size(:input) == 0
+  expect 2s <= Clock.monotonic() - started <= 2100ms
+  expect Exec.signals.first() == :hup and Exec.signals.last() == :kill
+}
