@@ -3,8 +3,8 @@
 ## What must always hold
 1. Every key is judged against the screen that will receive it, however fast I type.
 2. A value outside my station's range is never submitted, however I edited it, whichever Backspace
-   the program uses, and even as part of my answer to another prompt. Nor does Enter ever keep one
-   that's offered.
+   the program uses, even as part of my answer to another prompt, and even if I close the terminal.
+   Nor does Enter ever keep one that's offered.
 3. When a screen matches several descriptions, only keys that all of them allow get through.
 4. Nothing that I type reaches a screen that nobody has described.
 5. Once a key is refused, the keys that I typed after it don't land on the wrong screen.
@@ -78,7 +78,7 @@
 - If the log fails during a session, the station works on with a warning, and the log is tried again
   every five seconds. What's still unsaved at the end is printed on standard error. A write that
   fails partway is followed by a line of 4 KB of spaces, and the report skips blank lines.
-- When the session ends, the program gets SIGHUP, and SIGKILL two seconds later. One that's run by
-  a script may get SIGHUP twice. Its last screen is printed, as the station may see it, unless a
-  signal ended the session.
+- When the session ends, a program that's run by a script may get SIGHUP twice. What it prints after
+  SIGHUP isn't shown, and its questions to the terminal aren't answered. Its last screen before that
+  is printed, as the station may see it, unless a signal ended the session.
 - The rules are read once, at the start. The report's times are local.

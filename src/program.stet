@@ -310,12 +310,27 @@ pub fn Program.send(edit self, step: Step) {
 
 pub fn Program.has_ended(self) -> Bool { Exec.has_ended(@child) }
 
-// A script ends at once, so this also waits for whatever it was running.
+// Keeps the terminal from filling up for this long. The output isn't drawn, which would slow the
+// program down.
+fn Program.discard_output(self, time: Duration) {
+  var output = List<u8>()
+  _ = tasks.within(time, () => {
+    while not tasks.is_canceled() and Net.read(@master, edit output, chunk_bytes) is :ok(_) {
+      output.clear()
+    }
+
+    _ = tasks.sleep(time)  // The terminal may have gone.
+  })
+}
+
+// A script ends at once, so this also waits for whatever it was running. The terminal stays open,
+// since the program might take the end of its input as the end of a half-typed value.
 fn Program.hang_up(self) {
   _ = Exec.signal(@child, :hup, group: true)
   deadline = Clock.monotonic() + hangup_grace
   while not @has_ended() or (@inside is some(inside) and activity.remains(inside.process)) {
-    if Clock.monotonic() >= deadline or tasks.sleep(50ms) is not :woke { return }
+    if Clock.monotonic() >= deadline or tasks.is_canceled() { return }
+    @discard_output(50ms)
   }
 }
 
