@@ -74,3 +74,38 @@ pub fn leading_rules(described: Str = "", allowed: Str = "") -> Text {
         {allowed}
     """
 }
+
+// Characters and what may be added to them. Some marks take a column, and some widen a character.
+pub table Base | written: Str {
+  latin        | "e"
+  composed     | "é"
+  thai         | "ข"
+  hindi        | "क"
+  wide         | "温"
+  sign         | "⚠"
+  emoji        | "👩"
+  flag_half    | "🇩"
+  jamo         | "\u{1100}"
+}
+
+pub table Mark | written: Str {
+  acute        | "\u{301}"
+  low_tone     | "\u{e48}"
+  falling_tone | "\u{e49}"
+  thai_am      | "\u{e33}"
+  hindi_i      | "\u{93f}"
+  virama       | "\u{94d}"
+  circle       | "\u{20dd}"
+  as_emoji     | "\u{fe0f}"
+  joiner       | "\u{200d}"
+  skin_tone    | "\u{1f3fd}"
+  jamo_vowel   | "\u{1161}"
+}
+
+pub type Marks = List<Mark> where it.size <= 2
+pub data Letter { base: Base, marks: Marks }
+pub type Word = List<Letter> where 1 <= it.size <= 3
+
+pub fn spelling(word: [Letter]) -> Text {
+  word.map(letter => letter.base.written + letter.marks.map(mark => mark.written).join("")).join("")
+}

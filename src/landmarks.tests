@@ -1,5 +1,5 @@
 import extra/tui
-import ./helpers { drawn }
+import ./helpers { Marks, Word, drawn, spelling }
 
 fn mark(row: Row?, column: u16, text: Str) -> Landmark {
   Landmark { row, column, text: grid.columns_of(text) }
@@ -81,6 +81,33 @@ test "wide characters, accents and line drawing keep the columns right" {
   expect mark(:fixed(0), 5, "OK")
     .is_on(drawn(each("温度 OK", "e\u{301}tat OK", "\u{1b}(0lqqk\u{1b}(B OK")))
   expect mark(:fixed(0), 0, "温度").is_on(drawn("温度"))
+}
+
+test "a landmark matches only where each character has the same marks, in the same order" (
+  word: Word,
+  marks: Marks,
+) {
+  landmark = mark(:fixed(0), 1, spelling(word))
+  expect landmark.is_on(drawn("[{spelling(word)}]"))
+  for at, letter in word {
+    for other in [marks, letter.marks + marks, letter.marks.reversed(), []] {
+      changed =
+        spelling(word[..at]) + letter.base.written + other.map(each => each.written).join("")
+      shown = drawn("[{changed}{spelling(word[at + 1..])}]")
+      expect landmark.is_on(shown) == (other == letter.marks)
+    }
+  }
+}
+
+test "é as one character isn't e with a mark" {
+  expect not mark(:fixed(0), 0, "é").is_on(drawn("e\u{301}"))
+  expect not mark(:fixed(0), 0, "e\u{301}").is_on(drawn("é"))
+}
+
+test "a zero-width space is no mark, and hides none" {
+  other_row = each("", "\nข้าว")
+  expect mark(:fixed(0), 0, each("ab", "a\u{200b}b")).is_on(drawn("a\u{200b}b\u{200b}{other_row}"))
+  expect not mark(:fixed(0), 0, "a").is_on(drawn("a\u{200b}\u{301}{other_row}"))
 }
 
 expect drawn("a\n\n  b\n").lines() == ["a", "", "  b"]

@@ -567,6 +567,20 @@ test "a description that goes by the cursor's row hides its part, even if the cu
   expect not Stdout.out.contains("§")
 }
 
+test "a change of marks is held back like any other, as it may belong to a covered screen" {
+  with_session(hiding_rules(), () => {
+    set_activity(:listening)
+    draw("Menu ขาว")
+    pause(1s)
+    draw("Menu ข้าว")
+    pause(300ms)
+    Pty.put(:output, "\u{1b}[2HService")
+    pause(1s)
+  })
+
+  expect Stdout.out.contains("ขาว") and not Stdout.out.contains("\u{e49}")
+}
+
 test "a finished screen is shown at once, and so is any if the station has nothing hidden" {
   (rules, activity) =
     each((hiding_rules(), Activity.waiting), (copy menu_rules, Activity.listening))
