@@ -33,6 +33,10 @@
   what's typed afterwards. A wait that the end of the session cuts short isn't logged.
 - For the warnings of `check`, a station has each screen that it names with `on`, even with `hide all`
   or no keys. `run` doesn't warn.
+- For a landmark, a character's marks include those that take a column, such as Hindi's ी and Thai's ำ,
+  and whatever else joins it, such as a joiner or the rest of an emoji. A zero-width space is ignored.
+  The screen keeps at most 15 marks in a cell.
+- The log's picture has a wide character twice, followed by any marks. The report prints it once.
 - A number is digits, with an optional minus and up to six places. Zeros after those count for
   nothing. A blank field is out of range, unless Enter is keeping what's offered for it. Spaces and
   `_` around a number are padding.

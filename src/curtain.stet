@@ -59,7 +59,9 @@ fn Curtain.note_glimpses(edit self, station: Station, change: Change) {
   others = station.screens.filter(screen => {
     screen.has_secrets()
       and not @last_recognized.has(screen.name)
-      and change.may_show(screen.landmarks.flat_map(landmark => landmark.text))
+      and change.may_show(
+        screen.landmarks.flat_map(landmark => landmark.text.map(cell => cell.char))
+      )
   })
 
   if others.is_empty() { return }
@@ -134,7 +136,7 @@ fn Curtain.adds_nothing(self, picture: Frame, now: MonotonicTime) -> Bool {
   after = grid.rows_of(picture)
   every row in 0..picture.rows {
     every column in 0..picture.columns {
-      grid.cell_in(after[row], column).char == grid.cell_in(before[row], column).char
+      grid.cell_in(after[row], column).reads_as(grid.cell_in(before[row], column))
         or (@editing is some(editing)
           and now < editing.until
           and editing.boxes.any(box => box.has(row, column)))

@@ -2,7 +2,16 @@
 import unicode
 import extra/tui
 
-pub data Cell { char: Char = ' ', is_highlighted: Bool = false }
+// `marks` has what's joined to the character in its cell. Both halves of a wide one have it all.
+pub data Cell {
+  char: Char = ' ',
+  marks: Text = "",
+  is_left_half: Bool = false,
+  is_highlighted: Bool = false,
+}
+
+pub fn Cell.reads_as(self, other: Cell) -> Bool { @char == other.char and @marks == other.marks }
+
 pub data Position { row: u16, column: u16 }
 
 // A row may stop short of the right edge. `cursor` is none while the program hides it, but
@@ -17,14 +26,29 @@ pub type InputMode = keys | lines | hidden_lines
 // bring another screen.
 pub data Prompt { shown: Grid, mode: InputMode, reserved: List<u8> = [], is_final: Bool = false }
 
-// Returns one Char for each column that the text takes up, so a wide character is repeated.
-pub fn columns_of(text: Str) -> List<Char> {
-  var columns = List<Char>()
-  for grapheme in unicode.graphemes(text) {
-    columns.grow_by(tui.display_width(grapheme), grapheme.char_list()[0])
+// Whether this combines with the character before it. Some marks take a column of their own, as
+// many of Hindi's vowels do.
+pub fn is_mark(char: Char) -> Bool { unicode.grapheme_count("a{char}") == 1 }
+
+// Whether this is no part of any character, as a zero-width space isn't.
+fn is_formatting(char: Char) -> Bool { unicode.category(char) is :format and not is_mark(char) }
+
+// Returns the cells that a program would fill with the text, or none if they don't fit in a row.
+// Only a pane can say, as `Frame.put` joins characters differently. Controls aren't obeyed.
+pub fn columns_of(text: Str, row_size: tui.Dimension) -> List<Cell>? {
+  var pane = tui.Pane.new(min(2 * text.char_count() + 1, row_size), 1, 0)
+  for char in text.chars {
+    _ = pane.push("{if unicode.category(char) is :control { '\u{fffd}' } else { char }}")
   }
 
-  columns
+  if pane.lines_scrolled > 0 { return none }
+  frame = pane.frame(0)
+  rows = rows_of(frame)
+
+  // The cursor is just past the text, unless that fills the row, when one more character wraps.
+  (column, _) = frame.cursor else panic("the cursor is shown")
+  _ = pane.push(" ")
+  List.filled_by(column + pane.lines_scrolled, at => cell_in(rows[0], at))
 }
 
 fn cursor_once_shown(take pane: tui.Pane) -> (Int, Int) {
@@ -76,17 +100,31 @@ pub fn Change.each_stage(self, visit: fn(Grid)) {
   }
 }
 
-// Returns a Cell for each Char that's to the left of the column, in each row.
-fn chars_before(frame: tui.Frame, column: Size) -> List<List<Cell>> {
+data Drawn { char: Char, is_highlighted: Bool }
+
+// Returns each Char that's to the left of the column, in each row.
+fn chars_before(frame: tui.Frame, column: Size) -> List<List<Drawn>> {
   var part = tui.Frame.new((column, frame.rows)), marked = tui.Frame.new((column + 1, frame.rows))
   part.put_frame(0, 0, frame)
   marked.put_frame(0, 0, part)
   for row in 0..frame.rows { marked.put(column, row, "|", tui.Style {}) }  // This keeps the blanks.
   marked.runs().map(runs => {
-    var cells = runs.flat_map(run => cells_of(run.text.char_list(), run.style))
-    cells.pop()
-    cells
+    var chars = runs.flat_map(run => {
+      run.text.char_list().map(char => Drawn { char, is_highlighted: run.style.reverse })
+    })
+
+    chars.pop()
+    chars
   })
+}
+
+fn cell_of(chars: [Drawn]) -> Cell {
+  var marks = ""
+  for each in chars[1..] {
+    if not is_formatting(each.char) { marks.push_char(each.char) }
+  }
+
+  Cell { char: chars[0].char, marks, is_highlighted: chars[0].is_highlighted }
 }
 
 // Finds what each column holds by widening the frame one column at a time, which is slow.
@@ -98,8 +136,8 @@ fn measure_rows(frame: tui.Frame) -> List<List<Cell>> {
       // Half of a wide character was a blank, which the whole of it now replaces.
       is_wide = column > 0
         and later[at][earlier[at].size - 1].char != earlier[at][earlier[at].size - 1].char
-      cell = later[at][earlier[at].size - Int(is_wide)]
-      if is_wide { cells[column - 1] = cell }
+      cell = cell_of(later[at][earlier[at].size - Int(is_wide)..])
+      if is_wide { cells[column - 1] = Cell { ..cell, is_left_half: true } }
       cells.push(cell)
     }
 
@@ -113,13 +151,25 @@ fn measure_rows(frame: tui.Frame) -> List<List<Cell>> {
   rows
 }
 
-fn cells_of(chars: [Char], style: tui.Style) -> List<Cell> {
-  chars.map(char => Cell { char, is_highlighted: style.reverse })
+// This is for a run in which no characters are joined.
+fn cells_of(run: tui.Run) -> List<Cell> {
+  var cells = List<Cell>()
+  for grapheme in unicode.graphemes(run.text) {
+    char = grapheme.char_list()[0]
+    for remaining in reverse 0..tui.display_width(grapheme) {
+      cells.push(Cell { char, is_left_half: remaining > 0, is_highlighted: run.style.reverse })
+    }
+  }
+
+  cells
 }
 
 // A frame only gives out its text. Where characters join, that doesn't say if they share a cell.
 fn has_joined_chars(text: Str) -> Bool {
-  not text.is_ascii() and unicode.graphemes(text).any(grapheme => grapheme.char_count() > 1)
+  not text.is_ascii() and unicode.graphemes(text).any(grapheme => {
+    grapheme.char_count() > 1
+      or (tui.display_width(grapheme) == 0 and not is_formatting(grapheme.char_list()[0]))
+  })
 }
 
 pub fn rows_of(frame: tui.Frame) -> List<List<Cell>> {
@@ -127,7 +177,7 @@ pub fn rows_of(frame: tui.Frame) -> List<List<Cell>> {
   if texts.any(runs => runs.any(run => has_joined_chars(run.text))) {
     measure_rows(frame)
   } else {
-    texts.map(runs => runs.flat_map(run => cells_of(columns_of(run.text), run.style)))
+    texts.map(runs => runs.flat_map(run => cells_of(run)))
   }
 }
 
@@ -154,9 +204,14 @@ pub fn Grid.chars(self, row: Int, column: u16, width: u16) -> List<Char> {
   List.filled_by(width, offset => @cell(row, column + offset).char)
 }
 
-// Returns the rows as text, as far as the last that isn't blank. A wide character is repeated, so
-// that the columns can be counted.
+// A character that's wide even without marks is repeated, so that the columns can be counted.
+fn Cell.in_picture(self) -> Text {
+  base = "{@char}"
+  if not @is_left_half { base + @marks } else if tui.display_width(base) == 2 { base } else { "" }
+}
+
+// Returns the rows as text, as far as the last that isn't blank.
 pub fn Grid.lines(self) -> List<Text> {
   end = (@rows.find_last_where(cells => not cells.is_empty()) else -1) + 1
-  @rows[..end].map(cells => cells.map(cell => "{cell.char}").join(""))
+  @rows[..end].map(cells => cells.map(cell => cell.in_picture()).join(""))
 }

@@ -31,6 +31,12 @@ test "what's drawn at a column is found there, whatever is to its left" (pieces:
 
 test "cells stay apart even if their characters would join" {
   shown = drawn("👩❤\u{8}\u{200d}\u{1b}[1;9H\u{1b}[7m温\u{1b}[m 180")
-  expect shown.lines() == ["👩👩❤     温温 180"]
+  expect shown.lines() == ["👩👩\u{200d}❤     温温 180"]
   expect shown.cell(0, 8).is_highlighted and not shown.cell(0, 10).is_highlighted
+}
+
+test "a text has a cell for each of its columns, if it fits in the row" {
+  text = each("abc", "a  ", "a温", "ข้าว", "कमी", "⚠\u{fe0f} ", "a\r\u{1b}")
+  expect columns_of(text, each(3, 4, 80))?.size == 3
+  expect columns_of(text, 2) is none
 }

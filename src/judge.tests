@@ -3,7 +3,8 @@ import ./landmarks { Landmark }
 import ./numbers { Range }
 
 fn titled(title: Str, allowed: Str) -> Screen {
-  landmark = Landmark { row: none, column: 0, text: grid.columns_of(title) }
+  text = grid.columns_of(title, 40) else panic("it fits")
+  landmark = Landmark { row: none, column: 0, text }
   Screen { name: title, landmarks: [landmark], submit_keys: keys_named(allowed) }
 }
 

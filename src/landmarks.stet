@@ -1,5 +1,5 @@
 // Landmarks: the fixed texts by which a screen is recognized.
-import ./grid { Grid }
+import ./grid { Cell, Grid }
 
 // A program that scrolls has no fixed rows, so its prompts are found on the cursor's.
 pub type Row = fixed(u16) | cursor
@@ -19,14 +19,17 @@ pub fn Row.number(self, shown: Grid) -> u16? {
   }
 }
 
-// `row` is none for a text that may be on any row. `text` has one Char for each column.
-pub data Landmark { row: Row?, column: u16, text: List<Char>, is_highlighted: Bool = false }
+// `row` is none for a text that may be on any row. `text` has one Cell for each column.
+pub data Landmark { row: Row?, column: u16, text: List<Cell>, is_highlighted: Bool = false }
 
 spec fn Landmark.is_spelled(self, shown: Grid, row: Int) -> Bool {
-  every offset in 0..@text.size {
-    cell = shown.drawn_at(row, @column + offset)
-    cell.char == @text[offset] and (cell.is_highlighted or not @is_highlighted)
-  }
+  not grid.is_mark(shown.drawn_at(row, @column + @text.size).char)
+    and every offset in 0..@text.size {
+      cell = shown.drawn_at(row, @column + offset)
+      cell.char == @text[offset].char
+        and cell.marks == @text[offset].marks
+        and (cell.is_highlighted or not @is_highlighted)
+    }
 }
 
 // What README.md means by a landmark being there.
@@ -41,12 +44,13 @@ pub spec fn Landmark.is_there(self, shown: Grid) -> Bool {
 fn Landmark.is_on_row(self, shown: Grid, row: Int) -> Bool {
   claim result == @is_spelled(shown, row)
 
-  for offset, char in @text {
+  for offset, expected in @text {
     cell = shown.cell(row, @column + offset)
-    if cell.char != char or (@is_highlighted and not cell.is_highlighted) { return false }
+    if not cell.reads_as(expected) or (@is_highlighted and not cell.is_highlighted) { return false }
   }
 
-  true
+  // The last character may have a further mark in the next column.
+  not grid.is_mark(shown.cell(row, @column + @text.size).char)
 }
 
 pub fn Landmark.is_on(self, shown: Grid) -> Bool {

@@ -2,7 +2,7 @@ import extra/tui
 import ./helpers { Marks, Word, drawn, spelling }
 
 fn mark(row: Row?, column: u16, text: Str) -> Landmark {
-  Landmark { row, column, text: grid.columns_of(text) }
+  Landmark { row, column, text: grid.columns_of(text, 40) else panic("it fits") }
 }
 
 test "a landmark has to be exactly in its place" {

@@ -17,7 +17,7 @@ fn number_pictures(entries: [Entry]) -> Map<List<Text>, Int> {
   numbers
 }
 
-// A picture has a character for each column, so it has a wide one twice.
+// A picture has a wide character twice, once for each column, and then any marks.
 fn as_drawn(row: Str) -> Text {
   var text = "", first_half: Char? = none
   for char in row.chars {
@@ -31,7 +31,7 @@ fn as_drawn(row: Str) -> Text {
 
 // The rulers give the rows and columns for a new description.
 fn with_rulers(picture: [Text]) -> Text {
-  width = picture.map(row => row.char_count()).max() else return "    (blank)\n"
+  width = picture.map(row => tui.display_width(as_drawn(row))).max() else return "    (blank)\n"
   var text = "    "
   for column in 1..=width {
     text.add(

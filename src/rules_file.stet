@@ -9,6 +9,7 @@ import ./numbers { Number, Range }
 import ./stations { Lead, Region, Rules, Screen, Station }
 
 const max_dimension = 0xffff  // A terminal's size has 16 bits.
+const too_wide = "that runs off the right of the screen"
 
 pub data Mistake { line_number: Int, message: Text }
 
@@ -39,7 +40,7 @@ fn row_in(rules: Rules, word: Str) -> Row {
 // Reads the column at which something of this width starts.
 fn column_in(rules: Rules, word: Str, width: Int) -> u16 {
   column = count(word, "column", rules.columns) - 1
-  if column + width > rules.columns { fail problem("that runs off the right of the screen") }
+  if column + width > rules.columns { fail problem(too_wide) }
   column
 }
 
@@ -77,12 +78,12 @@ fn lead_in(screen: Screen, words: [Text]) -> Lead {
 fn add_description(edit screen: Screen, rules: Rules, words: [Text]) {
   match words {
     ["landmark", row, column, text, ..] => {
-      chars = grid.columns_of(text)
-      if chars.all(char => "{char}".is_blank()) { fail problem("a landmark can't be blank") }
+      cells = grid.columns_of(text, rules.columns) else fail problem(too_wide)
+      if cells.all(cell => "{cell.char}".is_blank()) { fail problem("a landmark can't be blank") }
       screen.landmarks.push(Landmark {
         row: if row == "any" { none } else { row_in(rules, row) },
-        column: column_in(rules, column, chars.size),
-        text: chars,
+        column: column_in(rules, column, cells.size),
+        text: cells,
         is_highlighted: flags_in(words[4..], ["highlighted"]).has("highlighted"),
       })
     }

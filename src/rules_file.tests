@@ -39,8 +39,17 @@ test "each station gets every description, and only its own permissions" {
   expect baker.screens[0] == Screen {
     name: "Oven form",
     landmarks: [
-      Landmark { row: :fixed(0), column: 2, text: "OVEN".char_list() },
-      Landmark { row: none, column: 0, text: "Save".char_list(), is_highlighted: true },
+      Landmark {
+        row: :fixed(0),
+        column: 2,
+        text: "OVEN".char_list().map(char => grid.Cell { char }),
+      },
+      Landmark {
+        row: none,
+        column: 0,
+        text: "Save".char_list().map(char => grid.Cell { char }),
+        is_highlighted: true,
+      },
     ],
     fields: [
       Field {
