@@ -95,3 +95,58 @@ test "a program that stirs while it's being examined is busy" {
   expect observe(program) == :waiting
   with Inspect = each(Meanwhile.all) { expect observe(program) == :busy }
 }
+
+// Has the kernel list the children of a thread.
+fn set_children(pid: Str, thread: Int, children: [Int]) {
+  listed = children.map(child => "{child} ").join("")
+  Fs.files["/proc/{pid}/task/{thread}/children"] = copy listed.bytes
+}
+
+// Process 10 reads the terminal, and each of these has the next ID. It's the child of a thread of
+// an earlier one, or else an orphan.
+data Relative { parent: u8?, is_from_thread: Bool, has_left_session: Bool, is_running: Bool }
+type Relatives = List<Relative> where it.size <= 4
+
+fn add_family(relatives: [Relative]) {
+  var children = Map<Int, List<Int>>(), adopted: List<Int> = [10]
+  for at, relative in relatives {
+    if relative.parent is some(parent) {
+      thread = 10 + Int(parent) % (at + 1) + if relative.is_from_thread { 100 } else { 0 }
+      children.get_or_insert(thread, []).push(11 + at)
+    } else {
+      adopted.push(11 + at)
+    }
+  }
+
+  set_children("self", 2, adopted)
+  for pid in 10..=10 + relatives.size {
+    relative = relatives.get(pid - 11)
+    state = if relative?.is_running == true { "R" } else { "S" }
+    session = if relative?.has_left_session == true { pid } else { 10 }
+    for thread in [pid, pid + 100] {
+      add_thread(pid, thread, if thread == 10 { reading } else { sleeping }, state, session)
+      set_children("{pid}", thread, children.get(thread) else [])
+    }
+  }
+}
+
+// How many files have been read so far, and how many names listed.
+fn effort() -> Int {
+  Fs.read.calls.size + Disk.open.calls.size + Fs.list.calls.sum(call => {
+    if call.result is :ok(names) { names.size } else { 0 }
+  })
+}
+
+test "all of a program's processes count, and no other on the machine adds any work" (
+  relatives: Relatives,
+  strangers: u8,
+) {
+  add_family(relatives)
+  is_busy = relatives.any(relative => relative.is_running and not relative.has_left_session)
+  expected: Activity = if is_busy { :busy } else { :listening }
+  expect observe(program) == expected
+  alone = effort()
+  for id in 1000..1000 + Int(strangers) { add_thread(id, id, sleeping, session: id) }
+  expect observe(program) == expected
+  expect effort() == 2 * alone
+}
