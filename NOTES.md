@@ -1,7 +1,8 @@
 # Notes
 
 ## What must always hold
-1. Every key is judged against the screen that will receive it, however fast I type.
+1. Every key is judged against the screen that will receive it, however fast I type, and however
+   busy the machine is.
 2. A value outside my station's range is never submitted, however I edited it, whichever Backspace
    the program uses, even as part of my answer to another prompt, and even if I close the terminal.
    Nor does Enter ever keep one that's offered.
@@ -85,4 +86,5 @@
 - When the session ends, a program that's run by a script may get SIGHUP twice. What it prints after
   SIGHUP isn't shown, and its questions to the terminal aren't answered. Its last screen before that
   is printed, as the station may see it, unless a signal ended the session.
+- While the session lasts, an orphan of the program becomes a child of the wrapper, and not of init.
 - The rules are read once, at the start. The report's times are local.

@@ -52,14 +52,37 @@ fn parse_status(id: Int, status: [u8]) -> Status? {
   }
 }
 
+fn ids_in(folder: Path) -> List<Int> { io.list_names(folder).filter_map(name => name.to_int()) }
+
+fn children_of(folder: Path) -> List<Int> {
+  ids_in("{folder}/task").flat_map(thread => {
+    io.read("{folder}/task/{thread}/children").words().filter_map(word => word.to_int())
+  })
+}
+
+// Lists the processes below this one. It adopts orphans, so those include all of the program.
+fn descendants() -> List<Int> {
+  var found = children_of("/proc/self"), visited = 0
+  while visited < found.size {
+    found += children_of("/proc/{found[visited]}")
+    visited += 1
+  }
+
+  found
+}
+
+// Returns none if the kernel doesn't list children, or a process has just ended or is hidden.
+fn family() -> List<Int>? {
+  descendants() catch _ { return none }
+}
+
 // Lists the session's live threads, or returns none if one of them isn't asleep.
 fn sleepers(session: Int) -> List<Status>? {
-  members = io.list_names("/proc")
-    .filter_map(name => name.to_int())
-    .filter(id => process(id)?.session == session)
+  // Searching the whole machine is a last resort, as a thread that polls may never sleep that long.
+  members = (family() else ids_in("/proc")).filter(id => process(id)?.session == session)
   var found = List<Status>()
   for member in members {
-    for id in io.list_names("/proc/{member}/task").filter_map(name => name.to_int()) {
+    for id in ids_in("/proc/{member}/task") {
       status = try parse_status(id, io.read("/proc/{member}/task/{id}/status"))
       match status.state {
         'S' => found.push(status)
@@ -104,12 +127,16 @@ fn survey(program: Process) -> Activity {
     }
   }
 
+  relatives = family()
   before = sleepers(program.session) else return :busy
   found = activity_of(before.map(status => waits.wait_of(status.thread, program.terminal)))
 
   // The files are read one by one, so they only describe a single moment if no thread has woken or
   // started in the meantime.
-  if found is not :busy and sleepers(program.session) == before { found } else { :busy }
+  if found is :busy or sleepers(program.session) != before { return :busy }
+
+  // A new process that forked and exited just as it was listed has left an orphan unexamined.
+  if family() == relatives { found } else { :busy }
 }
 
 // A file in /proc fails in several ways as its thread ends. None of them shows that the program is

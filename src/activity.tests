@@ -150,3 +150,31 @@ test "all of a program's processes count, and no other on the machine adds any w
   expect observe(program) == expected
   expect effort() == 2 * alone
 }
+
+test "a child is found even if its parent's children can't be listed" {
+  add_family([
+    Relative { parent: 0, is_from_thread: false, has_left_session: false, is_running: true },
+  ])
+  _ = Fs.files.swap_remove("/proc/10/task/10/children")
+  expect observe(program) == :busy
+}
+
+// A new child forks and exits after this process's children have been read, but before its own are.
+type ForksAndExits {}
+
+ForksAndExits is Inspect {
+  forward memory
+
+  fn device(self, thread: Int, descriptor: Int) -> Int? {
+    set_children("10", 10, [11])
+    add_thread(11, 11, "", state: "Z")
+    set_children("11", 11, [])
+    add_thread(12, 12, "running", state: "R")
+    Inspect.device(thread, descriptor)
+  }
+}
+
+test "a program is busy if a new child may have left an orphan that no list has shown" {
+  add_family([])
+  with Inspect = ForksAndExits {} { expect observe(program) == :busy }
+}

@@ -64,6 +64,11 @@ pub fn Program.start(command: Command, rules: Rules) -> Program {
     parent_death_signal: :hup,
   }
 
+  // This keeps all of the program below this process, where activity.stet looks for it.
+  if Exec.adopt_orphans() is :failed(cause) {
+    fail CannotRun { reason: "its processes can't be followed: {cause}" }
+  }
+
   child = match exec.start(command, options) {
     :started(started) => started
     :not_runnable => fail CannotRun { reason: "it isn't a program" }
@@ -306,6 +311,11 @@ pub fn Program.send(edit self, step: Step) {
 
   @last_step = Clock.monotonic()
   @is_answered = false
+}
+
+// An adopted process keeps its ID after it has ended, until this is called.
+pub fn reap_orphans() {
+  while Exec.reap() is :exited(_, _) | :killed(_, _) {}
 }
 
 pub fn Program.has_ended(self) -> Bool { Exec.has_ended(@child) }

@@ -1,6 +1,7 @@
 #!/usr/bin/env python3
 """Other processes on the machine neither hold a key back nor let one run ahead."""
 import contextlib
+import glob
 import subprocess
 import sys
 
@@ -46,6 +47,11 @@ for key in keys:
         os._exit(0)
 """
 
+
+def count_children(pid):
+    return sum(len(open(path).read().split()) for path in glob.glob(f"/proc/{pid}/task/*/children"))
+
+
 with contextlib.ExitStack() as stack:
     for _ in range(900):
         idle = stack.enter_context(subprocess.Popen(["sleep", "120"]))
@@ -58,9 +64,10 @@ with contextlib.ExitStack() as stack:
             station.type("1")
             station.wait_until(lambda: len(station.received()) == count, seconds=1)
 
-    for forks in ["1", "2"]:
+    for forks in ["1", "2", "200"]:
         with Station(RULES, key_program(FORKING, forks)) as station:
             station.type("21")
             station.wait_until(lambda: station.refusals() or len(station.received()) == 2)
             same(station.received(), ["2"])
             same(station.refusals(), [("1", "not allowed on Status")])
+            station.wait_until(lambda: count_children(station.process.pid) == 1)  # No orphan lingers.
