@@ -1,6 +1,7 @@
 #!/usr/bin/env python3
 """When a session ends, the program has time to save its work, however it was started."""
 import sys
+import threading
 import time
 
 sys.dont_write_bytecode = True
@@ -17,6 +18,7 @@ time.sleep(float(sys.argv[1]))
 print("saved", file=open("received", "w"), flush=True)
 """
 SCRIPT = ["sh", "-c", '"$@"; exit $?', "sh"]
+JOB = ["sh", "-c", 'set -m; "$@"; exit $?', "sh"]
 
 
 def is_running(pid):
@@ -59,7 +61,7 @@ for _ in range(int(sys.argv[1])):
     draw("x" * 60 + "\r\n")
 note("saved")
 """
-for launcher in [[], SCRIPT]:
+for launcher in [[], SCRIPT, JOB]:
     for lines, expected in [(500, ["saved"]), (5000, ["saved"]), (10**12, [])]:
         print(launcher, lines)
         with Station(LINE_RULES, launcher + key_program(PRINTING, str(lines))) as station:
@@ -89,10 +91,12 @@ station test
     allow enter
     range heat 150 220
 """
-for launcher in [[], SCRIPT]:
-    print(launcher)
+for launcher, is_terminated in [([], False), (SCRIPT, False), (JOB, False), ([], True)]:
+    print(launcher, is_terminated)
     with Station(HEAT_RULES, launcher + key_program(HEAT)) as station:
         station.type("999")
         station.wait_until(lambda: len(station.received()) == 3)
+        if is_terminated:  # A login manager may send this soon after the terminal has closed.
+            threading.Timer(0.5, station.process.terminate).start()
         assert close_terminal(station) < 3
         same(station.received(), ["9", "9", "9"])
