@@ -86,5 +86,7 @@
 - When the session ends, a program that's run by a script may get SIGHUP twice. What it prints after
   SIGHUP isn't shown, and its questions to the terminal aren't answered. Its last screen before that
   is printed, as the station may see it, unless a signal ended the session.
+- With job control, the job in the foreground is hung up on and killed too, but not one in the
+  background. During those two seconds, the wrapper ignores SIGTERM, SIGINT, SIGHUP and SIGQUIT.
 - While the session lasts, an orphan of the program becomes a child of the wrapper, and not of init.
 - The rules are read once, at the start. The report's times are local.

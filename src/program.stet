@@ -1,8 +1,10 @@
 // The line program, running on a pseudo-terminal.
 import exec
 import net
+import sockets
 import system
 import tasks
+import unix { ProcessControl }
 import extra/tui
 import ./activity { Activity, Process }
 import ./escapes { Filter }
@@ -333,15 +335,34 @@ fn Program.discard_output(self, time: Duration) {
   })
 }
 
-// A script ends at once, so this also waits for whatever it was running. The terminal stays open,
-// since the program might take the end of its input as the end of a half-typed value.
-fn Program.hang_up(self) {
-  _ = Exec.signal(@child, :hup, group: true)
-  deadline = Clock.monotonic() + hangup_grace
+// A script ends at once, so this also waits for whatever it was running.
+fn Program.ends_within(self, time: Duration) -> Bool {
+  deadline = Clock.monotonic() + time
   while not @has_ended() or (@inside is some(inside) and activity.remains(inside.process)) {
-    if Clock.monotonic() >= deadline or tasks.is_canceled() { return }
+    if Clock.monotonic() >= deadline or tasks.is_canceled() { return false }
     @discard_output(50ms)
   }
+
+  true
+}
+
+// Returns the process group that's reading the terminal, if job control has made that another one.
+fn Program.foreground_job(self) -> Int? {
+  :ok(group) = Exec.foreground(@master) else return none
+  if group > 1 and group != Exec.pid(@child) { group } else { none }
+}
+
+// The terminal has to stay open until its reader is dead, since that might take the end of its
+// input as the end of a half-typed value.
+fn Program.hang_up(self) -> exec.StopResult {
+  job = @foreground_job()
+  _ = Exec.signal(@child, :hup, group: true)
+  if job is some(group) { _ = ProcessControl.signal_group(group, :hup) }
+  if not @ends_within(hangup_grace) and job is some(group) {
+    _ = ProcessControl.signal_group(group, :kill)
+  }
+
+  exec.stop(@child, :kill, 0s)
 }
 
 // Hangs up on the program if it's still running, and returns its exit code as a shell gives it.
@@ -357,8 +378,9 @@ pub fn Program.finish(edit self) -> u8 {
   }
 
   @absorb(last_words)
-  @hang_up()
-  match exec.stop(@child, :kill, 0s) {
+
+  // A signal that ended this process would close the terminal too soon.
+  match sockets.ignore_signals([:term, :int, :hup, :quit], () => @hang_up()) {
     :exited(code) => u8(code)
     :killed(signal) => u8(128 + signal)
     :gone | :timed_out => 1

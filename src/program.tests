@@ -1,5 +1,6 @@
 import exec { FakeExec, Scripts }
 import sim
+import sockets { FakeSignals }
 import system { FakeDisk }
 import tasks
 import ./helpers { key, keys_named }
@@ -9,6 +10,7 @@ import ./machine { FakeInspect, FakePty, Pty, PtyStreams, modes_without, set_act
 
 with Exec, Scripts = FakeExec.new(), Pty = FakePty {}, Net = PtyStreams {}
 with Inspect = FakeInspect {}, Fs, Disk, FileInfo, FileControl = FakeDisk.new()
+with Signals = FakeSignals.new()
 
 fn Program.is_ready(edit self) -> Bool { @look() is some(look) and look.is_ready }
 
