@@ -45,6 +45,46 @@ test "check warns once of each key that leads only to screens its station lacks"
   })
 }
 
+fn narrow_rules(range: Str) -> Text {
+  """
+    screen Oven
+      landmark 1 1 Oven
+      field note 2 1 3
+      field heat 3 1 3
+    station packing
+      on Oven
+        range heat 1 9
+    station baking
+      on Oven
+        free note
+        range heat {range}
+    """
+}
+
+test "check warns of a range that's too wide for its field, but run doesn't" with scenarios {
+  with_tool(() => {
+    for (low, high, is_too_wide) in [
+      ("1000", "2000", true),
+      ("-200", "-100", true),
+      ("0.01", "0.09", true),
+      ("150", "2000", false),
+      ("-200", "-99", false),
+      ("0.01", "0.1", false),
+    ] {
+      warning =
+        "warning: baking: heat on Oven is 3 wide, too narrow for any number from {low} to {high}\n"
+      write_file("narrow", narrow_rules("{low} {high}"))
+      expect run_command("check narrow") == CommandResult {
+        stdout: "The rules are valid. Stations: packing, baking\n",
+        stderr: if is_too_wide { warning } else { "" },
+      }
+
+      expect run_command("run --rules narrow --station baking --log log line")
+        == failure("input and output have to be a terminal")
+    }
+  })
+}
+
 test "check accepts `default`, and gives the line of a mistake in one" with scenarios {
   usage = "expected `landmark ROW COLUMN TEXT`, `field NAME ROW COLUMN WIDTH`, "
     + "`default FIELD ROW COLUMN WIDTH`, `leads KEYS to SCREENS` or `one-key`"
