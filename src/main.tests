@@ -1,6 +1,7 @@
 // These tests run the real main on a simulated machine.
 import server/scenarios { CommandResult, run_command, write_file }
 import ./helpers { leading_rules, offering_rules }
+import ./numbers { Number }
 
 const demo_rules: [u8] = embed "../demo/line.rules"
 
@@ -83,6 +84,45 @@ test "check warns of a range that's too wide for its field, but run doesn't" wit
         == failure("input and output have to be a terminal")
     }
   })
+}
+
+// Tries every text of up to `room` more characters.
+fn numbers_typed(start: Str, room: Int) -> List<Number> {
+  var found = List<Number>()
+  if numbers.parse(start) is some(number) { found.push(number) }
+  if room > 0 {
+    for char in "0123456789.-".chars { found += numbers_typed("{start}{char}", room - 1) }
+  }
+
+  found
+}
+
+const typed_in_width: List<List<Number>> = List.filled_by(5, width => numbers_typed("", width))
+
+// An end of a range, near a power of ten, where numbers change their length.
+data End { is_negative: Bool, power: Power, steps: Steps, step_power: Power }
+type Power = Int where 3 <= it <= 10
+type Steps = Int where -9 <= it <= 9
+
+fn End.number(self, more_steps: Int) -> Number {
+  units = Int(10).pow(@power) + (@steps + more_steps) * Int(10).pow(@step_power)
+  Number.units(if @is_negative { -units } else { units })
+}
+
+test "check warns exactly when nothing that fits in the field is in its range" (
+  end: End,
+  span: Steps,
+) with scenarios {
+  (low, high) = (min(end.number(0), end.number(span)), max(end.number(0), end.number(span)))
+  rules = narrow_rules("{low} {high}")
+  with_tool(
+    () => for width in 1..=4 {
+      write_file("narrow", rules.replace("heat 3 1 3", "heat 3 1 {width}"))
+      result = run_command("check narrow")
+      can_be_typed = typed_in_width[width].any(number => low <= number <= high)
+      expect result.exit_code == 0 and result.stderr.is_empty() == can_be_typed
+    }
+  )
 }
 
 test "check accepts `default`, and gives the line of a mistake in one" with scenarios {
