@@ -12,6 +12,7 @@ import zone
 import ./gate { Gate }
 import ./journal { Journal }
 import ./keys
+import ./numbers
 import ./program { Program }
 import ./report
 import ./rules_file
@@ -128,9 +129,26 @@ fn warn_of_dead_ends(station: Station) {
   }
 }
 
+fn warn_of_narrow_fields(station: Station) {
+  for screen in station.screens {
+    for field in screen.fields {
+      if field.limit is :within(range) and not range.fits_in(field.width) {
+        io.print_error(
+          "warning: {station.name}: {field.name} on {screen.name} is {field.width} wide, too narrow "
+            + "for any number from {numbers.format(range.low)} to {numbers.format(range.high)}"
+        )
+      }
+    }
+  }
+}
+
 fn check_rules(path: Path) -> u8 {
   rules = read_rules(path)
-  for station in rules.stations { warn_of_dead_ends(station) }
+  for station in rules.stations {
+    warn_of_dead_ends(station)
+    warn_of_narrow_fields(station)
+  }
+
   names = rules.stations.map(station => station.name)
   Console.print("The rules are valid. Stations: {names.join(", ")}")
   0

@@ -65,6 +65,25 @@ pub fn parse(text: Str) -> Number? {
 
 pub fn format(number: Number) -> Text { number.text().without_trailing_zeros() }
 
+// Whether some number in the range can be written in this many characters. Of those with so many
+// places, the nearest to 0 is the shortest.
+pub fn Range.fits_in(self, width: Int) -> Bool {
+  nearest = Number.units(0).clamp(@low, @high)
+  any places in 0..=Number.places {
+    nearest.round(places, :up) is some(number)
+      and @low <= number <= @high
+      and format(number).size <= width
+  }
+}
+
+expect Range { low: -5, high: 5 }.fits_in(1)
+
+test "the longest numbers fit in just their own width" {
+  (units, width) = each((Int.min_value(), 21), (Int.max_value(), 20))
+  range = Range { low: Number.units(units), high: Number.units(units) }
+  expect range.fits_in(width) and not range.fits_in(width - 1)
+}
+
 expect parse("-0.5") == -0.5
 expect parse(each("0150", "150.0", "150.00000000")) == 150
 
