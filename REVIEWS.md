@@ -1,5 +1,9 @@
 # Reviews
 
+Bugs 1, 6, 7 and 12 have since been mended, and so has `landmark cursor` with a hidden cursor. Bug 4
+is mended for a job in the foreground. The owner decided that the program of bug 7 gets no end of
+input. The rest are open.
+
 ## 2027-01-08, at 5a19dae
 
 I ran the built program on real terminals, around small C, Python and shell programs. I tried offered
