@@ -149,6 +149,9 @@ pub fn observe(program: Process) -> Activity {
 
 // Whether any of the program may still be there.
 pub fn remains(program: Process) -> Bool {
+  relatives = family()
   listed = sleepers(program.session) catch _ { return true }
-  not (listed is some(threads) and threads.is_empty())
+
+  // An orphan that was being adopted just then may have been in neither parent's list.
+  not (listed is some(threads) and threads.is_empty() and family() == relatives)
 }

@@ -178,3 +178,14 @@ test "a program is busy if a new child may have left an orphan that no list has 
   add_family([])
   with Inspect = ForksAndExits {} { expect observe(program) == :busy }
 }
+
+test "a program remains though its script ends between the reading of two lists" {
+  add_family([
+    Relative { parent: none, is_from_thread: false, has_left_session: false, is_running: false },
+  ])
+  for thread in [10, 110] { add_thread(10, thread, "", state: "Z") }
+  Fs.read.answer_next(:ok(copy "10 ".bytes))  // The orphan hasn't been adopted yet.
+  expect remains(program)
+  for thread in [11, 111] { add_thread(11, thread, "", state: "Z") }
+  expect not remains(program)
+}
