@@ -31,7 +31,8 @@ fn as_drawn(row: Str) -> Text {
 
 // The rulers give the rows and columns for a new description.
 fn with_rulers(picture: [Text]) -> Text {
-  width = picture.map(row => tui.display_width(as_drawn(row))).max() else return "    (blank)\n"
+  rows = picture.map(row => as_drawn(row))
+  width = rows.map(row => tui.display_width(row)).max() else return "    (blank)\n"
   var text = "    "
   for column in 1..=width {
     text.add(
@@ -39,9 +40,7 @@ fn with_rulers(picture: [Text]) -> Text {
     )
   }
 
-  for index, row in picture {
-    text.add("\n{"{index + 1}".pad_start(3)} {as_drawn(row)}".trim_end())
-  }
+  for index, row in rows { text.add("\n{"{index + 1}".pad_start(3)} {row}".trim_end()) }
 
   text + "\n"
 }
