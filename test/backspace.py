@@ -3,7 +3,8 @@
 import sys
 
 sys.dont_write_bytecode = True
-from station import Station, key_program, same
+from programs import after_stty, key_program
+from station import Station, same
 
 RULES = """
 screen Heat
@@ -22,19 +23,19 @@ station test
 
 HEAT = r"""
 erase, heat = termios.tcgetattr(0)[6][termios.VERASE].decode(), ""
-draw("Heat: ")
+write("Heat: ")
 for key in keys:
     note(f"heat {heat}" if key == "\r" else key)
     if key == erase and heat:
         heat = heat[:-1]
-        draw("\b \b")
+        write("\b \b")
     elif key != erase and key >= " ":
         heat += key
-        draw(key)
+        write(key)
 """
 
 for name, erase in [("^?", "\x7f"), ("^H", "\b")]:
-    with Station(RULES, key_program(HEAT, modes=f"erase {name}")) as station:
+    with Station(RULES, after_stty(f"erase {name}", key_program(HEAT))) as station:
         station.type("2\b00\r")
         station.wait_until(lambda: station.refusals() or len(station.received()) == 5)
         station.pause(1)
@@ -45,10 +46,10 @@ for name, erase in [("^?", "\x7f"), ("^H", "\b")]:
         same(station.refusals(), [("enter", "heat 00 has a leading zero")])
 
 ASKING = r"""
-draw("Menu")
+write("Menu")
 for answer in ["\x1b[?67h", "\x1b[?67l", ""]:
     note(next(keys))
-    draw(answer)
+    write(answer)
 """
 
 with Station(RULES, key_program(ASKING)) as station:

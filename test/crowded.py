@@ -6,7 +6,8 @@ import subprocess
 import sys
 
 sys.dont_write_bytecode = True
-from station import Station, key_program, same
+from programs import key_program
+from station import Station, same
 
 RULES = """
 screen Menu
@@ -25,15 +26,15 @@ def poll():
     while True:
         time.sleep(0.005)
 threading.Thread(target=poll, daemon=True).start()
-draw("Menu")
+write("Menu")
 for key in keys:
     note(key)
-    draw("\x1b[2J\x1b[HMenu")
+    draw("Menu")
 """
 
 # It forks as many times as its argument says. All but the last child exit, and leave an orphan.
 FORKING = r"""
-draw("Menu")
+write("Menu")
 for key in keys:
     note(key)
     if key == "2" and os.fork() == 0:
@@ -43,7 +44,7 @@ for key in keys:
         end = time.monotonic() + 2
         while time.monotonic() < end:
             pass
-        draw("\x1b[2J\x1b[HStatus")
+        draw("Status")
         os._exit(0)
 """
 

@@ -5,6 +5,7 @@ import sys
 import time
 
 sys.dont_write_bytecode = True
+from programs import python_program
 from station import Station, same
 
 RULES = """
@@ -30,28 +31,27 @@ LEADING_RULES = (RULES.replace("1 Heat", "1 Heat\nleads enter to Speed")
                  .replace("1 Speed", "1 Speed\nleads enter to Heat"))
 
 # It asks for each setting in turn, and records what every read gets.
-PROGRAM = r"""
-import itertools, os, select, sys, tty
+OFFERING = r"""
+import itertools
 reader, heat, speed = sys.argv[1:]
-received = open("received", "w", buffering=1)
 if reader == "keys":
     tty.setraw(0)
 for name, value in itertools.cycle([("Heat", heat), ("Speed", speed)]):
-    os.write(1, f"{name} [{value}]: ".encode())
+    write(f"{name} [{value}]: ")
     text = ""
     while not text.endswith(("\r", "\n")):
         while reader == "polls" and not select.select([0], [], [], 0.05)[0]:
             pass
         text = os.read(0, 99).decode() or sys.exit()
-        print(name, text.encode().hex(), file=received)
+        note(name, text.encode().hex())
         if reader == "keys":
-            os.write(1, {"\r": "\r\n", "\x7f": "\b \b"}.get(text, text).encode())
+            write({"\r": "\r\n", "\x7f": "\b \b"}.get(text, text))
 """
 
 
 @contextlib.contextmanager
 def session(rules=RULES, reader="lines", heat="180", speed="2.5"):
-    with Station(rules, [sys.executable, "-c", PROGRAM, reader, heat, speed], "s") as station:
+    with Station(rules, python_program(OFFERING, reader, heat, speed), "s") as station:
         station.wait_for("Heat")
         yield station
 

@@ -4,7 +4,8 @@ import subprocess
 import sys
 
 sys.dont_write_bytecode = True
-from station import HERE, PROGRAM, Station, same
+from programs import HERE
+from station import WRAPPER, Station, same
 
 RULES = open(f"{HERE}/../demo/line.rules").read()
 ERASE, LEFT, ESC = "\x7f", "\x1b[D", "\x1b"
@@ -27,5 +28,5 @@ with Station(RULES, [sys.executable, f"{HERE}/../demo/line.py"], "baking") as st
     assert b"215 C, 3 m/min, 1204 trays" in station.output, station.output[-300:]
     assert b"4471" not in station.output and b"Recipe" not in station.output
 
-    report = subprocess.check_output([PROGRAM, "report", station.log], text=True)
+    report = subprocess.check_output([WRAPPER, "report", station.log], text=True)
     assert "temperature 300 is outside 150 to 220" in report, report

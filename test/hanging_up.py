@@ -5,20 +5,8 @@ import threading
 import time
 
 sys.dont_write_bytecode = True
-from station import LINE_RULES, Station, key_program, same
-
-# After SIGHUP, it takes as many seconds to save as its argument says.
-PROGRAM = """
-import os, signal, sys, time
-signal.pthread_sigmask(signal.SIG_BLOCK, [signal.SIGHUP])
-print(os.getpid(), file=open("pid", "w"), flush=True)
-print("Menu", flush=True)
-signal.sigtimedwait([signal.SIGHUP], 60)
-time.sleep(float(sys.argv[1]))
-print("saved", file=open("received", "w"), flush=True)
-"""
-SCRIPT = ["sh", "-c", '"$@"; exit $?', "sh"]
-JOB = ["sh", "-c", 'set -m; "$@"; exit $?', "sh"]
+from programs import JOB, LINE_RULES, PIPELINE, SCRIPT, key_program, python_program
+from station import Station, same
 
 
 def is_running(pid):
@@ -27,18 +15,6 @@ def is_running(pid):
             return stat.read().rpartition(")")[2].split()[0] not in "ZX"
     except OSError:
         return False
-
-
-PIPELINE = ["sh", "-c", '"$@" | cat', "sh"]
-for launcher in [[], SCRIPT, SCRIPT + SCRIPT, PIPELINE]:
-    for seconds, expected in [("0.3", ["saved"]), ("30", [])]:
-        print(launcher, seconds)
-        with Station(LINE_RULES, [*launcher, sys.executable, "-c", PROGRAM, seconds]) as station:
-            station.wait_for("Menu")
-            station.hang_up()
-            station.exit_code()
-            station.wait_until(lambda: not is_running(station.lines_of("pid")[0]))
-            same(station.received(), expected)
 
 
 def close_terminal(station):
@@ -51,20 +27,31 @@ def close_terminal(station):
     return seconds
 
 
-# After SIGHUP, it prints as many lines as its argument says, and then saves.
-PRINTING = r"""
+# After SIGHUP, it takes as many seconds and prints as many lines as its arguments say, and then saves.
+SAVING = r"""
 signal.pthread_sigmask(signal.SIG_BLOCK, [signal.SIGHUP])
 print(os.getpid(), file=open("pid", "w"), flush=True)
-draw("Menu")
+write("Menu")
 signal.sigtimedwait([signal.SIGHUP], 60)
-for _ in range(int(sys.argv[1])):
-    draw("x" * 60 + "\r\n")
+time.sleep(float(sys.argv[1]))
+for _ in range(int(sys.argv[2])):
+    write("x" * 60 + "\r\n")
 note("saved")
 """
+for launcher in [[], SCRIPT, SCRIPT + SCRIPT, PIPELINE]:
+    for seconds, expected in [("0.3", ["saved"]), ("30", [])]:
+        print(launcher, seconds)
+        with Station(LINE_RULES, launcher + python_program(SAVING, seconds, "0")) as station:
+            station.wait_for("Menu")
+            station.hang_up()
+            station.exit_code()
+            station.wait_until(lambda: not is_running(station.lines_of("pid")[0]))
+            same(station.received(), expected)
+
 for launcher in [[], SCRIPT, JOB]:
     for lines, expected in [(500, ["saved"]), (5000, ["saved"]), (10**12, [])]:
         print(launcher, lines)
-        with Station(LINE_RULES, launcher + key_program(PRINTING, str(lines))) as station:
+        with Station(LINE_RULES, launcher + key_program(SAVING, "0", str(lines))) as station:
             station.wait_for("Menu")
             assert close_terminal(station) < 3
             same(station.received(), expected)
@@ -73,10 +60,10 @@ for launcher in [[], SCRIPT, JOB]:
 HEAT = r"""
 signal.signal(signal.SIGHUP, signal.SIG_IGN)
 print(os.getpid(), file=open("pid", "w"), flush=True)
-draw("Heat: ")
+write("Heat: ")
 try:
     while (key := next(keys)) not in "\r\n":
-        draw(key)
+        write(key)
         note(key)
 finally:
     note("set")

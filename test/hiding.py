@@ -4,6 +4,7 @@ import signal
 import sys
 
 sys.dont_write_bytecode = True
+from programs import key_program
 from station import Station, same
 
 RULES = """
@@ -19,15 +20,13 @@ station test
 
 def drawing(*steps):
     """A program that writes each text, and waits on its terminal for each number of seconds."""
-    return [sys.executable, "-c", f"""
-import select, sys, tty
-tty.setraw(0)
+    return key_program(f"""
 for step in {steps!r}:
     if isinstance(step, str):
-        print(step, end="", flush=True)
+        write(step)
     elif select.select([0], [], [], step)[0]:
         break
-"""]
+""")
 
 
 SECRET, LANDMARK, ERASE_LANDMARK, MENU = "\x1b[3H4471", "\x1b[HService", "\x1b[H\x1b[K", "\x1b[2J\x1b[HMenu"

@@ -7,6 +7,7 @@ import sys
 import time
 
 sys.dont_write_bytecode = True
+from programs import python_program
 from station import Station, same
 
 RULES = """
@@ -67,9 +68,8 @@ station s
 """
 
 # Each case's program comes after this. Once that has run, it records whatever else it's sent.
-PRELUDE = r"""
-import os, select, socket, time, tty
-received = open("received", "w", buffering=1)
+RELAY_AND_READ = r"""
+import socket
 
 def relay():
     tty.setraw(0)
@@ -83,22 +83,16 @@ def relay():
         for source in select.select([0, near.fileno()], [], [])[0]:
             os.write(near.fileno() if source == 0 else 1, os.read(source, 4096))
 
-def write(text):
-    os.write(1, text.encode())
-
-def draw(text):
-    write("\x1b[2J\x1b[H" + text)
-
 def read(size=1):
     text = os.read(0, size).decode() or os._exit(0)
-    print(text.strip() or "enter", file=received)
+    note(text.strip() or "enter")
     return text
 """
 
 
 @contextlib.contextmanager
 def session(program, burst, settings=""):
-    command = [sys.executable, "-c", f"{PRELUDE}\n{program}\nwhile True: read()"]
+    command = python_program(f"{RELAY_AND_READ}\n{program}\nwhile True: read()")
     with Station(RULES.format(settings=settings), command, "s") as station:
         station.pause(2)
         station.type(burst)
@@ -132,7 +126,7 @@ relay(); draw("Menu"); read(); draw("Please wait"); time.sleep(1.5)
 heat = "180"
 while draw(f"Oven\r\n{heat}") or (key := os.read(0, 1).decode()) != "\r":
     heat = heat[:-1] if key == "\x7f" else heat + key
-print("saved", heat, file=received); draw("Menu")
+note("saved", heat); draw("Menu")
 """
 with session(OVEN, "1\x7f\x7f\x7f210\r") as station:
     expect(station, ["1", "saved 210"], [], seconds=4)
@@ -165,7 +159,7 @@ for prompt in ["Heat: ", "Speed: "] * 4:
     write(prompt)
     while not select.select([0], [], [], 0.05)[0]:
         pass
-    print(prompt + os.read(0, 99).decode().strip(), file=received)
+    note(prompt + os.read(0, 99).decode().strip())
 """
 with session(PROMPTS, "180\r2\r190\r3\r200\r4\r") as station:
     answers = ["Heat: 180", "Speed: 2", "Heat: 190", "Speed: 3", "Heat: 200", "Speed: 4"]
@@ -182,7 +176,7 @@ with session(LOGIN, "swordfish\r") as station:
 # The named screen matches all along, under a question.
 ASKING = r'relay(); draw("Menu\x1b[5HSure?"); read(); '
 ERASING = r"""write("\x1b[H"); time.sleep(1)
-print("early" if select.select([0], [], [], 0)[0] else "erased", file=received)
+note("early" if select.select([0], [], [], 0)[0] else "erased")
 write("\x1b[5H\x1b[K"); read(); draw("Status")"""
 with session(ASKING + ERASING, "n2") as station:
     expect(station, ["n", "erased", "2"], [])

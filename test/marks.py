@@ -5,7 +5,8 @@ import subprocess
 import sys
 
 sys.dont_write_bytecode = True
-from station import PROGRAM, Station, key_program, same
+from programs import key_program
+from station import WRAPPER, Station, same
 
 RULES = """
 screen Rice
@@ -15,7 +16,7 @@ station test
   on Rice
     allow 1
 """
-TITLED = "draw(sys.argv[1]); note(next(keys))"
+TITLED = "write(sys.argv[1]); note(next(keys))"
 
 for landmark, other in [("ข้าว", "ข่าว"), ("मूल", "मेल"), ("ป", "ปู"), ("कम", "कमी"), ("किला", "कीला")]:
     with Station(RULES.format(landmark, ""), key_program(TITLED, other)) as station:
@@ -23,7 +24,7 @@ for landmark, other in [("ข้าว", "ข่าว"), ("मूल", "मे�
         station.wait_until(lambda: station.refusals() or station.received())
         same(station.refusals(), [("1", "the screen isn't recognized")])
         same(json.loads(station.lines_of("log")[0])["picture"], [other])
-        report = subprocess.check_output([PROGRAM, "report", station.log]).decode()
+        report = subprocess.check_output([WRAPPER, "report", station.log]).decode()
         same(report.splitlines()[-1], f"  1 {other}")
 
     for described in ["", f"screen News\nlandmark 1 1 {other}"]:

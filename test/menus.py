@@ -3,7 +3,8 @@
 import sys
 
 sys.dont_write_bytecode = True
-from station import Station, key_program, same
+from programs import key_program
+from station import Station, same
 
 RULES = """
 screen Menu
@@ -18,15 +19,15 @@ station test
     allow j k
 """
 
-PROGRAM = r"""
-draw(sys.argv[1] + "Menu\x1b[2;4HOven\x1b[3;4HService\x1b[2;1H")
+MENU = r"""
+write(sys.argv[1] + "Menu\x1b[2;4HOven\x1b[3;4HService\x1b[2;1H")
 for key in keys:
     note(repr(key))
-    draw({"j": "\x1b[B", "k": "\x1b[A"}.get(key, ""))
+    write({"j": "\x1b[B", "k": "\x1b[A"}.get(key, ""))
 """
 
 for cursor in ["\x1b[?25h", "\x1b[?25l"]:
-    with Station(RULES, key_program(PROGRAM, cursor)) as station:
+    with Station(RULES, key_program(MENU, cursor)) as station:
         station.type("j\r")
         station.wait_until(lambda: station.refusals() or len(station.received()) == 2)
         station.pause(1)

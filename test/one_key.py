@@ -3,6 +3,7 @@
 import sys
 
 sys.dont_write_bytecode = True
+from programs import after_stty, python_program
 from station import Station, same
 
 RULES = """
@@ -19,18 +20,15 @@ station s
     allow n enter
 """
 
-PROGRAM = r"""
-import os
-with open("received", "w", buffering=1) as received:
-    for screen in ["Menu", "Confirm"] * 9:
-        os.write(1, f"\x1b[2J\x1b[H{screen} ".encode())
-        print(screen, os.read(0, 1), file=received)
+MENUS = """
+for screen in ["Menu", "Confirm"] * 9:
+    draw(f"{screen} ")
+    note(screen, os.read(0, 1))
 """
 
 for modes in ["echo", "-echo", "eof ,", "eof undef", "eof ^U", "eof ^M", "eof undef intr ^A"]:
     print(modes)
-    command = ["sh", "-c", f'stty {modes} && exec "$@"', "sh", sys.executable, "-c", PROGRAM]
-    with Station(RULES, command, "s") as station:
+    with Station(RULES, after_stty(modes, python_program(MENUS)), "s") as station:
         station.type("1\r")
         station.wait_until(station.received)
         station.pause(0.3)

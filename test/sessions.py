@@ -5,7 +5,8 @@ import signal
 import sys
 
 sys.dont_write_bytecode = True
-from station import LINE_RULES, Station, line_program, same
+from programs import LINE_RULES, line_program
+from station import Station, same
 
 # An unknown screen takes no keys, and none are kept for the screen after it.
 with Station(LINE_RULES, line_program()) as station:

@@ -1,17 +1,15 @@
-"""Runs the built program, $PROGRAM, on a real pseudo-terminal, for the scripts in this folder."""
+"""Runs the built wrapper, $PROGRAM, on a real pseudo-terminal, for the scripts in this folder."""
 import fcntl
 import json
 import os
 import select
 import struct
 import subprocess
-import sys
 import tempfile
 import termios
 import time
 
-PROGRAM = os.path.abspath(os.environ["PROGRAM"])
-HERE = os.path.dirname(os.path.abspath(__file__))
+WRAPPER = os.path.abspath(os.environ["PROGRAM"])
 
 
 class Station:
@@ -26,7 +24,7 @@ class Station:
         self.terminal, inside = os.openpty()
         fcntl.ioctl(inside, termios.TIOCSWINSZ, struct.pack("4H", 25, 80, 0, 0))
         self.process = subprocess.Popen(
-            [PROGRAM, "run", "--rules", "rules", "--station", name, "--log", log, *command],
+            [WRAPPER, "run", "--rules", "rules", "--station", name, "--log", log, *command],
             stdin=inside, stdout=inside, stderr=inside, cwd=self.folder, start_new_session=True,
             env={**os.environ, "TERM": "xterm"},
             preexec_fn=lambda: fcntl.ioctl(0, termios.TIOCSCTTY, 0))
@@ -104,33 +102,3 @@ class Station:
 
 def same(actual, expected):
     assert actual == expected, f"expected {expected!r}, but got {actual!r}"
-
-
-LINE_RULES = """
-screen Menu
-  landmark 1 1 Menu
-screen Status
-  landmark 1 1 Status
-station test
-  on Menu
-    allow 1 2 x q
-  on Status
-    allow b
-"""
-
-
-def line_program(reader="read", stall="none"):
-    return [sys.executable, f"{HERE}/line_program.py", reader, stall]
-
-
-def key_program(source, *arguments, modes="erase ^?"):
-    """A Python program that takes single keys unechoed, and is started after `stty modes`."""
-    preamble = """
-import os, signal, sys, termios, threading, time, tty
-def draw(text): os.write(1, text.encode())
-def note(line): print(line, file=open("received", "a"), flush=True)
-keys = iter(lambda: os.read(0, 1).decode(), "")
-tty.setraw(0)
-"""
-    return ["sh", "-c", f'stty {modes} && exec "$@"', "sh",
-            sys.executable, "-c", preamble + source, *arguments]

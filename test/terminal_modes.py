@@ -3,7 +3,8 @@
 import sys
 
 sys.dont_write_bytecode = True
-from station import LINE_RULES, Station, line_program, same
+from programs import LINE_RULES, line_program
+from station import Station, same
 
 # The kernel shows the same sleeping read for these as for a program that can only wait.
 for command in [line_program("read", "read"), line_program("several")]:
@@ -21,7 +22,7 @@ with Station(LINE_RULES, line_program("pairs")) as station:
     same(station.received(), [])
 
 # A line that's read without echo reaches the program, but neither the screen nor the log.
-PIN = """
+PIN_RULES = """
 screen Pin
   landmark cursor 1 Pin:
   field pin cursor 6 9
@@ -31,8 +32,8 @@ station test
     allow enter
     range pin 70000000 79999999
 """
-SCRIPT = 'stty -echo; while printf "\\nPin: "; read -r pin; do echo "$pin" >> received; done'
-with Station(PIN, ["sh", "-c", SCRIPT]) as station:
+PIN_PROMPT = 'stty -echo; while printf "\\nPin: "; read -r pin; do echo "$pin" >> received; done'
+with Station(PIN_RULES, ["sh", "-c", PIN_PROMPT]) as station:
     station.wait_for("Pin:")
     station.type("77777777")
     station.pause(0.5)

@@ -5,6 +5,7 @@ import itertools
 import sys
 
 sys.dont_write_bytecode = True
+from programs import key_program
 from station import Station, same
 
 RULES = """
@@ -21,8 +22,8 @@ station test
 """
 
 # After Esc, it waits a moment for the rest of a sequence. Any other key is kept for the menu.
-PROGRAM = r"""
-import ctypes, os, select, signal, struct, sys, tty
+HOLDING_ESC = r"""
+import ctypes, struct
 
 def give_up(*_):
     raise TimeoutError
@@ -39,16 +40,15 @@ def posix_timer(number):
 
 poll = select.poll()
 poll.register(0, select.POLLIN)
-tty.setraw(0)
-os.write(1, b"Oven")
+write("Oven")
 os.read(0, 1)
 try:
     exec(sys.argv[1])
     key = os.read(0, 1)
 except TimeoutError:
     key = None
-os.write(1, b"\x1b[2J\x1b[HMenu")
-print("Menu", key or os.read(0, 1), file=open("received", "w"), flush=True)
+draw("Menu")
+note("Menu", key or os.read(0, 1))
 """
 TIMERS = ["alarm()", "posix_timer(signal.SIGALRM)", "posix_timer(signal.SIGRTMIN)"]
 WAITS = ["pass", "select.select([0], [], [])", "poll.poll()"]
@@ -56,7 +56,7 @@ WAITS = ["pass", "select.select([0], [], [])", "poll.poll()"]
 with contextlib.ExitStack() as stack:
     stations = {}
     for way in map("; ".join, itertools.product(TIMERS, WAITS)):
-        stations[way] = stack.enter_context(Station(RULES, [sys.executable, "-c", PROGRAM, way]))
+        stations[way] = stack.enter_context(Station(RULES, key_program(HOLDING_ESC, way)))
         stations[way].type("\x1b3")
     for station in stations.values():
         station.wait_until(lambda: station.refusals() or station.received())

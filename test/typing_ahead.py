@@ -4,7 +4,8 @@ import sys
 import time
 
 sys.dont_write_bytecode = True
-from station import LINE_RULES, Station, line_program, same
+from programs import LINE_RULES, SCRIPT, line_program
+from station import Station, same
 
 
 def try_to_run_ahead(command, settings=""):
@@ -21,7 +22,7 @@ for stall in ["none", "spin", "select", "poll", "epoll", "child", "thread"]:
     try_to_run_ahead(line_program("read", stall), "patience 3000ms" if stall == "thread" else "")
 for reader in ["read", "tty", "select", "poll", "epoll", "timed", "both"]:
     try_to_run_ahead(line_program(reader, "sleep"))
-try_to_run_ahead(["sh", "-c", '"$@"; exit $?', "sh", *line_program("read", "poll")])
+try_to_run_ahead(SCRIPT + line_program("read", "poll"))
 
 # A stall that outlasts every time in the rules.
 with Station("patience 100ms" + LINE_RULES, line_program("timed", "long")) as station:

@@ -3,6 +3,7 @@
 import sys
 
 sys.dont_write_bytecode = True
+from programs import python_program
 from station import Station, same
 
 RULES = """
@@ -24,19 +25,17 @@ station s
 """
 
 # Its argument says whether each prompt takes a word or a line.
-PROGRAM = """
-import sys
+PROMPTS = """
 split = str.split if sys.argv[1] == "words" else str.splitlines
 answers = (answer for line in sys.stdin for answer in split(line))
-with open("received", "w", buffering=1) as received:
-    for prompt in ["Name: ", "Heat: "] * 9:
-        print(prompt, end="", flush=True)
-        print(next(answers), file=received)
+for prompt in ["Name: ", "Heat: "] * 9:
+    write(prompt)
+    note(next(answers))
 """
 
 
 def start(rules, reads):
-    return Station(rules, [sys.executable, "-c", PROGRAM, reads], "s")
+    return Station(rules, python_program(PROMPTS, reads), "s")
 
 
 def expect_read(station, keys, answers):

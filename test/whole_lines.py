@@ -4,6 +4,7 @@ import contextlib
 import sys
 
 sys.dont_write_bytecode = True
+from programs import after_stty, python_program
 from station import Station, same
 
 RULES = """
@@ -18,18 +19,16 @@ station test
 """
 
 # It records what each read gets. The second is at a prompt where the station may type nothing.
-PROGRAM = r"""
-import os
-with open("received", "w", buffering=1) as received:
-    for prompt in [b"Name: ", b"\nHeat: "]:
-        os.write(1, prompt)
-        print(os.read(0, 99), file=received)
+PROMPTS = r"""
+for prompt in ["Name: ", "\nHeat: "]:
+    write(prompt)
+    note(os.read(0, 99))
 os.read(0, 1)
 """
 
 
 def start(modes):
-    return Station(RULES, ["sh", "-c", f'stty {modes} && exec "$@"', "sh", sys.executable, "-c", PROGRAM])
+    return Station(RULES, after_stty(modes, python_program(PROMPTS)))
 
 
 SPECIAL = "eol eol2 eof erase werase kill lnext rprnt start stop susp".split()
