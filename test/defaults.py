@@ -56,62 +56,58 @@ def session(rules=RULES, reader="lines", heat="180", speed="2.5"):
         yield station
 
 
-def expect(station, typed, reads, reasons=(), seconds=60):
-    """Types, and waits for the program to have read just this, with just these refusals so far."""
-    expected = [f"{name} {text.encode().hex()}" for name, text in reads], list(reasons)
-
-    def found():
-        return station.received(), [reason for _, reason in station.refusals()]
-
-    station.type(typed)
-    station.wait_until(lambda: found() == expected, seconds)
-    station.pause(1 if reasons else 0.3)
-    same(found(), expected)
+def read(prompt, text):
+    """How the program records one read."""
+    return f"{prompt} {text.encode().hex()}"
 
 
-KEPT_HEAT, KEPT_SPEED = ("Heat", "\n"), ("Speed", "\n")
+KEPT_HEAT, KEPT_SPEED = read("Heat", "\n"), read("Speed", "\n")
+EMPTY_LINE = 'the line ""'
 NEEDS_NUMBER, TOO_HOT = 'heat needs a number, not ""', "heat 300 is outside 150 to 220"
 
 with session() as station:
-    expect(station, "\r3\r", [KEPT_HEAT, ("Speed", "3\n")])
+    station.type_and_expect("\r3\r", [KEPT_HEAT, read("Speed", "3\n")])
 with session(speed="  3") as station:
-    expect(station, "\r\r", [KEPT_HEAT, KEPT_SPEED])
+    station.type_and_expect("\r\r", [KEPT_HEAT, KEPT_SPEED])
 
 # Nothing is left of a line that was refused or rubbed out.
 with session() as station:
-    expect(station, "300\r", [], [TOO_HOT])
-    expect(station, "19\x7f\x7f\r", [KEPT_HEAT], [TOO_HOT])
+    log = [("Heat", 'the line "300"', TOO_HOT)]
+    station.type_and_expect("300\r", [], log)
+    station.type_and_expect("19\x7f\x7f\r", [KEPT_HEAT], log)
     station.wait_for("[2.5]")
 
 # A station can keep a value that it can't change, but only if it has Enter.
 with session(RULES.replace("range heat 150 220", "")) as station:
-    locked = ["heat can't be changed at this station"]
-    expect(station, "200\r", [], locked)
-    expect(station, "\r3\r", [KEPT_HEAT, ("Speed", "3\n")], locked)
+    log = [("Heat", 'the line "200"', "heat can't be changed at this station")]
+    station.type_and_expect("200\r", [], log)
+    station.type_and_expect("\r3\r", [KEPT_HEAT, read("Speed", "3\n")], log)
 with session(RULES.replace("allow enter\n    range heat", "range heat")) as station:
-    expect(station, "\r", [], ["not allowed on Heat"])
+    station.type_and_expect("\r", [], [("Heat", EMPTY_LINE, "not allowed on Heat")])
 
 with session(RULES + "move tab", "keys") as station:
-    expect(station, "\t", [], [NEEDS_NUMBER])
-    keys = [("Heat", "2"), ("Heat", "\x7f"), ("Heat", "\r"), ("Speed", "\r")]
-    expect(station, "2\x7f\r\r", keys, [NEEDS_NUMBER])
+    log = [("Heat", "tab", NEEDS_NUMBER)]
+    station.type_and_expect("\t", [], log)
+    keys = [read("Heat", "2"), read("Heat", "\x7f"), read("Heat", "\r"), read("Speed", "\r")]
+    station.type_and_expect("2\x7f\r\r", keys, log)
 
 # Nothing is offered.
 for rules, heat in [(RULES, "   "), (RULES, "___"), (RULES.replace("default heat", "#"), "180")]:
     with session(rules, heat=heat) as station:
-        expect(station, "\r", [], [NEEDS_NUMBER])
+        station.type_and_expect("\r", [], [("Heat", EMPTY_LINE, NEEDS_NUMBER)])
 
 # What's offered is out of range, so another value has to be typed.
 with session(heat="300") as station:
-    expect(station, "\r", [], [TOO_HOT])
-    expect(station, "200\r", [("Heat", "200\n")], [TOO_HOT])
+    log = [("Heat", EMPTY_LINE, TOO_HOT)]
+    station.type_and_expect("\r", [], log)
+    station.type_and_expect("200\r", [read("Heat", "200\n")], log)
 
 with session(LEADING_RULES, "polls") as station:
     station.pause(2)
-    expect(station, "\r" * 6, [KEPT_HEAT, KEPT_SPEED] * 3, seconds=3)
+    station.type_and_expect("\r" * 6, [KEPT_HEAT, KEPT_SPEED] * 3, seconds=3)
 
 # A long paste, which scrolls the screen many times over.
 with session() as station:
     started = time.monotonic()
-    expect(station, "\r" * 600, [KEPT_HEAT, KEPT_SPEED] * 300)
+    station.type_and_expect("\r" * 600, [KEPT_HEAT, KEPT_SPEED] * 300)
     print(f"{600 / (time.monotonic() - started):.0f} values kept a second")

@@ -1,11 +1,10 @@
 #!/usr/bin/env python3
 """Works a shift on the demo, which is a real curses program."""
-import subprocess
 import sys
 
 sys.dont_write_bytecode = True
 from programs import HERE
-from station import WRAPPER, Station, same
+from station import Station, same
 
 RULES = open(f"{HERE}/../demo/line.rules").read()
 ERASE, LEFT, ESC = "\x7f", "\x1b[D", "\x1b"
@@ -28,5 +27,5 @@ with Station(RULES, [sys.executable, f"{HERE}/../demo/line.py"], "baking") as st
     assert b"215 C, 3 m/min, 1204 trays" in station.output, station.output[-300:]
     assert b"4471" not in station.output and b"Recipe" not in station.output
 
-    report = subprocess.check_output([WRAPPER, "report", station.log], text=True)
+    report = station.report()
     assert "temperature 300 is outside 150 to 220" in report, report

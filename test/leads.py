@@ -1,7 +1,6 @@
 #!/usr/bin/env python3
 """After a key with `leads`, typing waits for the screen that it names, even behind a relay."""
 import contextlib
-import json
 import re
 import sys
 import time
@@ -99,17 +98,6 @@ def session(program, burst, settings=""):
         yield station
 
 
-def expect(station, received, log, seconds=60):
-    """Waits for the program to have read just this, and for the log to have just these entries."""
-    def found():
-        entries = map(json.loads, station.lines_of(station.log))
-        return station.received(), [(*each["screens"], each["typed"], each["reason"]) for each in entries]
-
-    station.wait_until(lambda: found() == (received, log), seconds)
-    station.pause(0.3)
-    same(found(), (received, log))
-
-
 EXPECTED, DROPPED = "expected Oven or Error", "typed on after a refusal"
 
 # The menu seems to have answered, and stays up for a while.
@@ -118,7 +106,7 @@ for settings in ["", "timing-only"]:
     with session(SLOW, "21", settings) as station:
         # Only the cells that change are drawn, so the spaces may be moves of the cursor.
         station.wait_until(lambda: re.search(rb"waiting.{1,8}for.{1,8}Status", station.output))
-        expect(station, ["2"], [("Status", "1", "not allowed on Status")])
+        station.expect(["2"], [("Status", "1", "not allowed on Status")])
 
 # An unknown screen comes first. The 1 in 210 is an edit, so it starts no wait.
 OVEN = r"""
@@ -129,9 +117,9 @@ while draw(f"Oven\r\n{heat}") or (key := os.read(0, 1).decode()) != "\r":
 note("saved", heat); draw("Menu")
 """
 with session(OVEN, "1\x7f\x7f\x7f210\r") as station:
-    expect(station, ["1", "saved 210"], [], seconds=4)
+    station.expect(["1", "saved 210"], [], seconds=4)
 with session(OVEN, "1\x7f\x7f\x7f310\r") as station:
-    expect(station, ["1"], [("Oven", "enter", "heat 310 is outside 150 to 220")])
+    station.expect(["1"], [("Oven", "enter", "heat 310 is outside 150 to 220")])
 
 # The key is ignored.
 for burst, count in [("122", [("Menu", "2 more keys", DROPPED)]), ("1", [])]:
@@ -140,18 +128,18 @@ for burst, count in [("122", [("Menu", "2 more keys", DROPPED)]), ("1", [])]:
         station.wait_for("\a")
         assert 1.9 < time.monotonic() - started < 4
         log = [("Menu", "typing after 1", EXPECTED), *count]
-        expect(station, ["1"], log)
+        station.expect(["1"], log)
         station.pause(1)
         station.type("2")
-        expect(station, ["1", "2"], log)
+        station.expect(["1", "2"], log)
 
 # The kernel shows that the wrong screen is final, or that the program is still busy.
 DIRECT = 'tty.setraw(0); draw("Menu"); read(); '
 with session(DIRECT + 'draw("Status")', "1b") as station:
     log = [("Status", "typing after 1", EXPECTED), ("Status", "1 more key", DROPPED)]
-    expect(station, ["1"], log, seconds=2)
+    station.expect(["1"], log, seconds=2)
 with session(DIRECT + 'time.sleep(3); draw("Error")', "1b", "give-up 2000ms") as station:
-    expect(station, ["1", "b"], [])
+    station.expect(["1", "b"], [])
 
 # Lines don't wait for `patience`.
 PROMPTS = """
@@ -163,14 +151,14 @@ for prompt in ["Heat: ", "Speed: "] * 4:
 """
 with session(PROMPTS, "180\r2\r190\r3\r200\r4\r") as station:
     answers = ["Heat: 180", "Speed: 2", "Heat: 190", "Speed: 3", "Heat: 200", "Speed: 4"]
-    expect(station, answers, [], seconds=3)
+    station.expect(answers, [], seconds=3)
 
 # A line is named as in any refusal.
 with session('draw("Menu"); read(99); draw("Status")', "1\r") as station:
-    expect(station, ["1"], [("Status", 'typing after the line "1"', EXPECTED)])
+    station.expect(["1"], [("Status", 'typing after the line "1"', EXPECTED)])
 LOGIN = 'os.system("stty -echo"); draw("Password: "); read(99); draw("Status")'
 with session(LOGIN, "swordfish\r") as station:
-    expect(station, ["swordfish"], [("Status", "typing after a hidden line", "expected Menu")])
+    station.expect(["swordfish"], [("Status", "typing after a hidden line", "expected Menu")])
     assert "swordfish" not in str(station.lines_of(station.log)) + str(station.output)
 
 # The named screen matches all along, under a question.
@@ -179,7 +167,7 @@ ERASING = r"""write("\x1b[H"); time.sleep(1)
 note("early" if select.select([0], [], [], 0)[0] else "erased")
 write("\x1b[5H\x1b[K"); read(); draw("Status")"""
 with session(ASKING + ERASING, "n2") as station:
-    expect(station, ["n", "erased", "2"], [])
+    station.expect(["n", "erased", "2"], [])
 with session(ASKING + r'draw("Oven\r\n18")', "15", "give-up 2000ms") as station:
     log = [("Oven", "typing after 1", f"{EXPECTED}, and Error"), ("Oven", "1 more key", DROPPED)]
-    expect(station, ["1"], log)
+    station.expect(["1"], log)

@@ -1,12 +1,10 @@
 #!/usr/bin/env python3
 """Screens whose titles differ only in combining marks are told apart."""
-import json
-import subprocess
 import sys
 
 sys.dont_write_bytecode = True
 from programs import key_program
-from station import WRAPPER, Station, same
+from station import Station, same
 
 RULES = """
 screen Rice
@@ -23,9 +21,8 @@ for landmark, other in [("ข้าว", "ข่าว"), ("मूल", "मे�
         station.type("1")
         station.wait_until(lambda: station.refusals() or station.received())
         same(station.refusals(), [("1", "the screen isn't recognized")])
-        same(json.loads(station.lines_of("log")[0])["picture"], [other])
-        report = subprocess.check_output([WRAPPER, "report", station.log]).decode()
-        same(report.splitlines()[-1], f"  1 {other}")
+        same(station.entries()[0]["picture"], [other])
+        same(station.report().splitlines()[-1], f"  1 {other}")
 
     for described in ["", f"screen News\nlandmark 1 1 {other}"]:
         with Station(RULES.format(landmark, described), key_program(TITLED, landmark)) as station:

@@ -89,8 +89,32 @@ class Station:
         """What the line program says that it got."""
         return self.lines_of("received")
 
+    def entries(self):
+        return [json.loads(line) for line in self.lines_of(self.log)]
+
     def refusals(self):
-        return [(entry["typed"], entry["reason"]) for entry in map(json.loads, self.lines_of(self.log))]
+        return [(entry["typed"], entry["reason"]) for entry in self.entries()]
+
+    def report(self):
+        return subprocess.check_output([WRAPPER, "report", self.log]).decode()
+
+    def expect(self, received, log=(), seconds=60, lasting=0.3):
+        """Waits for the program to have got just this, and for the log to have just these entries.
+
+        An entry is its screens, what was typed and why. Nothing may be added for `lasting` seconds.
+        """
+        def found():
+            return self.received(), [(*each["screens"], each["typed"], each["reason"]) for each in self.entries()]
+
+        expected = received, list(log)
+        self.wait_until(lambda: found() == expected, seconds)
+        self.pause(lasting)
+        same(found(), expected)
+
+    def type_and_expect(self, keys, received, log=(), seconds=60):
+        """Types, and waits as `expect` does. After a refusal, that's until typing is taken again."""
+        self.type(keys)
+        self.expect(received, log, seconds, lasting=1 if log else 0.3)
 
     def type_and_be_refused(self, keys):
         """Types keys that end in a dropped one, and waits until typing is taken again."""

@@ -38,24 +38,15 @@ def start(rules, reads):
     return Station(rules, python_program(PROMPTS, reads), "s")
 
 
-def expect_read(station, keys, answers):
-    station.type(keys)
-    station.wait_until(lambda: len(station.received()) >= len(answers))
-    same(station.received(), answers)
-
-
 with start(RULES, "words") as station:
     station.type("ann 999\r")
-    station.wait_until(lambda: station.refusals() or station.received())
-    station.pause(2)
-    same(station.received(), [])
-    same(station.refusals(), [('the line "ann 999"', "name can't hold a space")])
-    expect_read(station, "ann\r180\r", ["ann", "180"])
+    log = [("Name", 'the line "ann 999"', "name can't hold a space")]
+    station.expect([], log, lasting=2)
+    station.type_and_expect("ann\r180\r", ["ann", "180"], log)
 
 WHOLE = RULES.replace("7 20", "7 20 whole-line")
 with start(WHOLE, "lines") as station:
-    expect_read(station, "ann lee\r", ["ann lee"])
-    same(station.refusals(), [])
+    station.type_and_expect("ann lee\r", ["ann lee"])
 with start(WHOLE.replace(" space", ""), "lines") as station:
     same(station.type_and_be_refused("ann lee\rx"), ('the line "ann lee"', "not allowed on Name"))
     same(station.received(), [])
@@ -63,11 +54,11 @@ with start(WHOLE.replace(" space", ""), "lines") as station:
 # A program that reads octal would take 0200 for 128.
 with start(RULES, "words") as station:
     station.type("ann\r0200\r")
-    station.wait_until(lambda: station.refusals() or len(station.received()) > 1)
-    station.pause(2)
-    same(station.refusals(), [('the line "0200"', "heat 0200 has a leading zero")])
-    expect_read(station, "200\r", ["ann", "200"])
+    log = [("Heat", 'the line "0200"', "heat 0200 has a leading zero")]
+    station.expect(["ann"], log, lasting=2)
+    station.type_and_expect("200\r", ["ann", "200"], log)
 with start(RULES.replace("7 6", "7 6 zero-padded"), "words") as station:
-    refused = station.type_and_be_refused("ann\r0221\rx")
-    same(refused, ('the line "0221"', "heat 0221 is outside 150 to 220"))
-    expect_read(station, "0200\r", ["ann", "0200"])
+    log = [("Heat", 'the line "0221"', "heat 0221 is outside 150 to 220"),
+           ("Heat", "1 more key", "typed on after a refusal")]
+    station.type_and_expect("ann\r0221\rx", ["ann"], log)
+    station.type_and_expect("0200\r", ["ann", "0200"], log)
