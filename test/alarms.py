@@ -1,8 +1,9 @@
 #!/usr/bin/env python3
-"""An alarm is heard, and one that overwrites a landmark doesn't show what was hidden."""
+"""An alarm is heard, takes no keys, and doesn't show what was hidden by overwriting a landmark."""
 import sys
 
 sys.dont_write_bytecode = True
+from programs import LINE_RULES, line_program
 from station import Station, same
 
 RULES = """
@@ -59,3 +60,14 @@ with start(r"printf 'Menu\033]0;Line 4\007'", AWAIT_FILE, r"printf '\007'", READ
     station.type("1")
     same(station.exit_code(), 0)
     same((station.output.count(7), station.refusals()), (2, []))
+
+# An unknown screen takes no keys, and none are kept for the screen after it.
+with Station(LINE_RULES, line_program()) as station:
+    same(station.type_and_be_refused("21x"), ("1", "the screen isn't recognized"))
+    open(f"{station.folder}/cleared", "w").close()
+    station.output = b""
+    station.wait_for("Menu")
+    station.type("q")
+    same(station.exit_code(), 7)
+    same(station.received(), ["Menu 2"])
+    assert '"picture":["Alarm"]' in station.lines_of("log")[0]

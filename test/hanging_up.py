@@ -1,5 +1,6 @@
 #!/usr/bin/env python3
 """When a session ends, the program has time to save its work, however it was started."""
+import signal
 import sys
 import threading
 import time
@@ -87,3 +88,12 @@ for launcher, is_terminated in [([], False), (SCRIPT, False), (JOB, False), ([],
             threading.Timer(0.5, station.process.terminate).start()
         assert close_terminal(station) < 3
         same(station.received(), ["9", "9", "9"])
+
+# However the session ends, the program is hung up on.
+TRAP = 'trap "echo hup >> received; exit" HUP; echo Menu; while :; do sleep 0.1; done'
+for ending in [signal.SIGTERM, signal.SIGHUP, signal.SIGKILL]:
+    with Station(LINE_RULES, ["sh", "-c", TRAP]) as station:
+        station.wait_for("Menu")
+        station.hang_up() if ending == signal.SIGHUP else station.process.send_signal(ending)
+        same(station.exit_code(), -ending)
+        station.wait_until(lambda: station.received()[:1] == ["hup"])

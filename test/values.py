@@ -62,3 +62,24 @@ with start(RULES.replace("7 6", "7 6 zero-padded"), "words") as station:
            ("Heat", "1 more key", "typed on after a refusal")]
     station.type_and_expect("ann\r0221\rx", ["ann"], log)
     station.type_and_expect("0200\r", ["ann", "0200"], log)
+
+# A shell script's prompts, which scroll.
+HEAT_RULES = """
+screen Heat
+  landmark cursor 1 Heat:
+  field heat cursor 7 6
+station test
+  on Heat
+    edit 0-9
+    allow enter
+    range heat 150 220
+"""
+HEAT_PROMPT = 'while printf "Heat: "; read -r heat; do echo "$heat" >> received; sleep 0.1; done'
+with Station(HEAT_RULES, ["sh", "-c", HEAT_PROMPT]) as station:
+    refused = station.type_and_be_refused
+    same(refused("180\r9\x7f200\r2000\r1"), ('the line "2000"', "heat 2000 is outside 150 to 220"))
+    same(refused("99\x15180\r")[0], "ctrl+u")
+    same(refused("180\x041")[0], "ctrl+d")
+    station.type("150\r" * 30)
+    station.wait_until(lambda: len(station.received()) == 32)
+    same(station.received(), ["180", "200"] + ["150"] * 30)
