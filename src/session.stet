@@ -15,7 +15,7 @@ import ./program { Look, Program }
 import ./stations { Station }
 
 const shortest_tick = 1ms
-const longest_tick = 100ms
+pub const longest_tick = 100ms
 const max_lateness = 50ms  // A round that overruns by more than this was held up.
 const alert_time = 4s
 const save_retry_time = 5s
