@@ -1,36 +1,10 @@
 import system { FakeDisk }
 import ./inspect { Inspect }
+import ./machine { FakeInspect, add_thread, reading, reaping, sleeping }
 
-const program = Process { session: 10, terminal: 0x8803 }
-const reading = "0 0x0 0x0 0x1 0x0 0x0 0x0 0x0 0x0"
-const sleeping = "230 0x0 0x0 0x0 0x0 0x0 0x0 0x0 0x0"
-const reaping = "61 0xffffffff 0x0 0x0 0x0 0x0 0x0 0x0 0x0"
-
-type FakeInspect {}
-
-FakeInspect is Inspect {
-  fn memory(self, _thread: Int, _address: u64, _size: u32) -> List<u8>? { none }
-
-  fn device(self, _thread: Int, _descriptor: Int) -> Int? { program.terminal }
-}
+const program = Process { session: 10, terminal: machine.terminal }
 
 with Inspect = FakeInspect {}, Fs, Disk, FileInfo, FileControl = FakeDisk.new()
-
-fn add_thread(
-  pid: Int,
-  id: Int,
-  call: Str,
-  state: Str = "S",
-  session: Int = 10,
-  switches: Int = 1,
-  caught: Str = "0000000000000000",
-) {
-  status =
-    "State:\t{state} (x)\nFDSize:\t64\nSigCgt:\t{caught}\nvoluntary_ctxt_switches:\t{switches}\n"
-  Fs.files["/proc/{pid}/stat"] = copy "{pid} (a) b) {state} 1 {pid} {session} 34819 0".bytes
-  Fs.files["/proc/{pid}/task/{id}/status"] = copy status.bytes
-  Fs.files["/proc/{id}/syscall"] = copy call.bytes
-}
 
 test "a lone reader is waiting, even under a shell and beside other sessions" {
   add_thread(10, 10, reaping)

@@ -21,7 +21,7 @@ test "both ends of the range may be submitted, however they're padded" {
   expect heat.submit_refusal(form(each("T[150 ]", "T[220_]", "T[ 180]", "T[0180]"))) is none
 }
 
-test "anything else may not" {
+test "a value that's out of range or isn't a number can't be submitted" {
   expect heat.submit_refusal(form("T[149 ]")) == :out_of_range("heat", "149", range)
   expect heat.submit_refusal(form("T[221 ]")) == :out_of_range("heat", "221", range)
   expect heat.submit_refusal(form("T[-180]")) == :out_of_range("heat", "-180", range)

@@ -1,4 +1,4 @@
-import ./helpers { drawn, key, keys_named, leading_rules, offering_rules, station_in }
+import ./helpers { drawn, key, keys_named, leading_rules, offering_rules, press, station_in }
 
 const rules = """
   screen Menu
@@ -22,7 +22,7 @@ fn gate_with(names: Str) -> Gate {
   gate
 }
 
-fn released(name: Str) -> Outcome { :release(:key(key(name))) }
+fn released(name: Str) -> Outcome { :release(press(name)) }
 
 fn Gate.at(edit self, output: Str, mode: InputMode = :keys) -> Outcome {
   @advance(station_in(rules), Prompt { shown: drawn(output), mode }, Clock.monotonic())
@@ -162,7 +162,7 @@ test "a hidden line is neither shown nor recorded" {
   expect gate.at("Heat: ", :hidden_lines) == refused("a hidden line", :not_a_number("heat", "***"))
 }
 
-test "nor is one with a leading zero" {
+test "a hidden line with a leading zero isn't recorded" {
   var gate = gate_with("0 2 0 0 enter")
   for _ in 0..4 { expect gate.at("Heat: ", :hidden_lines) == :nothing }
   expect gate.at("Heat: ", :hidden_lines) == refused("a hidden line", :leading_zero("heat", "***"))

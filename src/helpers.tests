@@ -1,5 +1,6 @@
 import extra/tui
 import ./grid { Grid }
+import ./judge { Step }
 import ./keys { Key }
 import ./rules_file
 import ./stations { Station }
@@ -16,6 +17,8 @@ pub fn keys_named(names: Str) -> List<Key> {
 }
 
 pub fn key(name: Str) -> Key { keys_named(name)[0] }
+
+pub fn press(name: Str) -> Step { :key(key(name)) }
 
 // Returns the first station in a rules file.
 pub fn station_in(rules: Str) -> Station { rules_file.parse(rules).stations[0] }

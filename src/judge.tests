@@ -1,4 +1,4 @@
-import ./helpers { drawn, key, keys_named, offering_rules, station_in }
+import ./helpers { drawn, keys_named, offering_rules, press, station_in }
 import ./landmarks { Landmark }
 import ./numbers { Range }
 
@@ -7,8 +7,6 @@ fn titled(title: Str, allowed: Str) -> Screen {
   landmark = Landmark { row: none, column: 0, text }
   Screen { name: title, landmarks: [landmark], submit_keys: keys_named(allowed) }
 }
-
-fn press(name: Str) -> Step { :key(key(name)) }
 
 fn station_with(screens: [Screen]) -> Station { Station { name: "oven", screens: copy screens } }
 
@@ -196,7 +194,7 @@ test "Enter alone keeps the value that's offered, however it's padded" {
   expect offered(output, bare_enter()) is none
 }
 
-test "it doesn't if nothing is offered, or the field has no default" {
+test "Enter alone keeps no value if nothing is offered, or the field has no default" {
   step = bare_enter()
   expect offered(each("Heat [   ]: ", "Heat [___]: ", "Heat 9_ _9: "), step) == needs_number
   expect offered("Heat [180]: ", step, offering_rules("")) == needs_number

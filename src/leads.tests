@@ -1,4 +1,4 @@
-import ./helpers { drawn, key, station_in }
+import ./helpers { drawn, press, station_in }
 
 const rules = """
   screen Menu
@@ -23,8 +23,6 @@ const rules = """
       cancel q
   """
 
-fn pressed(name: Str) -> Step { :key(key(name)) }
-
 test "each matching description's `leads` applies to a key, unless that's editing its field" {
   (output, name, screens) = each(
     ("Menu", "1", "Oven or Error"),
@@ -38,7 +36,7 @@ test "each matching description's `leads` applies to a key, unless that's editin
     ("Oven\n2\nSure?\u{1b}[2;2H", "1", "Error"),
   )
 
-  expect expected(station_in(rules), drawn(output), pressed(name)) == screens
+  expect expected(station_in(rules), drawn(output), press(name)) == screens
 }
 
 test "a line counts as the key that it's judged as, or else as Enter" {
@@ -69,5 +67,5 @@ test "a screen has come when every line is met, and the descriptions that match 
     ("Menu\nSure?", "1", "Oven", false),
   )
 
-  expect have_arrived(station_in(rules), drawn(before), pressed(name), drawn(after)) == has_come
+  expect have_arrived(station_in(rules), drawn(before), press(name), drawn(after)) == has_come
 }

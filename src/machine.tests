@@ -9,8 +9,14 @@ import ./program { Program }
 import ./stations { Rules }
 
 const pid = 10
-const terminal = 0x8803      // /dev/pts/3
+pub const terminal = 0x8803  // /dev/pts/3
 const max_read_bytes = 4096  // A real terminal gives no more at a time.
+
+// System calls, as /proc shows them.
+pub const reading = "0 0x0 0x0 0x1 0x0 0x0 0x0 0x0 0x0"          // read
+const listening = "232 0x6 0x0 0x0 0x0 0x0 0x0 0x0 0x0"          // epoll_wait
+pub const sleeping = "230 0x0 0x0 0x0 0x0 0x0 0x0 0x0 0x0"       // clock_nanosleep
+pub const reaping = "61 0xffffffff 0x0 0x0 0x0 0x0 0x0 0x0 0x0"  // wait4
 
 pub data FakeInspect {}
 
@@ -86,15 +92,31 @@ pub fn modes_without(
   modes
 }
 
+// Puts a thread and its process in /proc. `caught` is the set of signals that it handles.
+pub fn add_thread(
+  process: Int,
+  id: Int,
+  call: Str,
+  state: Str = "S",
+  session: Int = pid,
+  switches: Int = 1,
+  caught: Str = "0000000000000000",
+) {
+  status =
+    "State:\t{state} (x)\nFDSize:\t64\nSigCgt:\t{caught}\nvoluntary_ctxt_switches:\t{switches}\n"
+  Fs.files["/proc/{process}/stat"] =
+    copy "{process} (a) b) {state} 1 {process} {session} {terminal} 0".bytes
+  Fs.files["/proc/{process}/task/{id}/status"] = copy status.bytes
+  Fs.files["/proc/{id}/syscall"] = copy call.bytes
+}
+
 // Has the kernel report the program's one thread as asleep in a system call.
 pub fn set_activity(activity: Activity) {
-  call = match activity {
-    :waiting => "0 0x0"      // read
-    :listening => "232 0x6"  // epoll_wait
-    :busy => "230 0x0"       // clock_nanosleep
-  }
-
-  Fs.files["/proc/{pid}/syscall"] = copy "{call} 0x0 0x0 0x0 0x0 0x0 0x0 0x0".bytes
+  add_thread(pid, pid, match activity {
+    :waiting => reading
+    :listening => listening
+    :busy => sleeping
+  })
 }
 
 // Starts a program that reads single keys, and is waiting for one.
@@ -103,17 +125,7 @@ pub fn start(rules: Rules = Rules {}) -> Program {
   Exec.streams = ["/dev/pts/3"]
   Exec.terminal = modes_without([:icanon, :echo])
   Exec.pid.answer_next(pid)
-  for (name, text) in [
-    ("stat", "{pid} (line) S 1 {pid} {pid} {terminal} 0"),
-    (
-      "task/{pid}/status",
-      "State:\tS\nFDSize:\t64\nSigCgt:\t0000000000000000\nvoluntary_ctxt_switches:\t1\n",
-    ),
-    ("fdinfo/6", "tfd: 0 events: 19 data: 0\n"),
-  ] {
-    Fs.files["/proc/{pid}/{name}"] = copy text.bytes
-  }
-
+  Fs.files["/proc/{pid}/fdinfo/6"] = copy "tfd: 0 events: 19 data: 0\n".bytes
   set_activity(:waiting)
   Program.start(exec.any_program("line"), rules)
 }

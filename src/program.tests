@@ -3,7 +3,7 @@ import sim
 import sockets { FakeSignals }
 import system { FakeDisk }
 import tasks
-import ./helpers { key, keys_named }
+import ./helpers { keys_named, press }
 import ./inspect { Inspect }
 import ./keyboard { Keyboard }
 import ./machine { FakeInspect, FakePty, Pty, PtyStreams, modes_without, set_activity }
@@ -17,7 +17,7 @@ fn Program.is_ready(edit self) -> Bool { @look() is some(look) and look.is_ready
 test "a program that hasn't read its last key isn't ready" {
   var program = machine.start()
   expect program.is_ready()
-  program.send(:key(key("1")))
+  program.send(press("1"))
   _ = tasks.sleep(1m)
   expect program.look() is none
   _ = Pty.drain(:input)
@@ -43,7 +43,7 @@ test "a busy program isn't ready, unless the rules go by timing" {
 // Sends a key, which the program reads and answers, and returns how long it then takes to be ready.
 fn Program.time_to_be_ready(edit self, name: Str, answer: Str) -> Duration? {
   sim.set_max_delay(0ms)  // Only the sleeps are counted.
-  @send(:key(key(name)))
+  @send(press(name))
   @time_after_answer(answer)
 }
 
@@ -117,9 +117,9 @@ fn bytes_for(step: Step, setup: Str = "") -> List<u8> {
 }
 
 test "keys are sent as an xterm sends them, and a line with one line feed" {
-  expect bytes_for(:key(key("left"))) == "\u{1b}[D".bytes
-  expect bytes_for(:key(key("left")), "\u{1b}[?1h") == "\u{1b}OD".bytes
-  expect bytes_for(:key(key("enter"))) == "\r".bytes
+  expect bytes_for(press("left")) == "\u{1b}[D".bytes
+  expect bytes_for(press("left"), "\u{1b}[?1h") == "\u{1b}OD".bytes
+  expect bytes_for(press("enter")) == "\r".bytes
   expect bytes_for(:line("180")) == "180\n".bytes
 }
 
@@ -239,7 +239,7 @@ test "Backspace is Ctrl-H just while the program has said so, and no other key c
       var modes = modes_without([:icanon, :echo])
       modes.set_character(:erase, erase)
       Exec.terminal = modes
-      for name in ["backspace", "h", "delete"] { program.send(:key(key(name))) }
+      for name in ["backspace", "h", "delete"] { program.send(press(name)) }
       expected = if has_asked or erase == 0x08 { "\u{8}" } else { "\u{7f}" }
       expect Pty.drain(:input) == "{expected}h\u{1b}[3~".bytes
     }

@@ -56,7 +56,7 @@ test "a poll is judged by its descriptors and its timeout" {
   expect waiting_in("7 0x1000 0x1 0xffffffff", each(pollfd(3, 1), pollfd(0, 4), [])) == :other
 }
 
-test "so is a select" {
+test "a select is judged by its descriptors and its timeout" {
   expect waiting_in("23 0x1 0x1000", [1]) == :only_terminal
   expect waiting_in("23 0x100000 0x1000", [1, 0, 0, 0, 0, 0, 0, 0]) == :only_terminal
   expect waiting_in("270 0x1 0x1000 0x0 0x0 0x2000", [1]) == :terminal_and_more
