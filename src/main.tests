@@ -194,6 +194,30 @@ test "the report can be narrowed to a station or a day" with scenarios {
   })
 }
 
+test "the report's times are local, and so is the midnight at which --since begins" with scenarios {
+  with_tool(() => {
+    write_file(
+      "log",
+      """
+        \{"at":"2027-01-06T14:59:59Z","station":"s","screens":["Menu"],"typed":"7","reason":"no"}
+        \{"at":"2027-01-06T15:00:00Z","station":"s","screens":["Menu"],"typed":"8","reason":"no"}
+        \{"at":"2027-01-06T15:00:00Z","station":"t","screens":["Menu"],"typed":"9","reason":"no"}
+
+        """,
+    )
+    expected = """
+      When                 Station  Screen  Typed  Why it was refused
+      2027-01-07 00:00:00  s        Menu    8      no
+
+      Refusals  Station  Screen
+             1  s        Menu
+
+      """
+    expect run_command("TZ=JST-9 report log --since 2027-01-07 --station s")
+      == CommandResult { stdout: expected }
+  })
+}
+
 test "a damaged line is reported, along with the rest" with scenarios {
   with_tool(() => {
     write_file("log", "\{\"at\n{log}")

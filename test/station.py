@@ -15,18 +15,18 @@ WRAPPER = os.path.abspath(os.environ["PROGRAM"])
 class Station:
     """A session in a new folder of its own. Use it in a `with`, so that it's always stopped."""
 
-    def __init__(self, rules, command, name="test", log="log"):
+    def __init__(self, rules, command, name="test", log="log", environment=None):
         self.folder = tempfile.mkdtemp(dir=os.getcwd())
         self.log = os.path.join(self.folder, log)
         self.output = b""
         with open(os.path.join(self.folder, "rules"), "w") as file:
             file.write(rules)
         self.terminal, inside = os.openpty()
-        fcntl.ioctl(inside, termios.TIOCSWINSZ, struct.pack("4H", 25, 80, 0, 0))
+        self.resize(80, 25)
         self.process = subprocess.Popen(
             [WRAPPER, "run", "--rules", "rules", "--station", name, "--log", log, *command],
             stdin=inside, stdout=inside, stderr=inside, cwd=self.folder, start_new_session=True,
-            env={**os.environ, "TERM": "xterm"},
+            env={**os.environ, "TERM": "xterm", **(environment or {})},
             preexec_fn=lambda: fcntl.ioctl(0, termios.TIOCSCTTY, 0))
         self.terminal_name = os.ttyname(inside)
         os.close(inside)
@@ -38,6 +38,9 @@ class Station:
         self.process.kill()
         self.process.wait()
         self.hang_up()
+
+    def resize(self, columns, rows):
+        fcntl.ioctl(self.terminal, termios.TIOCSWINSZ, struct.pack("4H", rows, columns, 0, 0))
 
     def hang_up(self):
         if self.terminal is not None:

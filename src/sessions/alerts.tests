@@ -1,17 +1,35 @@
 // What the bar tells the operator about a refusal.
 import exec { FakeExec, Scripts }
+import sim
 import sockets { FakeSignals }
 import system { FakeDisk, FakeStdin, FakeStdout }
 import unix { FakeTerminal }
 import ../helpers { offering_rules }
 import ../inspect { Inspect }
 import ../machine { FakeInspect, FakePty, Pty, PtyStreams, modes_without }
-import ./harness { bar, draw, log_entries, pause, with_session }
+import ./harness { bar, draw, log_entries, pause, read_after_typing, with_session }
 
 with Exec, Scripts = FakeExec.new(), Pty = FakePty {}, Net = PtyStreams {}
 with Inspect = FakeInspect {}, Fs, Disk, FileInfo, FileControl = FakeDisk.new()
 with Stdin = FakeStdin.new([]), Stdout, Console = FakeStdout.new()
 with Terminal = FakeTerminal.new(), Signals = FakeSignals.new()
+
+test "a refusal stays in the bar for four seconds, or until a key passes" {
+  sim.set_max_delay(0ms)  // Only the sleeps are counted.
+  with_session("size 12 2\nscreen Menu\nlandmark 1 1 Menu\nstation s\non Menu\nallow 1", () => {
+    draw("Menu")
+    expect read_after_typing("9") == ""
+    pause(3s)
+    expect bar() == "Refused 9: not allowed on Menu"
+    pause(2s)
+    expect bar() == "s: Menu"
+    expect read_after_typing("9") == ""
+    pause(1s)
+    expect bar() == "Refused 9: not allowed on Menu"
+    expect read_after_typing("1") == "1"
+    expect bar() == "s: Menu"
+  })
+}
 
 test "a refusal doesn't tell the operator the value of a hidden field, but the log has it" {
   (held, fault) = each(("999", "is outside 150 to 220"), ("0200", "has a leading zero"))
