@@ -13,6 +13,7 @@ import ./judge { Step }
 import ./keys
 import ./pacing { Elapsed, Pacing }
 import ./stations { Rules }
+import ./terminal_modes
 
 const chunk_bytes = 64 << 10
 const max_last_bytes = 1 << 20  // This is more than a terminal holds, but a child may write on.
@@ -143,30 +144,6 @@ pub fn Program.has_unread_output(self) -> Bool { Net.peek(@master) is :has_input
 // program can't draw any more until then.
 pub data Look { prompt: Prompt, is_ready: Bool, is_settled: Bool }
 
-fn mode_of(modes: exec.TerminalModes) -> InputMode {
-  claim (result is :keys) == not modes.has(:icanon)
-  claim if result is :lines { modes.has(:echo) }
-
-  if not modes.has(:icanon) { :keys } else if modes.has(:echo) { :lines } else { :hidden_lines }
-}
-
-// Any byte can be made to end or edit a line. Without its top bit, a part of Ê is a line feed.
-fn reserved_bytes(modes: exec.TerminalModes) -> List<u8> {
-  special = exec.ControlCharacter.all
-    .filter(which => which is not :min | :time)
-    .map(which => modes.character(which))
-  if modes.has(:istrip) { special + List.filled_by(128, low => u8(128 + low)) } else { special }
-}
-
-// The kernel shows the same sleeping read whatever the modes are, but they decide what ends it.
-fn allow_for_modes(found: Activity, modes: exec.TerminalModes) -> Activity {
-  least_bytes = modes.character(:min)
-  if found is :busy or modes.has(:icanon) or least_bytes == 1 { return found }
-
-  // A read may give up after a time. If it can only wait for more keys, they'd arrive together.
-  if least_bytes == 0 or modes.character(:time) > 0 { :listening } else { :busy }
-}
-
 // Whether the last look found that the program can do nothing until it gets one more step.
 spec fn was_seen_waiting() -> Bool {
   last activity.observe returned :waiting
@@ -197,8 +174,8 @@ pub fn Program.look(edit self, skips_patience: Bool = false) -> Look? {
   claim if result is some(look) {
     look.prompt.shown == Grid.of(@pane)
       and last Exec.modes(@master) returned :ok(modes)
-      and look.prompt.mode == mode_of(modes)
-      and look.prompt.reserved == reserved_bytes(modes)
+      and look.prompt.mode == terminal_modes.mode_of(modes)
+      and look.prompt.reserved == terminal_modes.reserved_bytes(modes)
   }
 
   claim if result is some(look) and look.is_settled { was_seen_waiting() }
@@ -230,7 +207,7 @@ pub fn Program.look(edit self, skips_patience: Bool = false) -> Look? {
   observed = if @pacing.is_by_timing { none } else { activity.observe(inside.process) }
   :ok(modes) = Exec.modes(@master) else return none
   if Net.peek(@master) is not :quiet { return none }
-  found = observed.map(each => allow_for_modes(each, modes)) else :listening
+  found = observed.map(each => terminal_modes.allow_for_modes(each, modes)) else :listening
 
   // The kernel's echo is no answer, and it may have been turned on just as the step was sent.
   is_answered = skips_patience or (@is_answered and not modes.has(:echo) and not @needs_patience)
@@ -239,32 +216,15 @@ pub fn Program.look(edit self, skips_patience: Bool = false) -> Look? {
   if not @pacing.is_drawn(found, elapsed) { return none }
   is_final = @pacing.is_final(found, elapsed)
   Look {
-    prompt: Prompt { shown, mode: mode_of(modes), reserved: reserved_bytes(modes), is_final },
+    prompt: Prompt {
+      shown,
+      mode: terminal_modes.mode_of(modes),
+      reserved: terminal_modes.reserved_bytes(modes),
+      is_final,
+    },
     is_ready: @pacing.is_ready(found, elapsed),
     is_settled: found is :waiting,
   }
-}
-
-// Whether the byte would work as the end-of-file character. 0 turns that off, and any other meaning
-// that a byte has may come first.
-fn can_be_eof(byte: u8, modes: exec.TerminalModes) -> Bool {
-  byte is not 0 | '\n' | '\r' | 128..=255
-    and exec.ControlCharacter.all.all(
-      which => which is :eof | :min | :time or modes.character(which) != byte
-    )
-}
-
-// Returns the terminal's end-of-file character, after giving it one if it has none that works. That
-// can stay, as the operator can't send it. The result is none if the terminal has gone.
-fn Program.ensure_eof(self) -> u8? {
-  :ok(found) = Exec.modes(@master) else return none
-  if can_be_eof(found.character(:eof), found) { return found.character(:eof) }
-  controls = List.filled_by(32, code => u8(code))
-  spare = controls.first_where(byte => can_be_eof(byte, found))
-    else panic("there are more control bytes than uses")
-  var modes = copy found
-  modes.set_character(:eof, spare)
-  if Exec.set_modes(@master, modes) is :done { spare } else { none }
 }
 
 pub fn Program.send(edit self, step: Step) {
@@ -278,7 +238,7 @@ pub fn Program.send(edit self, step: Step) {
       }
       :key(key) => bytes == (old @pane).encode_event(:key(key.key, key.mods), 0, 0)
       :line(line) => bytes == line.bytes + ['\n']
-      :bare_line(line) => if last Program.ensure_eof returned some(eof) {
+      :bare_line(line) => if last terminal_modes.ensure_eof(old @master) returned some(eof) {
         bytes == line.bytes + [eof]
       } else {
         bytes.size == 0
@@ -308,7 +268,11 @@ pub fn Program.send(edit self, step: Step) {
     :key(key) => @pane.encode_event(:key(key.key, key.mods), 0, 0)
     :line(line) => concat([line, "\n"])
     // After some text, that character hands it over, and is neither read nor an end of file.
-    :bare_line(line) => if @ensure_eof() is some(eof) { concat([line, [eof]]) } else { [] }
+    :bare_line(line) => if terminal_modes.ensure_eof(@master) is some(eof) {
+      concat([line, [eof]])
+    } else {
+      []
+    }
   })
 
   @last_step = Clock.monotonic()

@@ -101,13 +101,6 @@ test "the echo of a line isn't an answer, even once the program has turned echo 
   expect program.time_after_answer("1\r\n") == 1500ms
 }
 
-test mode_of {
-  modes_without([])               => :lines
-  modes_without([:echo])          => :hidden_lines
-  modes_without([:icanon])        => :keys
-  modes_without([:icanon, :echo]) => :keys
-}
-
 // Returns the bytes that the program gets for a step, after it has set its terminal up so.
 fn bytes_for(step: Step, setup: Str = "") -> List<u8> {
   var program = machine.start()
