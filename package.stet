@@ -6,7 +6,7 @@ limits src/main.stet
   may edit $--log, /dev/pts
   may run anything  // The line program is whatever the command line names.
   only src/main may use exec.any_program
-  only src/program may use system.any_setting
+  only src/processes may use system.any_setting
 
 // It has to be in this process, since Linux may let only a parent inspect its children.
 foreign src/inspect trusted

@@ -1,35 +1,21 @@
 // The line program, running on a pseudo-terminal.
-import exec
-import net
-import sockets
-import system
-import tasks
-import unix { ProcessControl }
 import extra/tui
-import ./activity { Activity, Process }
+import ./activity
 import ./escapes { Filter }
 import ./grid { Change, Grid, InputMode, Prompt }
 import ./judge { Step }
 import ./keys
 import ./pacing { Elapsed, Pacing }
+import ./processes { Processes, chunk_bytes }
 import ./stations { Rules }
 import ./terminal_modes
 
-const chunk_bytes = 64 << 10
 const max_last_bytes = 1 << 20  // This is more than a terminal holds, but a child may write on.
-const hangup_grace = 2s
 const ctrl_h = 0x08
 const delete = 0x7f
 
-pub data CannotRun { reason: Text }
-
-// The program's own side of the terminal is kept open, to see whether it has read its input.
-type Inside { process: Process, input: net.Conn }
-
 pub type Program {
-  child: exec.Child,
-  master: net.ConnId,
-  inside: Inside?,  // This is none if the program ended as soon as it began.
+  processes: Processes,
   pub readonly pacing: Pacing,
   pub readonly pane: tui.Pane,
   pub readonly last_change: Change,
@@ -41,51 +27,12 @@ pub type Program {
   needs_patience: Bool = false,  // No output counts as an answer to the last step.
 }
 
-fn open_inside(child: exec.Child) -> Inside? {
-  process = try (activity.process(Exec.pid(child)) catch e { fail CannotRun { reason: "{e}" } })
-  if process.terminal == 0 { return none }
-  minor = (process.terminal & 0xff) | ((process.terminal >> 12) & 0xfff00)
-  name = system.any_setting("{minor}")  // The kernel chose it, so it's no outsider's data.
-  match Exec.open_stream("/dev/pts/{name}", :reads) {
-    :ok(input) => Inside { process, input }
-    :failed(cause) => fail CannotRun { reason: "its terminal can't be opened: {cause}" }
-  }
-}
-
 pub fn Program.start(command: Command, rules: Rules) -> Program {
-  options = exec.Start {
-    input: :terminal,
-    output: :terminal,
-    error: :terminal,
-    rows: rules.rows,
-    columns: rules.columns,
-    settings: [
-      exec.EnvVar { name: "TERM", value: "xterm" },
-      exec.unset("LINES"),
-      exec.unset("COLUMNS"),
-    ],
-    parent_death_signal: :hup,
-  }
-
-  // This keeps all of the program below this process, where activity.stet looks for it.
-  if Exec.adopt_orphans() is :failed(cause) {
-    fail CannotRun { reason: "its processes can't be followed: {cause}" }
-  }
-
-  child = match exec.start(command, options) {
-    :started(started) => started
-    :not_runnable => fail CannotRun { reason: "it isn't a program" }
-    :failed(cause) => fail CannotRun { reason: "{cause}" }
-  }
-
-  master = Exec.stream(child, :input) else panic("its input is a terminal")
-  inside = open_inside(child)
+  started = Processes.start(command, rules)
   pane = tui.Pane.new(rules.columns, rules.rows, 0)
   now = Clock.monotonic()
   Program {
-    child,
-    master,
-    inside,
+    processes: started,
     pacing: rules.pacing,
     pane,
     last_change: Change { before: pane },
@@ -98,7 +45,10 @@ pub fn Program.start(command: Command, rules: Rules) -> Program {
 fn Program.write(edit self, bytes: [u8]) {
   // The terminal gets these bytes once and in order, behind any that it had no room for before.
   claim Net.write_some.calls.size == if old @unsent.size + bytes.size == 0 { 0 } else { 1 }
-  claim before Net.write_some(to, offered) { to == old @master and offered == old @unsent + bytes }
+  claim before Net.write_some(to, offered) {
+    to == old @processes.master and offered == old @unsent + bytes
+  }
+
   claim if last Net.write_some returned :sent(count) {
     @unsent == (old @unsent + bytes)[count..]
   } else {
@@ -106,7 +56,7 @@ fn Program.write(edit self, bytes: [u8]) {
   }
 
   @unsent.extend(bytes)
-  if not @unsent.is_empty() and Net.write_some(@master, @unsent) is :sent(count) {
+  if not @unsent.is_empty() and Net.write_some(@processes.master, @unsent) is :sent(count) {
     @unsent.remove_range(0, count)
   }
 }
@@ -131,14 +81,14 @@ fn Program.absorb(edit self, output: [u8]) {
 // Returns false if the wait ended without any.
 pub fn Program.wait_for_output(edit self) -> Bool {
   var output = List<u8>()
-  _ = Net.read(@master, edit output, chunk_bytes)
+  _ = Net.read(@processes.master, edit output, chunk_bytes)
   @absorb(output)
   not output.is_empty()
 }
 
 pub fn Program.take_bell(edit self) -> Bool { @filter.take_bell() }
 
-pub fn Program.has_unread_output(self) -> Bool { Net.peek(@master) is :has_input }
+pub fn Program.has_unread_output(self) -> Bool { Net.peek(@processes.master) is :has_input }
 
 // `is_ready` means that a step sent now will be read at this prompt, and `is_settled` that the
 // program can't draw any more until then.
@@ -159,21 +109,23 @@ pub fn Program.look(edit self, skips_patience: Bool = false) -> Look? {
   // First its input is seen to be empty, then it's seen to be asking for more, and then its output
   // is seen to be empty.
   claim before activity.observe(_) {
-    last Net.peek(peeked) returned :quiet and old @inside is some(inside) and peeked == inside.input
+    last Net.peek(peeked) returned :quiet
+      and old @processes.inside is some(inside)
+      and peeked == inside.input
   }
 
   claim if result is not none {
     @unsent.size == 0
-      and @inside is some(inside)
+      and @processes.inside is some(inside)
       and Net.peek(inside.input) returned :quiet
       and (@pacing.is_by_timing or activity.observe(inside.process) returned :waiting | :listening)
-      and after activity.observe(_) returned _ { Net.peek(@master) returned :quiet }
-      and last Net.peek(@master) returned :quiet
+      and after activity.observe(_) returned _ { Net.peek(@processes.master) returned :quiet }
+      and last Net.peek(@processes.master) returned :quiet
   }
 
   claim if result is some(look) {
     look.prompt.shown == Grid.of(@pane)
-      and last Exec.modes(@master) returned :ok(modes)
+      and last Exec.modes(@processes.master) returned :ok(modes)
       and look.prompt.mode == terminal_modes.mode_of(modes)
       and look.prompt.reserved == terminal_modes.reserved_bytes(modes)
   }
@@ -197,7 +149,7 @@ pub fn Program.look(edit self, skips_patience: Bool = false) -> Look? {
   }
 
   @write([])
-  inside = try @inside
+  inside = try @processes.inside
   shown = Grid.of(@pane)
 
   // The order matters. The program has taken all its input, then it's seen to be asleep and asking
@@ -205,8 +157,8 @@ pub fn Program.look(edit self, skips_patience: Bool = false) -> Look? {
   // finish delivering whatever is on its way through the terminal.
   if not @unsent.is_empty() or Net.peek(inside.input) is not :quiet { return none }
   observed = if @pacing.is_by_timing { none } else { activity.observe(inside.process) }
-  :ok(modes) = Exec.modes(@master) else return none
-  if Net.peek(@master) is not :quiet { return none }
+  :ok(modes) = Exec.modes(@processes.master) else return none
+  if Net.peek(@processes.master) is not :quiet { return none }
   found = observed.map(each => terminal_modes.allow_for_modes(each, modes)) else :listening
 
   // The kernel's echo is no answer, and it may have been turned on just as the step was sent.
@@ -232,13 +184,15 @@ pub fn Program.send(edit self, step: Step) {
   claim before Program.write(_, bytes) {
     match step {
       :key(key) if key.key is :backspace and key.mods is :plain => {
-        is_erase =
-          last Exec.modes(old @master) returned :ok(modes) and modes.character(:erase) == 0x08
+        is_erase = last Exec.modes(old @processes.master) returned :ok(modes)
+          and modes.character(:erase) == 0x08
         bytes == [if is_erase or old @filter.wants_ctrl_h { 0x08 } else { 0x7f }]
       }
       :key(key) => bytes == (old @pane).encode_event(:key(key.key, key.mods), 0, 0)
       :line(line) => bytes == line.bytes + ['\n']
-      :bare_line(line) => if last terminal_modes.ensure_eof(old @master) returned some(eof) {
+      :bare_line(line) => if last terminal_modes.ensure_eof(old @processes.master) returned some(
+        eof
+      ) {
         bytes == line.bytes + [eof]
       } else {
         bytes.size == 0
@@ -253,11 +207,11 @@ pub fn Program.send(edit self, step: Step) {
   claim (not @needs_patience)
     == (step is :key(key)
       and not (key.key is :escape and key.mods is :plain)
-      and last Exec.modes(old @master) returned :ok(modes)
+      and last Exec.modes(old @processes.master) returned :ok(modes)
       and not modes.has(:echo))
   claim before Program.write(_, _) { Exec.modes called }
 
-  found = Exec.modes(@master)
+  found = Exec.modes(@processes.master)
   wants_ctrl_h = @filter.wants_ctrl_h or (found is :ok(modes) and modes.character(:erase) == ctrl_h)
 
   // After Esc, a program waits a while for the rest of a sequence, whatever it draws meanwhile.
@@ -268,7 +222,7 @@ pub fn Program.send(edit self, step: Step) {
     :key(key) => @pane.encode_event(:key(key.key, key.mods), 0, 0)
     :line(line) => concat([line, "\n"])
     // After some text, that character hands it over, and is neither read nor an end of file.
-    :bare_line(line) => if terminal_modes.ensure_eof(@master) is some(eof) {
+    :bare_line(line) => if terminal_modes.ensure_eof(@processes.master) is some(eof) {
       concat([line, [eof]])
     } else {
       []
@@ -279,74 +233,21 @@ pub fn Program.send(edit self, step: Step) {
   @is_answered = false
 }
 
-// An adopted process keeps its ID after it has ended, until this is called.
-pub fn reap_orphans() {
-  while Exec.reap() is :exited(_, _) | :killed(_, _) {}
-}
+pub fn Program.has_ended(self) -> Bool { @processes.has_ended() }
 
-pub fn Program.has_ended(self) -> Bool { Exec.has_ended(@child) }
-
-// Keeps the terminal from filling up for this long. The output isn't drawn, which would slow the
-// program down.
-fn Program.discard_output(self, time: Duration) {
-  var output = List<u8>()
-  _ = tasks.within(time, () => {
-    while not tasks.is_canceled() and Net.read(@master, edit output, chunk_bytes) is :ok(_) {
-      output.clear()
-    }
-
-    _ = tasks.sleep(time)  // The terminal may have gone.
-  })
-}
-
-// A script ends at once, so this also waits for whatever it was running.
-fn Program.ends_within(self, time: Duration) -> Bool {
-  deadline = Clock.monotonic() + time
-  while not @has_ended() or (@inside is some(inside) and activity.remains(inside.process)) {
-    if Clock.monotonic() >= deadline or tasks.is_canceled() { return false }
-    @discard_output(50ms)
-  }
-
-  true
-}
-
-// Returns the process group that's reading the terminal, if job control has made that another one.
-fn Program.foreground_job(self) -> Int? {
-  :ok(group) = Exec.foreground(@master) else return none
-  if group > 1 and group != Exec.pid(@child) { group } else { none }
-}
-
-// The terminal has to stay open until its reader is dead, since that might take the end of its
-// input as the end of a half-typed value.
-fn Program.hang_up(self) -> exec.StopResult {
-  job = @foreground_job()
-  _ = Exec.signal(@child, :hup, group: true)
-  if job is some(group) { _ = ProcessControl.signal_group(group, :hup) }
-  if not @ends_within(hangup_grace) and job is some(group) {
-    _ = ProcessControl.signal_group(group, :kill)
-  }
-
-  exec.stop(@child, :kill, 0s)
-}
-
-// Hangs up on the program if it's still running, and returns its exit code as a shell gives it.
+// Draws the last of the program's output, stops it, and returns its exit code.
 pub fn Program.finish(edit self) -> u8 {
   var last_words = List<u8>()
 
   // A read gives only a part of what's left, and a part of a screen may lack the landmarks that
   // hide it.
   while last_words.size < max_last_bytes {
-    if not (Net.read_some(@master, edit last_words, chunk_bytes) is :ok(count) and count > 0) {
+    if not (Net.read_some(@processes.master, edit last_words, chunk_bytes) is :ok(count)
+        and count > 0) {
       break
     }
   }
 
   @absorb(last_words)
-
-  // A signal that ended this process would close the terminal too soon.
-  match sockets.ignore_signals([:term, :int, :hup, :quit], () => @hang_up()) {
-    :exited(code) => u8(code)
-    :killed(signal) => u8(128 + signal)
-    :gone | :timed_out => 1
-  }
+  @processes.stop()
 }

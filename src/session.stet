@@ -11,6 +11,7 @@ import ./grid { Grid }
 import ./journal { Entry, Journal }
 import ./keyboard { Keyboard }
 import ./policy
+import ./processes
 import ./program { Look, Program }
 import ./stations { Station }
 
@@ -237,7 +238,7 @@ fn Session.relay(edit self, screen: terminal.Screen, palette: colors.ColorSuppor
   var output = tui.Display.new(tui.Modes { paste: false, palette })
   var last_listened = Clock.monotonic()
   while not tasks.is_canceled() and not @program.has_ended() {
-    program.reap_orphans()
+    processes.reap_orphans()
     var drawing = output.draw(display.with_bar(@curtain.picture, @bar(), screen.size()))
     if @program.take_bell() { @should_beep = true }
     if replace(edit @should_beep, false) { drawing.add("\u{7}") }
