@@ -1,11 +1,12 @@
 // Holds the operator's typing, and lets it out one step at a time.
 import ./grid { InputMode, Prompt }
-import ./judge { Step }
+import ./judge
 import ./keys { Key }
 import ./leads
 import ./policy
 import ./refusals { Refusal }
 import ./stations { Station }
+import ./steps { Step }
 
 // Keys that follow a refused one were meant for the screen that it would have led to. So they're
 // dropped, until the operator has stopped typing for this long.
@@ -34,7 +35,7 @@ spec fn arrives_whole(line: Str, prompt: Prompt) -> Bool {
 
 fn Line.refusal(self, station: Station, prompt: Prompt) -> Refusal? {
   if @text.bytes.any(byte => prompt.reserved.has(byte)) { return :reserved_character }
-  judge.refusal(station, prompt.shown, :line(@text))
+  judge.refusal(station, prompt.shown, :line(@text, :enter))
 }
 
 // A step that has `leads`, and the prompt that got it.
@@ -44,7 +45,7 @@ type Sent { step: Step, prompt: Prompt }
 fn Sent.description(self) -> Text {
   match @step {
     :key(key) => keys.name_of(key)
-    :line(text) | :bare_line(text) => describe_line(text, @prompt.mode)
+    :line(text, _) => describe_line(text, @prompt.mode)
   }
 }
 
@@ -229,15 +230,16 @@ fn Gate.review_wait(
 pub fn Gate.advance(edit self, station: Station, prompt: Prompt, now: MonotonicTime) -> Outcome {
   claim if result is :release(step) { policy.permits(station, prompt.shown, step) }
   claim if result is :release(step) { (step is :key(_)) == (prompt.mode is :keys) }
-  claim if result is :release(:line(line) | :bare_line(line)) { arrives_whole(line, prompt) }
+  claim if result is :release(:line(line, _)) { arrives_whole(line, prompt) }
 
   // No Enter is left over for a screen that hasn't judged it.
-  claim if result is :release(:line(line)) and policy.reads_one_character(station, prompt.shown) {
+  claim if result is :release(:line(line, :enter))
+      and policy.reads_one_character(station, prompt.shown) {
     line.size == 0
   }
 
   // Any other line keeps its Enter.
-  claim if result is :release(:bare_line(line)) {
+  claim if result is :release(:line(line, :bare)) {
     policy.reads_one_character(station, prompt.shown) and line.chars.remaining().size == 1
   }
 
@@ -245,8 +247,7 @@ pub fn Gate.advance(edit self, station: Station, prompt: Prompt, now: MonotonicT
   claim if result is :release(step) {
     old @waiting.size > 0 and match step {
       :key(key) => old @waiting[0] == key
-      :line(line) | :bare_line(line) =>
-        old @waiting[0] == keys.enter and line.bytes == (old self).line_so_far()
+      :line(line, _) => old @waiting[0] == keys.enter and line.bytes == (old self).line_so_far()
     }
   }
 
@@ -302,7 +303,7 @@ pub fn Gate.advance(edit self, station: Station, prompt: Prompt, now: MonotonicT
   claim if old @line is some(line) and result is :refuse(refused) and prompt.mode is not :keys {
     refused.refusal is :screen_changed
       or old @waiting[0] != keys.enter
-      or not policy.permits(station, prompt.shown, :line(line.text))
+      or not policy.permits(station, prompt.shown, :line(line.text, :enter))
       or not arrives_whole(line.text, prompt)
   }
 

@@ -92,7 +92,7 @@ test "a line is edited here, and sent whole" {
   var gate = gate_with("9 backspace 1 8 0 enter")
   for _ in 0..5 { expect gate.at("Heat: ", :lines) == :nothing }
   expect gate.echo() == "180"
-  expect gate.at("Heat: ", :lines) == :release(:line("180"))
+  expect gate.at("Heat: ", :lines) == :release(:line("180", :enter))
   expect gate.echo() == ""
 }
 
@@ -116,7 +116,7 @@ test "a line is refused if the terminal would act on one of its characters" {
   var gate = gate_with("1 8 0 enter 1 8 0 . 5 enter")
   outcomes = List.filled_by(10, _ => gate.advance(station_in(rules), prompt, Clock.monotonic()))
   expect outcomes.filter(outcome => outcome is not :nothing)
-    == [:release(:line("180")), refused("the line \"180.5\"", :reserved_character)]
+    == [:release(:line("180", :enter)), refused("the line \"180.5\"", :reserved_character)]
 }
 
 test "a character goes without its Enter if any description is one-key, and none has a field there" {
@@ -140,11 +140,11 @@ test "a character goes without its Enter if any description is one-key, and none
         free count
     """)
   (output, names, expected) = each<(Str, Str, Outcome)>(
-    ("Short", "1 enter", :release(:bare_line("1"))),
-    ("Menu\nShort", "1 enter", :release(:bare_line("1"))),
-    ("Short", "enter", :release(:line(""))),
-    ("Menu", "1 enter", :release(:line("1"))),
-    ("Short\nCount: ", "1 enter", :release(:line("1"))),
+    ("Short", "1 enter", :release(:line("1", :bare))),
+    ("Menu\nShort", "1 enter", :release(:line("1", :bare))),
+    ("Short", "enter", :release(:line("", :enter))),
+    ("Menu", "1 enter", :release(:line("1", :enter))),
+    ("Short\nCount: ", "1 enter", :release(:line("1", :enter))),
     ("Short", "2 enter", refused("the line \"2\"", :not_allowed("Short"))),
     ("Short", "1 1 enter", refused("the line \"11\"", :several_keys("Short"))),
   )
@@ -214,7 +214,7 @@ test "giving up names the key or the line as any refusal does, and drops what wa
 test "a line that's rubbed out keeps the offered value, and none of it is sent" {
   var gate = gate_with(each("enter", "1 9 backspace backspace enter"))
   prompt = Prompt { shown: drawn("Heat [180]: "), mode: each(InputMode.lines, :hidden_lines) }
-  expect gate.drain_at(station_in(offering_rules()), prompt) == :release(:line(""))
+  expect gate.drain_at(station_in(offering_rules()), prompt) == :release(:line("", :enter))
 }
 
 // The ways in which a careless program's field may behave.

@@ -1,9 +1,9 @@
 import extra/tui
 import ./grid { Grid }
-import ./judge { Step }
 import ./keys { Key }
 import ./rules_file
 import ./stations { Station }
+import ./steps { Step }
 
 // Returns what a terminal shows after this output, with the cursor where the output left it.
 pub fn drawn(output: Str) -> Grid {

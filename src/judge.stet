@@ -6,10 +6,7 @@ import ./numbers
 import ./policy
 import ./refusals { Refusal }
 import ./stations { Screen, Station }
-
-// What's sent to the program in one go. A line is sent with an Enter after it, and a bare one
-// without.
-pub type Step = key(Key) | line(Text) | bare_line(Text)
+import ./steps { Step }
 
 type Role = edits | moves | submits | cancels
 
@@ -109,7 +106,7 @@ pub fn command_of(screen: Screen, shown: Grid, step: Step) -> Key? {
   is_in_field = screen.fields.any(field => field.has_cursor(shown))
   match step {
     :key(key) => if role_of(screen, key, is_in_field) is some(:edits) { none } else { key }
-    :line(line) | :bare_line(line) => {
+    :line(line, _) => {
       key = only_key(line) else return keys.enter
       if not is_in_field or role_of(screen, key, true) is some(:cancels) { key } else { keys.enter }
     }
@@ -118,7 +115,7 @@ pub fn command_of(screen: Screen, shown: Grid, step: Step) -> Key? {
 
 fn answer_refusal(field: Field, shown: Grid, line: Str) -> Refusal? {
   claim if field.is_entered(shown) { (result is none) == policy.may_answer(field, shown, line) }
-  claim is_apt(result, :line(line))
+  claim is_apt(result, :line(line, :enter))
 
   if line.is_empty() and field.offer(shown) is some(offer) { return keeping_refusal(offer, shown) }
   field.line_refusal(line)
@@ -126,7 +123,7 @@ fn answer_refusal(field: Field, shown: Grid, line: Str) -> Refusal? {
 
 fn line_refusal(screen: Screen, shown: Grid, line: Str) -> Refusal? {
   claim (result is none) == policy.allows_line(screen, shown, line)
-  claim is_apt(result, :line(line))
+  claim is_apt(result, :line(line, :enter))
 
   enter_role = role_of(screen, keys.enter, false) else return :not_allowed(screen.name)
   if not screen.fields.any(field => field.has_cursor(shown)) {
@@ -160,7 +157,7 @@ fn line_refusal(screen: Screen, shown: Grid, line: Str) -> Refusal? {
 fn screen_refusal(screen: Screen, shown: Grid, step: Step) -> Refusal? {
   match step {
     :key(key) => key_refusal(screen, shown, key)
-    :line(line) | :bare_line(line) => line_refusal(screen, shown, line)
+    :line(line, _) => line_refusal(screen, shown, line)
   }
 }
 
@@ -200,9 +197,10 @@ pub fn refusal(station: Station, shown: Grid, step: Step) -> Refusal? {
 
 // Returns the step that gives this line to the screen, and nothing to the one after it.
 pub fn step_of_line(station: Station, shown: Grid, line: Str) -> Step {
-  claim result is :line(sent) | :bare_line(sent) and sent == line
-  claim (result is :bare_line(_)) == (line.size > 0 and policy.reads_one_character(station, shown))
-  claim if result is :bare_line(_) and policy.permits(station, shown, result) {
+  claim result is :line(sent, _) and sent == line
+  claim (result is :line(_, :bare))
+    == (line.size > 0 and policy.reads_one_character(station, shown))
+  claim if result is :line(_, :bare) and policy.permits(station, shown, result) {
     line.chars.remaining().size == 1
   }
 
@@ -212,8 +210,8 @@ pub fn step_of_line(station: Station, shown: Grid, line: Str) -> Step {
   })
 
   if is_one_key and not is_in_field and not line.is_empty() {
-    :bare_line(line)
+    :line(line, :bare)
   } else {
-    :line(line)
+    :line(line, :enter)
   }
 }

@@ -109,7 +109,7 @@ const prompts = """
   """
 
 fn answer(prompt: Str, line: Str) -> Refusal? {
-  refusal(station_in(prompts), drawn(prompt), :line(line))
+  refusal(station_in(prompts), drawn(prompt), :line(line, :enter))
 }
 
 test "outside a field, a line is one allowed key" {
@@ -137,11 +137,11 @@ test "a line can only hold a space if every description's field is read whole" {
   by_lines = station_in(spaced.replace("cursor 7 4", "cursor 7 4 whole-line"))
   both = station_with(by_lines.screens + by_words.screens)
   line = each("a b", " a", "a ", " ")
-  expect refusal(by_words, drawn("Name: "), :line(line)) == :has_space("name")
-  expect refusal(by_words, drawn("Heat: "), :line(line)) == :has_space("heat")
-  expect refusal(both, drawn("Name: "), :line(line)) == :has_space("name")
-  expect refusal(by_lines, drawn("Name: "), :line(line)) is none
-  expect refusal(by_lines, drawn("Heat: "), :line(line)) == :not_a_number("heat", line)
+  expect refusal(by_words, drawn("Name: "), :line(line, :enter)) == :has_space("name")
+  expect refusal(by_words, drawn("Heat: "), :line(line, :enter)) == :has_space("heat")
+  expect refusal(both, drawn("Name: "), :line(line, :enter)) == :has_space("name")
+  expect refusal(by_lines, drawn("Name: "), :line(line, :enter)) is none
+  expect refusal(by_lines, drawn("Heat: "), :line(line, :enter)) == :not_a_number("heat", line)
   expect refusal(by_words, drawn("Name: "), press("space")) is none
 }
 
@@ -160,7 +160,7 @@ fn answer_on_form(enter_rule: Str, heat: Str, line: Str) -> Refusal? {
         range heat 150 220
         range speed 1 9
     """
-  refusal(station_in(form), drawn("Form\n{heat}\n"), :line(line))
+  refusal(station_in(form), drawn("Form\n{heat}\n"), :line(line, :enter))
 }
 
 test "a line that may submit a form needs the other fields in range too" {
@@ -187,7 +187,7 @@ fn offered(output: Str, step: Step, rules: Str = offering_rules()) -> Text? {
 const needs_number = "heat needs a number, not \"\""
 
 // Enter alone, as an empty line and as a single key.
-fn bare_enter() -> Step { each(Step.line(""), press("enter")) }
+fn bare_enter() -> Step { each(Step.line("", :enter), press("enter")) }
 
 test "Enter alone keeps the value that's offered, however it's padded" {
   output = each("Heat [150]: ", "\nHeat [220]: ", "Speed [2.5]: ", "Speed [  3]: ", "Speed [3__]: ")
@@ -202,10 +202,10 @@ test "Enter alone keeps no value if nothing is offered, or the field has no defa
 
 test "a typed line is judged by itself, whatever is offered" {
   output = each("Heat [180]: ", "Heat [999]: ")
-  expect offered(output, :line("200")) is none
-  expect offered(output, :line("300")) == "heat 300 is outside 150 to 220"
-  expect offered(output, :line(" ")) == "heat can't hold a space"
-  expect offered(output, :line("_")) == "heat needs a number, not \"_\""
+  expect offered(output, :line("200", :enter)) is none
+  expect offered(output, :line("300", :enter)) == "heat 300 is outside 150 to 220"
+  expect offered(output, :line(" ", :enter)) == "heat can't hold a space"
+  expect offered(output, :line("_", :enter)) == "heat needs a number, not \"_\""
 }
 
 test "an offered value that's out of range isn't kept" {
@@ -228,8 +228,9 @@ test "a field without a range keeps anything, even if it can't be edited" {
   locked = offering_rules().replace("range heat 150 220", "")
   output = each("Heat [180]: ", "Heat [off]: ", "Heat [1800] ")
   expect offered(output, bare_enter(), each(locked, "{locked}\nfree heat")) is none
-  expect offered(output, :line("200"), locked) == "heat can't be changed at this station"
-  expect offered("Heat [   ]: ", :line(""), locked) == "heat can't be changed at this station"
+  expect offered(output, :line("200", :enter), locked) == "heat can't be changed at this station"
+  expect offered("Heat [   ]: ", :line("", :enter), locked)
+    == "heat can't be changed at this station"
 }
 
 test "keeping a value needs Enter to be listed" {
@@ -297,8 +298,8 @@ test "no other key may leave a blank field" {
 test "no field has a hidden cursor, even at a prompt that's recognized by the cursor's row" {
   station = station_in(offering_rules())
   shown = drawn("\u{1b}[?25lHeat [180]: {each("", "180")}")
-  expect refusal(station, shown, each(press("1"), press("backspace"), :line("1")))
+  expect refusal(station, shown, each(press("1"), press("backspace"), :line("1", :enter)))
     == :not_allowed("Heat")
-  expect refusal(station, shown, each(press("enter"), :line(""))) == :unreadable("heat")
-  expect refusal(station, shown, :line("180")) == :several_keys("Heat")
+  expect refusal(station, shown, each(press("enter"), :line("", :enter))) == :unreadable("heat")
+  expect refusal(station, shown, :line("180", :enter)) == :several_keys("Heat")
 }

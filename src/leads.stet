@@ -1,8 +1,9 @@
 // Works out which screens the rules expect after a step, and whether one has come.
 import ./grid { Grid }
-import ./judge { Step }
+import ./judge
 import ./policy
 import ./stations { Lead, Station }
+import ./steps { Step }
 
 // Returns the `leads` lines that apply when this step is sent to the screen `shown`.
 pub fn applying(station: Station, shown: Grid, step: Step) -> List<Lead> {

@@ -50,7 +50,7 @@ test "a line counts as the key that it's judged as, or else as Enter" {
     ("Oven\n", "q", "Menu"),
   )
 
-  step = each(Step.line(line), :bare_line(line))
+  step = each(Step.line(line, :enter), :line(line, :bare))
   expect expected(station_in(rules), drawn(output), step) == screens
 }
 

@@ -3,10 +3,10 @@
 // they look.
 import ./fields { Field }
 import ./grid { Grid }
-import ./judge { Step }
 import ./keys { Key }
 import ./numbers
 import ./stations { Lead, Screen, Station }
+import ./steps { Step }
 
 spec fn plain(char: Char) -> Key { Key { key: :char(char), mods: :plain } }
 
@@ -33,7 +33,7 @@ pub spec fn is_edit(screen: Screen, shown: Grid, key: Key) -> Bool {
 spec fn kept(field: Field, shown: Grid, step: Step) -> Field? {
   is_enter_alone = match step {
     :key(key) => key == enter() and field.is_blank(shown)
-    :line(line) | :bare_line(line) => line.size == 0
+    :line(line, _) => line.size == 0
   }
 
   if is_enter_alone and field.is_entered(shown) { field.offered(shown) } else { none }
@@ -45,7 +45,7 @@ pub spec fn may_leave(field: Field, shown: Grid, key: Key) -> Bool {
 }
 
 pub spec fn may_answer(field: Field, shown: Grid, line: Str) -> Bool {
-  if kept(field, shown, :line(line)) is some(offer) {
+  if kept(field, shown, :line(line, :enter)) is some(offer) {
     offer.is_in_range(shown)
   } else {
     field.takes_line(line)
@@ -100,7 +100,7 @@ pub spec fn allows_line(screen: Screen, shown: Grid, line: Str) -> Bool {
 pub spec fn allows(screen: Screen, shown: Grid, step: Step) -> Bool {
   match step {
     :key(key) => allows_key(screen, shown, key)
-    :line(line) | :bare_line(line) => allows_line(screen, shown, line)
+    :line(line, _) => allows_line(screen, shown, line)
   }
 }
 
@@ -133,7 +133,7 @@ pub spec fn reads_one_character(station: Station, shown: Grid) -> Bool {
 pub spec fn counted_key(screen: Screen, shown: Grid, step: Step) -> Key? {
   match step {
     :key(key) => if is_edit(screen, shown, key) { none } else { key }
-    :line(line) | :bare_line(line) => if key_of_line(line) is some(key)
+    :line(line, _) => if key_of_line(line) is some(key)
         and (not is_in_field(screen, shown) or only_cancels(screen, key)) {
       key
     } else {
@@ -180,12 +180,12 @@ pub proof fn nothing_reaches_an_unknown_screen(station: Station, shown: Grid, st
 pub proof fn no_unlisted_key_passes(station: Station, shown: Grid, step: Step, screen: Screen) {
   require permits(station, shown, step), station.screens.has(screen), screen.describes(shown)
   claim if step is :key(key) { lists(screen, key) }
-  claim if step is :line(line) | :bare_line(line) {
+  claim if step is :line(line, _) {
     lists(screen, enter()) and every char in line.chars.remaining() { lists(screen, plain(char)) }
   }
 
   // The program could give a second character to its next screen.
-  claim if step is :line(line) | :bare_line(line) and not is_in_field(screen, shown) {
+  claim if step is :line(line, _) and not is_in_field(screen, shown) {
     line.chars.remaining().size <= 1
   }
 }
@@ -222,7 +222,7 @@ pub proof fn no_bad_value_is_submitted(
   }
 
   // A line is the value of the field that has the cursor, and its Enter may submit the others.
-  claim if step is :line(line) | :bare_line(line)
+  claim if step is :line(line, _)
       and not (key_of_line(line) is some(key) and screen.cancel_keys.has(key)) {
     if field.is_entered(shown) {
       field.limit is :free
@@ -244,7 +244,9 @@ pub proof fn no_locked_value_is_changed(
   screen: Screen,
   field: Field,
 ) {
-  require permits(station, shown, :line(line)), station.screens.has(screen), screen.describes(shown)
+  require permits(station, shown, :line(line, :enter)),
+    station.screens.has(screen),
+    screen.describes(shown)
   require screen.fields.has(field), field.is_entered(shown), field.limit is :locked
   claim (key_of_line(line) is some(key) and screen.cancel_keys.has(key))
     or (line.size == 0 and field.offered(shown) is not none)
@@ -271,7 +273,7 @@ pub proof fn no_line_answers_two_prompts(
 ) {
   require permits(station, shown, step), station.screens.has(screen), screen.describes(shown)
   require screen.fields.has(field), field.is_entered(shown), not field.is_whole_line
-  claim if step is :line(line) | :bare_line(line) { not line.chars.remaining().has(' ') }
+  claim if step is :line(line, _) { not line.chars.remaining().has(' ') }
 }
 
 // Held keys mustn't be let out at the screen that's about to go, or at one that nobody described.

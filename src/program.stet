@@ -3,11 +3,11 @@ import extra/tui
 import ./activity
 import ./escapes { Filter }
 import ./grid { Change, Grid, InputMode, Prompt }
-import ./judge { Step }
 import ./keys
 import ./pacing { Elapsed, Pacing }
 import ./processes { Processes, chunk_bytes }
 import ./stations { Rules }
+import ./steps { Step }
 import ./terminal_modes
 
 const max_last_bytes = 1 << 20  // This is more than a terminal holds, but a child may write on.
@@ -189,8 +189,8 @@ pub fn Program.send(edit self, step: Step) {
         bytes == [if is_erase or old @filter.wants_ctrl_h { 0x08 } else { 0x7f }]
       }
       :key(key) => bytes == (old @pane).encode_event(:key(key.key, key.mods), 0, 0)
-      :line(line) => bytes == line.bytes + ['\n']
-      :bare_line(line) => if last terminal_modes.ensure_eof(old @processes.master) returned some(
+      :line(line, :enter) => bytes == line.bytes + ['\n']
+      :line(line, :bare) => if last terminal_modes.ensure_eof(old @processes.master) returned some(
         eof
       ) {
         bytes == line.bytes + [eof]
@@ -220,9 +220,9 @@ pub fn Program.send(edit self, step: Step) {
   @write(match step {
     :key(key) if key == keys.backspace => [if wants_ctrl_h { ctrl_h } else { delete }]
     :key(key) => @pane.encode_event(:key(key.key, key.mods), 0, 0)
-    :line(line) => concat([line, "\n"])
+    :line(line, :enter) => concat([line, "\n"])
     // After some text, that character hands it over, and is neither read nor an end of file.
-    :bare_line(line) => if terminal_modes.ensure_eof(@processes.master) is some(eof) {
+    :line(line, :bare) => if terminal_modes.ensure_eof(@processes.master) is some(eof) {
       concat([line, [eof]])
     } else {
       []

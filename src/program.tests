@@ -96,7 +96,7 @@ test "the echo of a line isn't an answer, even once the program has turned echo 
   var program = machine.start()
   set_activity(:listening)
   Exec.terminal = modes_without([])
-  program.send(:line("1"))
+  program.send(:line("1", :enter))
   Exec.terminal = modes_without([:icanon, :echo])
   expect program.time_after_answer("1\r\n") == 1500ms
 }
@@ -113,7 +113,7 @@ test "keys are sent as an xterm sends them, and a line with one line feed" {
   expect bytes_for(press("left")) == "\u{1b}[D".bytes
   expect bytes_for(press("left"), "\u{1b}[?1h") == "\u{1b}OD".bytes
   expect bytes_for(press("enter")) == "\r".bytes
-  expect bytes_for(:line("180")) == "180\n".bytes
+  expect bytes_for(:line("180", :enter)) == "180\n".bytes
 }
 
 test "the bytes that are sent for a key read back as that key, and no other" {
@@ -133,7 +133,7 @@ test "what the terminal has no room for is sent later, and no step comes before 
   var program = machine.start()
   Net.write_some.answer_next(:sent(1))
   Net.write_some.answer_next(:sent(0))
-  program.send(:line("180"))
+  program.send(:line("180", :enter))
   expect program.look() is none and Pty.size(:input) == 0
   expect program.look() is none and Pty.drain(:input) == "80\n".bytes
   expect program.is_ready()

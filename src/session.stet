@@ -127,7 +127,7 @@ fn Session.end_dropping(edit self) {
 fn Session.update_picture(edit self, look: Look, outcome: Outcome, now: MonotonicTime) {
   match outcome {
     :release(:key(key)) => @curtain.note_key(@station, look.prompt.shown, key, now)
-    :release(:line(_) | :bare_line(_)) => {}  // It stays on show until the program has taken it.
+    :release(:line(_, _)) => {}  // It stays on show until the program has taken it.
     :refuse(_) | :nothing => if look.is_settled {
       @curtain.show_finished(@station, @program.pane, @gate.echo())
     } else {
