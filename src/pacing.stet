@@ -23,12 +23,18 @@ pub fn Pacing.is_drawn(self, activity: Activity, elapsed: Elapsed) -> Bool {
   }
 }
 
-pub fn Pacing.is_ready(self, activity: Activity, elapsed: Elapsed) -> Bool {
+// `skips_patience` is for a step with `leads`, where the screen says when the program is done.
+pub fn Pacing.is_ready(
+  self,
+  activity: Activity,
+  elapsed: Elapsed,
+  skips_patience: Bool = false,
+) -> Bool {
   // No amount of time makes a busy program ready.
   claim if activity is :busy { not result }
 
-  is_paced =
-    elapsed.since_step >= @pace and (elapsed.is_answered or elapsed.since_step >= @patience)
+  is_patience_over = skips_patience or elapsed.is_answered or elapsed.since_step >= @patience
+  is_paced = elapsed.since_step >= @pace and is_patience_over
   @is_drawn(activity, elapsed) and (activity is :waiting or is_paced)
 }
 

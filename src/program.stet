@@ -1,6 +1,8 @@
 // The line program, running on a pseudo-terminal.
+import exec
 import extra/tui
 import ./activity
+import ./encoding
 import ./escapes { Filter }
 import ./grid { Change, Grid, InputMode, Prompt }
 import ./keys
@@ -11,8 +13,12 @@ import ./steps { Step }
 import ./terminal_modes
 
 const max_last_bytes = 1 << 20  // This is more than a terminal holds, but a child may write on.
-const ctrl_h = 0x08
-const delete = 0x7f
+
+// Whether the program has drawn something in response to the last step, which ends `patience`.
+type Answer =
+  | awaited
+  | drawn
+  | untellable  // No output would show that it's done with that step.
 
 pub type Program {
   processes: Processes,
@@ -23,8 +29,7 @@ pub type Program {
   unsent: List<u8> = [],
   pub readonly last_output: MonotonicTime,
   pub readonly last_step: MonotonicTime,
-  is_answered: Bool = false,
-  needs_patience: Bool = false,  // No output counts as an answer to the last step.
+  answer: Answer = :awaited,
 }
 
 pub fn Program.start(command: Command, rules: Rules) -> Program {
@@ -68,11 +73,11 @@ fn Program.absorb(edit self, output: [u8]) {
   }
 
   claim if output.size > 0 { last Clock.monotonic returned now and @last_output == now }
-  claim @needs_patience == old @needs_patience and @last_step == old @last_step
+  claim (@answer is :untellable) == (old @answer is :untellable) and @last_step == old @last_step
 
   if output.is_empty() { return }
   @last_output = Clock.monotonic()
-  @is_answered = true
+  if @answer is :awaited { @answer = :drawn }
   @last_change = Change { before: @pane, output: @filter.push(output) }
   replies = @pane.push(@last_change.output)
   @write(replies)
@@ -137,9 +142,7 @@ pub fn Program.look(edit self, skips_patience: Bool = false) -> Look? {
     last Clock.monotonic returned now
       and now - @last_output >= @pacing.quiet
       and now - @last_step >= @pacing.pace
-      and (skips_patience
-        or now - @last_step >= @pacing.patience
-        or (@is_answered and not @needs_patience))
+      and (skips_patience or now - @last_step >= @pacing.patience or @answer is :drawn)
   }
 
   // Another screen is expected until the program can only wait for a key, or `give-up` has passed.
@@ -162,7 +165,7 @@ pub fn Program.look(edit self, skips_patience: Bool = false) -> Look? {
   found = observed.map(each => terminal_modes.allow_for_modes(each, modes)) else :listening
 
   // The kernel's echo is no answer, and it may have been turned on just as the step was sent.
-  is_answered = skips_patience or (@is_answered and not modes.has(:echo) and not @needs_patience)
+  is_answered = @answer is :drawn and not modes.has(:echo)
   now = Clock.monotonic()
   elapsed = Elapsed { since_output: now - @last_output, since_step: now - @last_step, is_answered }
   if not @pacing.is_drawn(found, elapsed) { return none }
@@ -174,9 +177,19 @@ pub fn Program.look(edit self, skips_patience: Bool = false) -> Look? {
       reserved: terminal_modes.reserved_bytes(modes),
       is_final,
     },
-    is_ready: @pacing.is_ready(found, elapsed),
+    is_ready: @pacing.is_ready(found, elapsed, skips_patience),
     is_settled: found is :waiting,
   }
+}
+
+// The terminal's echo of a key or a line would look like an answer. And after Esc, a program waits
+// a while for the rest of a sequence, whatever it draws meanwhile.
+fn can_be_answered(step: Step, modes: exec.TerminalModes?) -> Bool {
+  step is :key(key) and key != keys.escape and modes is some(known) and not known.has(:echo)
+}
+
+fn Program.wants_ctrl_h(self, modes: exec.TerminalModes?) -> Bool {
+  @filter.wants_ctrl_h or (modes is some(known) and known.character(:erase) == encoding.ctrl_h)
 }
 
 pub fn Program.send(edit self, step: Step) {
@@ -201,36 +214,24 @@ pub fn Program.send(edit self, step: Step) {
   }
 
   // The next look's pacing goes by these.
-  claim last Clock.monotonic returned now and @last_step == now and not @is_answered
+  claim last Clock.monotonic returned now and @last_step == now and @answer is not :drawn
 
   // Output can only shorten the wait after a key, other than Esc, that's known not to be echoed.
-  claim (not @needs_patience)
+  claim (@answer is :awaited)
     == (step is :key(key)
       and not (key.key is :escape and key.mods is :plain)
       and last Exec.modes(old @processes.master) returned :ok(modes)
       and not modes.has(:echo))
   claim before Program.write(_, _) { Exec.modes called }
 
-  found = Exec.modes(@processes.master)
-  wants_ctrl_h = @filter.wants_ctrl_h or (found is :ok(modes) and modes.character(:erase) == ctrl_h)
-
-  // After Esc, a program waits a while for the rest of a sequence, whatever it draws meanwhile.
-  may_echo = not (found is :ok(modes) and not modes.has(:echo))
-  @needs_patience = may_echo or step is not :key(_) or step == :key(keys.escape)
+  modes = if Exec.modes(@processes.master) is :ok(found) { some(found) } else { none }
   @write(match step {
-    :key(key) if key == keys.backspace => [if wants_ctrl_h { ctrl_h } else { delete }]
-    :key(key) => @pane.encode_event(:key(key.key, key.mods), 0, 0)
-    :line(line, :enter) => concat([line, "\n"])
-    // After some text, that character hands it over, and is neither read nor an end of file.
-    :line(line, :bare) => if terminal_modes.ensure_eof(@processes.master) is some(eof) {
-      concat([line, [eof]])
-    } else {
-      []
-    }
+    :key(key) => encoding.key_bytes(key, @pane, @wants_ctrl_h(modes))
+    :line(line, ending) => encoding.line_bytes(line, ending, @processes.master)
   })
 
   @last_step = Clock.monotonic()
-  @is_answered = false
+  @answer = if can_be_answered(step, modes) { :awaited } else { :untellable }
 }
 
 pub fn Program.has_ended(self) -> Bool { @processes.has_ended() }
