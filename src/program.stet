@@ -12,7 +12,7 @@ import ./pacing { Elapsed, Pacing }
 import ./processes { Processes, chunk_bytes }
 import ./stations { Rules }
 import ./steps { Step }
-import ./terminal_modes
+import ./terminal_modes { allow_for_modes, ensure_eof, mode_of, reserved_bytes }
 
 const max_last_bytes = 1 << 20  // This is more than a terminal holds, but a child may write on.
 
@@ -118,9 +118,7 @@ pub fn Program.send(edit self, step: Step) {
       }
       :key(key) => bytes == (old @pane).encode_event(:key(key.key, key.mods), 0, 0)
       :line(line, :enter) => bytes == line.bytes + ['\n']
-      :line(line, :bare) => if last terminal_modes.ensure_eof(old @processes.master) returned some(
-        eof
-      ) {
+      :line(line, :bare) => if last ensure_eof(old @processes.master) returned some(eof) {
         bytes == line.bytes + [eof]
       } else {
         bytes.size == 0

@@ -37,8 +37,8 @@ pub fn Program.look(edit self, skips_patience: Bool = false) -> Look? {
   claim if result is some(look) {
     look.prompt.shown == Grid.of(@pane)
       and last Exec.modes(@processes.master) returned :ok(modes)
-      and look.prompt.mode == terminal_modes.mode_of(modes)
-      and look.prompt.reserved == terminal_modes.reserved_bytes(modes)
+      and look.prompt.mode == mode_of(modes)
+      and look.prompt.reserved == reserved_bytes(modes)
   }
 
   claim if result is some(look) and look.is_settled { was_seen_waiting() }
@@ -68,7 +68,7 @@ pub fn Program.look(edit self, skips_patience: Bool = false) -> Look? {
   observed = if @pacing.is_by_timing { none } else { activity.observe(inside.process) }
   :ok(modes) = Exec.modes(@processes.master) else return none
   if Net.peek(@processes.master) is not :quiet { return none }
-  found = observed.map(each => terminal_modes.allow_for_modes(each, modes)) else :listening
+  found = observed.map(each => allow_for_modes(each, modes)) else :listening
 
   // The kernel's echo is no answer, and it may have been turned on just as the step was sent.
   is_answered = @answer is :drawn and not modes.has(:echo)
@@ -77,12 +77,7 @@ pub fn Program.look(edit self, skips_patience: Bool = false) -> Look? {
   if not @pacing.is_drawn(found, elapsed) { return none }
   is_final = @pacing.is_final(found, elapsed)
   Look {
-    prompt: Prompt {
-      shown,
-      mode: terminal_modes.mode_of(modes),
-      reserved: terminal_modes.reserved_bytes(modes),
-      is_final,
-    },
+    prompt: Prompt { shown, mode: mode_of(modes), reserved: reserved_bytes(modes), is_final },
     is_ready: @pacing.is_ready(found, elapsed, skips_patience),
     is_settled: found is :waiting,
   }
