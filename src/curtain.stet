@@ -3,9 +3,11 @@
 // finished, its output is shown late, and is hidden by every description that matched around then.
 // An unknown screen is hidden as the last recognized one was.
 import extra/tui { Frame }
+import ./changes { Change }
 import ./display
-import ./grid { Change, Grid }
+import ./grid { Grid }
 import ./keys { Key }
+import ./measuring
 import ./stations { Region, Screen, Station }
 
 // The longest that a screen may take to draw, and still be hidden throughout.
@@ -132,8 +134,8 @@ pub fn Curtain.show_finished(edit self, station: Station, pane: tui.Pane, echo: 
 
 // Whether every character is already on show, apart from those in the field that's being edited.
 fn Curtain.adds_nothing(self, picture: Frame, now: MonotonicTime) -> Bool {
-  before = grid.rows_of(@picture)
-  after = grid.rows_of(picture)
+  before = measuring.rows_of(@picture)
+  after = measuring.rows_of(picture)
   every row in 0..picture.rows {
     every column in 0..picture.columns {
       grid.cell_in(after[row], column).reads_as(grid.cell_in(before[row], column))

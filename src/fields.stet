@@ -1,6 +1,7 @@
 // Input fields. A value is read from the screen, and isn't worked out from the keys, so it doesn't
 // matter how it was edited. The rules for editing see to it that the screen shows all of it.
-import ./grid { Grid, Position }
+import ./cursors { Position }
+import ./grid { Grid }
 import ./keys { Key }
 import ./landmarks { Row }
 import ./numbers { Range }

@@ -1,9 +1,9 @@
 // Holds the operator's typing, and lets it out one step at a time.
-import ./grid { InputMode, Prompt }
 import ./judge
 import ./keys { Key }
 import ./leads
 import ./policy
+import ./prompts { InputMode, Prompt }
 import ./refusals { Refusal }
 import ./stations { Station }
 import ./steps { Step }

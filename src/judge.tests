@@ -1,9 +1,10 @@
 import ./helpers { drawn, keys_named, offering_rules, press, station_in }
 import ./landmarks { Landmark }
+import ./measuring
 import ./numbers { Range }
 
 fn titled(title: Str, allowed: Str) -> Screen {
-  text = grid.columns_of(title, 40) else panic("it fits")
+  text = measuring.columns_of(title, 40) else panic("it fits")
   landmark = Landmark { row: none, column: 0, text }
   Screen { name: title, landmarks: [landmark], submit_keys: keys_named(allowed) }
 }

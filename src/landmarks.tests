@@ -1,8 +1,9 @@
 import extra/tui
 import ./helpers { Marks, Word, drawn, spelling }
+import ./measuring
 
 fn mark(row: Row?, column: u16, text: Str) -> Landmark {
-  Landmark { row, column, text: grid.columns_of(text, 40) else panic("it fits") }
+  Landmark { row, column, text: measuring.columns_of(text, 40) else panic("it fits") }
 }
 
 test "a landmark has to be exactly in its place" {

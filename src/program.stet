@@ -4,12 +4,14 @@ part readiness
 import exec
 import extra/tui
 import ./activity
+import ./changes { Change }
 import ./encoding
 import ./escapes { Filter }
-import ./grid { Change, Grid, InputMode, Prompt }
+import ./grid { Grid }
 import ./keys
 import ./pacing { Elapsed, Pacing }
 import ./processes { Processes, chunk_bytes }
+import ./prompts { Prompt }
 import ./stations { Rules }
 import ./steps { Step }
 import ./terminal_modes { allow_for_modes, ensure_eof, mode_of, reserved_bytes }

@@ -2,9 +2,9 @@
 // that was skipped or misread could leave a station with more than it should have.
 import shlex
 import ./fields { Default, Field, Limit, Width }
-import ./grid
 import ./keys { Key }
 import ./landmarks { Landmark, Row }
+import ./measuring
 import ./numbers { Number, Range }
 import ./stations { Lead, Region, Rules, Screen, Station }
 
@@ -78,7 +78,7 @@ fn lead_in(screen: Screen, words: [Text]) -> Lead {
 fn add_description(edit screen: Screen, rules: Rules, words: [Text]) {
   match words {
     ["landmark", row, column, text, ..] => {
-      cells = grid.columns_of(text, rules.columns) else fail problem(too_wide)
+      cells = measuring.columns_of(text, rules.columns) else fail problem(too_wide)
       if cells.all(cell => "{cell.char}".is_blank()) { fail problem("a landmark can't be blank") }
       screen.landmarks.push(Landmark {
         row: if row == "any" { none } else { row_in(rules, row) },

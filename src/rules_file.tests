@@ -1,5 +1,6 @@
 import ./helpers { drawn, key, keys_named, offering_rules }
 import ./pacing { Pacing }
+import ./grid
 
 const screens = """
   size 40 8  # a comment

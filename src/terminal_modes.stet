@@ -2,7 +2,7 @@
 import exec { TerminalModes }
 import net
 import ./activity { Activity }
-import ./grid { InputMode }
+import ./prompts { InputMode }
 
 pub fn mode_of(modes: TerminalModes) -> InputMode {
   claim (result is :keys) == not modes.has(:icanon)

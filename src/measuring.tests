@@ -1,3 +1,4 @@
+import ./cursors { Position }
 import ./helpers { drawn }
 
 // Text that's wide, has no width, joins its neighbor or changes the style.
