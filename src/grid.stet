@@ -54,15 +54,3 @@ pub fn Grid.cell(self, row: Int, column: Int) -> Cell {
 pub fn Grid.chars(self, row: Int, column: u16, width: u16) -> List<Char> {
   List.filled_by(width, offset => @cell(row, column + offset).char)
 }
-
-// A character that's wide even without marks is repeated, so that the columns can be counted.
-fn Cell.in_picture(self) -> Text {
-  base = "{@char}"
-  if not @is_left_half { base + @marks } else if tui.display_width(base) == 2 { base } else { "" }
-}
-
-// Returns the rows as text, as far as the last that isn't blank.
-pub fn Grid.lines(self) -> List<Text> {
-  end = (@rows.find_last_where(cells => not cells.is_empty()) else -1) + 1
-  @rows[..end].map(cells => cells.map(cell => cell.in_picture()).join(""))
-}

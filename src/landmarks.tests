@@ -110,5 +110,3 @@ test "a zero-width space is no mark, and hides none" {
   expect mark(:fixed(0), 0, each("ab", "a\u{200b}b")).is_on(drawn("a\u{200b}b\u{200b}{other_row}"))
   expect not mark(:fixed(0), 0, "a").is_on(drawn("a\u{200b}\u{301}{other_row}"))
 }
-
-expect drawn("a\n\n  b\n").lines() == ["a", "", "  b"]

@@ -1,5 +1,6 @@
 import ./cursors { Position }
 import ./helpers { drawn }
+import ./pictures
 
 // Text that's wide, has no width, joins its neighbor or changes the style.
 table Piece | output: Str {
@@ -32,7 +33,7 @@ test "what's drawn at a column is found there, whatever is to its left" (pieces:
 
 test "cells stay apart even if their characters would join" {
   shown = drawn("👩❤\u{8}\u{200d}\u{1b}[1;9H\u{1b}[7m温\u{1b}[m 180")
-  expect shown.lines() == ["👩👩\u{200d}❤     温温 180"]
+  expect pictures.of(shown) == ["👩👩\u{200d}❤     温温 180"]
   expect shown.cell(0, 8).is_highlighted and not shown.cell(0, 10).is_highlighted
 }
 

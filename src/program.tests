@@ -7,6 +7,7 @@ import ./helpers { keys_named, press }
 import ./inspect { Inspect }
 import ./keyboard { Keyboard }
 import ./machine { FakeInspect, FakePty, Pty, PtyStreams, modes_without, set_activity }
+import ./pictures
 
 with Exec, Scripts = FakeExec.new(), Pty = FakePty {}, Net = PtyStreams {}
 with Inspect = FakeInspect {}, Fs, Disk, FileInfo, FileControl = FakeDisk.new()
@@ -29,7 +30,8 @@ test "a program isn't ready until all its output has been drawn" {
   Pty.put(:output, "Status")
   expect program.look() is none
   expect program.wait_for_output()
-  expect program.look()?.prompt.shown.lines() == ["Status"] and program.is_ready()
+  expect program.look().map(look => pictures.of(look.prompt.shown)) == ["Status"]
+    and program.is_ready()
 }
 
 test "a busy program isn't ready, unless the rules go by timing" {

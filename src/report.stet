@@ -1,9 +1,9 @@
 // The supervisor's report of what was refused, and why.
-import printf
 import unicode
 import zone { Zone }
 import extra/tui
 import ./journal { Entry }
+import ./pictures
 
 // Numbers each different unknown screen from 1, in the order that they were met.
 fn number_pictures(entries: [Entry]) -> Map<List<Text>, Int> {
@@ -17,21 +17,9 @@ fn number_pictures(entries: [Entry]) -> Map<List<Text>, Int> {
   numbers
 }
 
-// A picture has a wide character twice, once for each column, and then any marks.
-fn as_drawn(row: Str) -> Text {
-  var text = "", first_half: Char? = none
-  for char in row.chars {
-    if first_half.take() == char { continue }
-    text.push_char(char)
-    if tui.display_width("{char}") == 2 { first_half = char }
-  }
-
-  printf.replace_control_chars(text)
-}
-
 // The rulers give the rows and columns for a new description.
 fn with_rulers(picture: [Text]) -> Text {
-  rows = picture.map(row => as_drawn(row))
+  rows = picture.map(row => pictures.as_drawn(row))
   width = rows.map(row => tui.display_width(row)).max() else return "    (blank)\n"
   var text = "    "
   for column in 1..=width {

@@ -1,7 +1,7 @@
 import ./helpers { Word, drawn, spelling, station_in }
 
 // Returns the row that the supervisor reads for this output, less its number.
-fn reported(output: Str) -> Text { with_rulers(drawn(output).lines()).lines()[1][4..] }
+fn reported(output: Str) -> Text { with_rulers(pictures.of(drawn(output))).lines()[1][4..] }
 
 test "an unknown screen's wide characters are printed once" {
   expect reported("温度 180") == "温度 180"
@@ -21,5 +21,5 @@ test "a landmark can be copied from an unknown screen, whose ruler is as wide as
   expect reported(row) == row
   expect station_in("screen A\nlandmark 1 1 {reported(row)}\nstation s").screen_names(shown)
     == ["A"]
-  expect with_rulers(shown.lines()).lines()[0].trim().size == Int(shown.cursor?.column else 0)
+  expect with_rulers(pictures.of(shown)).lines()[0].trim().size == Int(shown.cursor?.column else 0)
 }

@@ -10,6 +10,7 @@ import ./gate { Gate, Outcome, Refused }
 import ./grid { Grid }
 import ./journal { Entry, Journal }
 import ./keyboard { Keyboard }
+import ./pictures
 import ./policy
 import ./processes
 import ./program { Look, Program }
@@ -92,7 +93,7 @@ fn Session.save_journal(edit self) {
 fn Session.record(edit self, refused: Refused, shown: Grid) {
   screens = @station.screen_names(shown)
   reason = refused.refusal.explanation()
-  picture = if screens.is_empty() { shown.lines() } else { [] }
+  picture = if screens.is_empty() { pictures.of(shown) } else { [] }
   entry = Entry {
     at: Clock.now(),
     station: @station.name,

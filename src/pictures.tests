@@ -1,0 +1,3 @@
+import ./helpers { drawn }
+
+expect of(drawn("a\n\n  b\n")) == ["a", "", "  b"]
