@@ -103,7 +103,7 @@ pub fn Curtain.note_gap(edit self, now: MonotonicTime) {
 // Takes note of a key that's been sent to the screen `shown`.
 pub fn Curtain.note_key(edit self, station: Station, shown: Grid, key: Key, now: MonotonicTime) {
   @editing = none
-  cursor = shown.cursor else return
+  :visible(cursor) = shown.cursor else return
   screens = station.matching(shown)
   if not screens.all(screen => screen.edit_keys.has(key)) { return }
   boxes = screens

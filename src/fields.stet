@@ -31,7 +31,7 @@ pub data Field {
 // of the code, so that a slip in it can't change them too.
 
 pub spec fn Field.is_entered(self, shown: Grid) -> Bool {
-  shown.cursor is some(cursor)
+  shown.cursor is :visible(cursor)
     and @row.is_at(shown, cursor.row)
     and @column <= cursor.column <= @column + @width
 }
@@ -64,13 +64,13 @@ pub spec fn Field.is_in_range(self, shown: Grid) -> Bool {
   :within(range) = @limit else return true
   match @row {
     :fixed(row) => @shows_within(shown, row, range)
-    :cursor => shown.cursor is some(cursor) and @shows_within(shown, cursor.row, range)
+    :cursor => shown.cursor is :visible(cursor) and @shows_within(shown, cursor.row, range)
   }
 }
 
 // Whether nothing is typed in this field, which has the cursor.
 pub spec fn Field.is_blank(self, shown: Grid) -> Bool {
-  shown.cursor is some(cursor)
+  shown.cursor is :visible(cursor)
     and not @spills(shown, cursor.row)
     and spaced(@box(shown, cursor.row)).trim().size == 0
 }
@@ -85,7 +85,7 @@ pub spec fn Field.offered(self, shown: Grid) -> Field? {
   moved = Field { ..self, row: cells.row, column: cells.column, width: cells.width }
   has_value = match cells.row {
     :fixed(row) => moved.shows_something(shown, row)
-    :cursor => shown.cursor is some(cursor) and moved.shows_something(shown, cursor.row)
+    :cursor => shown.cursor is :visible(cursor) and moved.shows_something(shown, cursor.row)
   }
 
   if has_value { moved } else { none }
@@ -127,7 +127,7 @@ spec fn Field.takes_char(
 // Whether an editing key may go to this field, which has the cursor.
 pub spec fn Field.takes_edit(self, shown: Grid, key: Key) -> Bool {
   :within(range) = @limit else return @limit is :free
-  cursor = shown.cursor else return false
+  :visible(cursor) = shown.cursor else return false
   offset = cursor.column - @column
   match key.key {
     :char(char) if key.mods is :plain => @takes_char(shown, cursor.row, offset, char, range)
@@ -157,7 +157,7 @@ fn without_padding(chars: [Char]) -> Text {
 pub fn Field.has_cursor(self, shown: Grid) -> Bool {
   claim result == @is_entered(shown)
 
-  shown.cursor is some(cursor)
+  shown.cursor is :visible(cursor)
     and @row.number(shown) == cursor.row
     and 0 <= Int(cursor.column) - @column <= @width
 }
@@ -199,7 +199,7 @@ pub fn Field.offer(self, shown: Grid) -> Field? {
 }
 
 fn Field.typing_refusal(self, shown: Grid, cursor: Position, char: Char, range: Range) -> Refusal? {
-  require shown.cursor == cursor and @has_cursor(shown)
+  require shown.cursor == :visible(cursor) and @has_cursor(shown)
   claim (result is none) == @takes_char(shown, cursor.row, cursor.column - @column, char, range)
 
   cells = shown.chars(cursor.row, @column, @width)
@@ -239,7 +239,7 @@ pub fn Field.edit_refusal(self, shown: Grid, key: Key) -> Refusal? {
     :within(range) => range
   }
 
-  cursor = shown.cursor else panic("the field has the cursor")
+  :visible(cursor) = shown.cursor else panic("the field has the cursor")
   if keys.char_of(key) is some(char) { return @typing_refusal(shown, cursor, char, range) }
 
   // Stepping over an edge takes some programs to the next field, which submits this one.

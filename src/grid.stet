@@ -1,7 +1,7 @@
 // The characters on the program's screen, addressed by row and column from 0.
 import unicode
 import extra/tui
-import ./cursors { Position }
+import ./cursors { Cursor }
 import ./measuring
 
 // `marks` has what's joined to the character in its cell. Both halves of a wide one have it all.
@@ -14,9 +14,8 @@ pub data Cell {
 
 pub fn Cell.reads_as(self, other: Cell) -> Bool { @char == other.char and @marks == other.marks }
 
-// A row may stop short of the right edge. `cursor` is none while the program hides it, but
-// `cursor_row` follows it even then.
-pub data Grid { rows: List<List<Cell>>, cursor: Position?, cursor_row: u16 }
+// A row may stop short of the right edge.
+pub data Grid { rows: List<List<Cell>>, cursor: Cursor }
 
 // Whether this combines with the character before it. Some marks take a column of their own, as
 // many of Hindi's vowels do.
@@ -24,12 +23,7 @@ pub fn is_mark(char: Char) -> Bool { unicode.grapheme_count("a{char}") == 1 }
 
 pub fn Grid.of(pane: tui.Pane) -> Grid {
   frame = pane.frame(0)
-  (_, cursor_row) = frame.cursor else cursors.hidden_cursor(pane)
-  Grid {
-    rows: measuring.rows_of(frame),
-    cursor: frame.cursor.map(((x, y)) => Position { row: u16(y), column: u16(x) }),
-    cursor_row: u16(cursor_row),
-  }
+  Grid { rows: measuring.rows_of(frame), cursor: Cursor.of(pane, frame) }
 }
 
 // What claims take a cell to hold. It's kept apart from `cell`, so that a slip there is caught.

@@ -77,7 +77,7 @@ fn key_refusal(screen: Screen, shown: Grid, key: Key) -> Refusal? {
   claim if result is some(:at_edge(_)) { policy.is_edit(screen, shown, key) }
 
   // With the cursor hidden, there's no telling which field a digit would go to.
-  if shown.cursor is none and not screen.fields.is_empty() and changes_a_number(key) {
+  if shown.cursor is :hidden(_) and not screen.fields.is_empty() and changes_a_number(key) {
     return :not_allowed(screen.name)
   }
 

@@ -7,7 +7,7 @@ pub type Row = fixed(u16) | cursor
 pub spec fn Row.is_at(self, shown: Grid, row: Int) -> Bool {
   match self {
     :fixed(fixed) => row == fixed
-    :cursor => shown.cursor is some(cursor) and row == cursor.row
+    :cursor => shown.cursor is :visible(cursor) and row == cursor.row
   }
 }
 
@@ -15,7 +15,7 @@ pub spec fn Row.is_at(self, shown: Grid, row: Int) -> Bool {
 pub fn Row.number(self, shown: Grid) -> u16? {
   match self {
     :fixed(row) => row
-    :cursor => shown.cursor?.row
+    :cursor => if shown.cursor is :visible(cursor) { cursor.row } else { none }
   }
 }
 
@@ -36,7 +36,10 @@ spec fn Landmark.is_spelled(self, shown: Grid, row: Int) -> Bool {
 pub spec fn Landmark.is_there(self, shown: Grid) -> Bool {
   match @row {
     some(:fixed(row)) => @is_spelled(shown, row)
-    some(:cursor) => @is_spelled(shown, shown.cursor_row)
+    some(:cursor) => match shown.cursor {
+      :visible(cursor) => @is_spelled(shown, cursor.row)
+      :hidden(row) => @is_spelled(shown, row)
+    }
     none => any row in 0..shown.rows.size { @is_spelled(shown, row) }
   }
 }
@@ -58,7 +61,7 @@ pub fn Landmark.is_on(self, shown: Grid) -> Bool {
 
   match @row {
     some(:fixed(row)) => @is_on_row(shown, row)
-    some(:cursor) => @is_on_row(shown, shown.cursor_row)
+    some(:cursor) => @is_on_row(shown, shown.cursor.row())
     none => any row in 0..shown.rows.size { @is_on_row(shown, row) }
   }
 }

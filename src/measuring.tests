@@ -28,7 +28,7 @@ type Pieces = List<Piece> where it.size <= 8
 test "what's drawn at a column is found there, whatever is to its left" (pieces: Pieces) {
   shown = drawn("{pieces.map(piece => piece.output).join("")}\u{1b}[m\u{1b}[1;21H180")
   expect shown.chars(0, 19, 5) == " 180 ".char_list()
-  expect shown.cursor == Position { row: 0, column: 23 }
+  expect shown.cursor == :visible(Position { row: 0, column: 23 })
 }
 
 test "cells stay apart even if their characters would join" {

@@ -56,7 +56,8 @@ pub spec fn allows_key(screen: Screen, shown: Grid, key: Key) -> Bool {
   in_field = is_in_field(screen, shown)
   if is_edit(screen, shown, key) {
     every field in screen.fields { not field.is_entered(shown) or field.takes_edit(shown, key) }
-  } else if is_numeric(key) and (in_field or (shown.cursor is none and screen.fields.size > 0)) {
+  } else if is_numeric(key)
+      and (in_field or (shown.cursor is :hidden(_) and screen.fields.size > 0)) {
     false
   } else if screen.submit_keys.has(key) or (screen.move_keys.has(key) and not in_field) {
     every field in screen.fields { may_leave(field, shown, key) }

@@ -21,5 +21,6 @@ test "a landmark can be copied from an unknown screen, whose ruler is as wide as
   expect reported(row) == row
   expect station_in("screen A\nlandmark 1 1 {reported(row)}\nstation s").screen_names(shown)
     == ["A"]
-  expect with_rulers(pictures.of(shown)).lines()[0].trim().size == Int(shown.cursor?.column else 0)
+  ruler = with_rulers(pictures.of(shown)).lines()[0].trim()
+  expect shown.cursor is :visible(cursor) and ruler.size == cursor.column
 }
