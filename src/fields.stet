@@ -3,11 +3,27 @@
 import ./cursors { Position }
 import ./grid { Grid }
 import ./keys { Key }
-import ./landmarks { Row }
 import ./numbers { Range }
 import ./refusals { Refusal }
 
 pub type Width = u16 where it >= 1
+
+// Where a field or its default is. One on the cursor's row is nowhere while the cursor is hidden.
+pub type Row = fixed(u16) | cursor
+
+pub spec fn Row.is_at(self, shown: Grid, row: Int) -> Bool {
+  match self {
+    :fixed(fixed) => row == fixed
+    :cursor => shown.cursor is :visible(cursor) and row == cursor.row
+  }
+}
+
+pub fn Row.number(self, shown: Grid) -> u16? {
+  match self {
+    :fixed(row) => row
+    :cursor => if shown.cursor is :visible(cursor) { cursor.row } else { none }
+  }
+}
 
 // What a station may put in a field.
 pub type Limit = locked | free | within(Range)

@@ -5,7 +5,7 @@ import ./numbers { Range }
 
 fn titled(title: Str, allowed: Str) -> Screen {
   text = measuring.columns_of(title, 40) else panic("it fits")
-  landmark = Landmark { row: none, column: 0, text }
+  landmark = Landmark { row: :any, column: 0, text }
   Screen { name: title, landmarks: [landmark], submit_keys: keys_named(allowed) }
 }
 

@@ -1,26 +1,12 @@
 // Landmarks: the fixed texts by which a screen is recognized.
 import ./grid { Cell, Grid }
 
-// A program that scrolls has no fixed rows, so its prompts are found on the cursor's.
-pub type Row = fixed(u16) | cursor
+// A program that scrolls has no fixed rows, so its prompts are found on the cursor's, whether
+// that's shown or hidden.
+pub type LandmarkRow = fixed(u16) | cursor | any
 
-pub spec fn Row.is_at(self, shown: Grid, row: Int) -> Bool {
-  match self {
-    :fixed(fixed) => row == fixed
-    :cursor => shown.cursor is :visible(cursor) and row == cursor.row
-  }
-}
-
-// Returns the row of a field or its default. Unlike a landmark, those don't follow a hidden cursor.
-pub fn Row.number(self, shown: Grid) -> u16? {
-  match self {
-    :fixed(row) => row
-    :cursor => if shown.cursor is :visible(cursor) { cursor.row } else { none }
-  }
-}
-
-// `row` is none for a text that may be on any row. `text` has one Cell for each column.
-pub data Landmark { row: Row?, column: u16, text: List<Cell>, is_highlighted: Bool = false }
+// `text` has one Cell for each column.
+pub data Landmark { row: LandmarkRow, column: u16, text: List<Cell>, is_highlighted: Bool = false }
 
 spec fn Landmark.is_spelled(self, shown: Grid, row: Int) -> Bool {
   not grid.is_mark(shown.drawn_at(row, @column + @text.size).char)
@@ -35,12 +21,12 @@ spec fn Landmark.is_spelled(self, shown: Grid, row: Int) -> Bool {
 // What README.md means by a landmark being there.
 pub spec fn Landmark.is_there(self, shown: Grid) -> Bool {
   match @row {
-    some(:fixed(row)) => @is_spelled(shown, row)
-    some(:cursor) => match shown.cursor {
+    :fixed(row) => @is_spelled(shown, row)
+    :cursor => match shown.cursor {
       :visible(cursor) => @is_spelled(shown, cursor.row)
       :hidden(row) => @is_spelled(shown, row)
     }
-    none => any row in 0..shown.rows.size { @is_spelled(shown, row) }
+    :any => any row in 0..shown.rows.size { @is_spelled(shown, row) }
   }
 }
 
@@ -60,8 +46,8 @@ pub fn Landmark.is_on(self, shown: Grid) -> Bool {
   claim result == @is_there(shown)
 
   match @row {
-    some(:fixed(row)) => @is_on_row(shown, row)
-    some(:cursor) => @is_on_row(shown, shown.cursor.row())
-    none => any row in 0..shown.rows.size { @is_on_row(shown, row) }
+    :fixed(row) => @is_on_row(shown, row)
+    :cursor => @is_on_row(shown, shown.cursor.row())
+    :any => any row in 0..shown.rows.size { @is_on_row(shown, row) }
   }
 }

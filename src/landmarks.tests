@@ -2,7 +2,7 @@ import extra/tui
 import ./helpers { Marks, Word, drawn, spelling }
 import ./measuring
 
-fn mark(row: Row?, column: u16, text: Str) -> Landmark {
+fn mark(row: LandmarkRow, column: u16, text: Str) -> Landmark {
   Landmark { row, column, text: measuring.columns_of(text, 40) else panic("it fits") }
 }
 
@@ -24,8 +24,8 @@ test "a landmark may be on the cursor's row, or on any" {
   shown = drawn("Speed: 5\nHeat: ")
   expect mark(:cursor, 0, "Heat:").is_on(shown)
   expect not mark(:cursor, 0, "Speed:").is_on(shown)
-  expect mark(none, 0, "Speed:").is_on(shown)
-  expect not mark(none, 1, "Speed:").is_on(shown)
+  expect mark(:any, 0, "Speed:").is_on(shown)
+  expect not mark(:any, 1, "Speed:").is_on(shown)
   expect mark(:cursor, 0, "Heat:").is_on(drawn("Heat: \u{1b}[?25l"))
 }
 
@@ -59,7 +59,7 @@ test "hiding the cursor changes no landmark, wherever it is and wherever the out
     _ = (visible.push([byte]), hidden.push([byte]))
     (expected, found) = (Grid.of(visible), Grid.of(hidden))
     for text in ["a", "b", "c", "d"] {
-      for landmark in [mark(:cursor, 0, text), mark(:fixed(1), 0, text), mark(none, 0, text)] {
+      for landmark in [mark(:cursor, 0, text), mark(:fixed(1), 0, text), mark(:any, 0, text)] {
         expect landmark.is_on(found) == landmark.is_on(expected)
       }
     }
@@ -73,7 +73,7 @@ test "half of a character doesn't take a hidden cursor to the next row" {
 }
 
 test "a highlighted landmark needs reverse video" {
-  chosen = Landmark { ..mark(none, 0, "Service"), is_highlighted: true }
+  chosen = Landmark { ..mark(:any, 0, "Service"), is_highlighted: true }
   expect chosen.is_on(drawn("Oven\n\u{1b}[7mService"))
   expect not chosen.is_on(drawn("\u{1b}[7mOven\u{1b}[m\nService"))
 }

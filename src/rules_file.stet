@@ -1,9 +1,9 @@
 // Reads a rules file, whose format README.md gives. Anything doubtful is a mistake, since a line
 // that was skipped or misread could leave a station with more than it should have.
 import shlex
-import ./fields { Default, Field, Limit, Width }
+import ./fields { Default, Field, Limit, Row, Width }
 import ./keys { Key }
-import ./landmarks { Landmark, Row }
+import ./landmarks { Landmark, LandmarkRow }
 import ./measuring
 import ./numbers { Number, Range }
 import ./stations { Lead, Region, Rules, Screen, Station }
@@ -35,6 +35,14 @@ fn duration(word: Str) -> Duration {
 
 fn row_in(rules: Rules, word: Str) -> Row {
   if word == "cursor" { :cursor } else { :fixed(count(word, "row", rules.rows) - 1) }
+}
+
+fn landmark_row_in(rules: Rules, word: Str) -> LandmarkRow {
+  if word == "any" { return :any }
+  match row_in(rules, word) {
+    :fixed(row) => :fixed(row)
+    :cursor => :cursor
+  }
 }
 
 // Reads the column at which something of this width starts.
@@ -81,7 +89,7 @@ fn add_description(edit screen: Screen, rules: Rules, words: [Text]) {
       cells = measuring.columns_of(text, rules.columns) else fail problem(too_wide)
       if cells.all(cell => "{cell.char}".is_blank()) { fail problem("a landmark can't be blank") }
       screen.landmarks.push(Landmark {
-        row: if row == "any" { none } else { row_in(rules, row) },
+        row: landmark_row_in(rules, row),
         column: column_in(rules, column, cells.size),
         text: cells,
         is_highlighted: flags_in(words[4..], ["highlighted"]).has("highlighted"),

@@ -46,7 +46,7 @@ test "each station gets every description, and only its own permissions" {
         text: "OVEN".char_list().map(char => grid.Cell { char }),
       },
       Landmark {
-        row: none,
+        row: :any,
         column: 0,
         text: "Save".char_list().map(char => grid.Cell { char }),
         is_highlighted: true,
