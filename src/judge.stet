@@ -10,15 +10,6 @@ import ./steps { Step }
 
 type Role = edits | moves | submits | cancels
 
-// The gate treats two reasons apart from the rest. One is its own, and the other skips a key.
-pub spec fn is_apt(reason: Refusal?, step: Step) -> Bool {
-  match reason {
-    some(:screen_changed) => false
-    some(:at_edge(_)) => step is :key(key) and key.key is :left | :right | :backspace
-    else => true
-  }
-}
-
 // Unless it's an editing key, such a key would change a value without the checks on editing.
 fn changes_a_number(key: Key) -> Bool {
   keys.char_of(key) is some(char) and (numbers.is_number_char(char) or fields.is_padding(char))
@@ -43,7 +34,7 @@ fn keeping_refusal(offer: Field, shown: Grid) -> Refusal? {
 
 fn leaving_refusal(field: Field, shown: Grid, key: Key) -> Refusal? {
   claim (result is none) == policy.may_leave(field, shown, key)
-  claim is_apt(result, :key(key))
+  claim result is not some(:screen_changed | :at_edge(_))
 
   if key == keys.enter
       and field.has_cursor(shown)
@@ -56,7 +47,8 @@ fn leaving_refusal(field: Field, shown: Grid, key: Key) -> Refusal? {
 }
 
 fn field_refusal(field: Field, shown: Grid, key: Key, role: Role, is_in_field: Bool) -> Refusal? {
-  claim is_apt(result, :key(key))
+  claim result is not some(:screen_changed)
+  claim if result is some(:at_edge(_)) { policy.moves_sideways(key) }
 
   match role {
     :edits => if field.has_cursor(shown) { field.edit_refusal(shown, key) } else { none }
@@ -73,15 +65,17 @@ fn field_refusal(field: Field, shown: Grid, key: Key, role: Role, is_in_field: B
 
 fn key_refusal(screen: Screen, shown: Grid, key: Key) -> Refusal? {
   claim (result is none) == policy.allows_key(screen, shown, key)
-  claim is_apt(result, :key(key))
-  claim if result is some(:at_edge(_)) { policy.is_edit(screen, shown, key) }
+  claim result is not some(:screen_changed)
+  claim if result is some(:at_edge(_)) {
+    policy.moves_sideways(key) and policy.is_edit(screen, shown, key)
+  }
 
   // With the cursor hidden, there's no telling which field a digit would go to.
   if shown.cursor is :hidden(_) and not screen.fields.is_empty() and changes_a_number(key) {
     return :not_allowed(screen.name)
   }
 
-  is_in_field = screen.fields.any(field => field.has_cursor(shown))
+  is_in_field = screen.has_cursor_in_field(shown)
   role = role_of(screen, key, is_in_field) else return :not_allowed(screen.name)
   for field in screen.fields {
     if field_refusal(field, shown, key, role, is_in_field) is some(found) { return found }
@@ -103,7 +97,7 @@ fn only_key(line: Str) -> Key? {
 pub fn command_of(screen: Screen, shown: Grid, step: Step) -> Key? {
   claim result == policy.counted_key(screen, shown, step)
 
-  is_in_field = screen.fields.any(field => field.has_cursor(shown))
+  is_in_field = screen.has_cursor_in_field(shown)
   match step {
     :key(key) => if role_of(screen, key, is_in_field) is some(:edits) { none } else { key }
     :line(line, _) => {
@@ -115,7 +109,7 @@ pub fn command_of(screen: Screen, shown: Grid, step: Step) -> Key? {
 
 fn answer_refusal(field: Field, shown: Grid, line: Str) -> Refusal? {
   claim if field.is_entered(shown) { (result is none) == policy.may_answer(field, shown, line) }
-  claim is_apt(result, :line(line, :enter))
+  claim result is not some(:screen_changed | :at_edge(_))
 
   if line.is_empty() and field.offer(shown) is some(offer) { return keeping_refusal(offer, shown) }
   field.line_refusal(line)
@@ -123,10 +117,10 @@ fn answer_refusal(field: Field, shown: Grid, line: Str) -> Refusal? {
 
 fn line_refusal(screen: Screen, shown: Grid, line: Str) -> Refusal? {
   claim (result is none) == policy.allows_line(screen, shown, line)
-  claim is_apt(result, :line(line, :enter))
+  claim result is not some(:screen_changed | :at_edge(_))
 
   enter_role = role_of(screen, keys.enter, false) else return :not_allowed(screen.name)
-  if not screen.fields.any(field => field.has_cursor(shown)) {
+  if not screen.has_cursor_in_field(shown) {
     // A program may read a line by characters, and give the second one to its next screen.
     key = only_key(line) else return :several_keys(screen.name)
     return key_refusal(screen, shown, key)
@@ -164,9 +158,13 @@ fn screen_refusal(screen: Screen, shown: Grid, step: Step) -> Refusal? {
 // Returns why the step mustn't be sent, or none if it may be.
 pub fn refusal(station: Station, shown: Grid, step: Step) -> Refusal? {
   claim (result is none) == policy.permits(station, shown, step)
-  claim is_apt(result, step)
-  claim if result is some(:at_edge(_)) and step is :key(key) {
-    policy.may_skip(station, shown, key)
+
+  // The gate treats two reasons apart. This one is its own, for a refusal that takes no key.
+  claim result is not some(:screen_changed)
+
+  // For this one it skips the key, and logs nothing.
+  claim if result is some(:at_edge(_)) {
+    step is :key(key) and policy.may_skip(station, shown, key)
   }
 
   if not station.screens.any(screen => screen.matches(shown)) { return :unknown_screen }
@@ -205,9 +203,8 @@ pub fn step_of_line(station: Station, shown: Grid, line: Str) -> Step {
   }
 
   is_one_key = station.screens.any(screen => screen.is_one_key and screen.matches(shown))
-  is_in_field = station.screens.any(screen => {
-    screen.matches(shown) and screen.fields.any(field => field.has_cursor(shown))
-  })
+  is_in_field =
+    station.screens.any(screen => { screen.matches(shown) and screen.has_cursor_in_field(shown) })
 
   if is_one_key and not is_in_field and not line.is_empty() {
     :line(line, :bare)

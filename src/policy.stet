@@ -112,10 +112,12 @@ pub spec fn permits(station: Station, shown: Grid, step: Step) -> Bool {
   }
 }
 
+pub spec fn moves_sideways(key: Key) -> Bool { key.key is :left | :right | :backspace }
+
 // A key may only go unsent and unlogged if it's a step within a field, for each description that
 // objects to it.
 pub spec fn may_skip(station: Station, shown: Grid, key: Key) -> Bool {
-  key.key is :left | :right | :backspace
+  moves_sideways(key)
     and (any screen in station.screens { screen.describes(shown) })
     and every screen in station.screens {
       not screen.describes(shown) or allows_key(screen, shown, key) or is_edit(screen, shown, key)

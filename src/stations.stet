@@ -51,6 +51,10 @@ pub fn Screen.matches(self, shown: Grid) -> Bool {
   @landmarks.all(landmark => landmark.is_on(shown))
 }
 
+pub fn Screen.has_cursor_in_field(self, shown: Grid) -> Bool {
+  @fields.any(field => field.has_cursor(shown))
+}
+
 pub fn Screen.has_secrets(self) -> Bool { @is_covered or not @hidden.is_empty() }
 
 pub fn Station.matching(self, shown: Grid) -> List<Screen> {
