@@ -34,8 +34,7 @@ pub fn quotes_hidden_field(refusal: Refusal, screens: [Screen], shown: Grid) -> 
     quotable = quotable.filter_map(field => field.offer(shown))
   }
 
-  :not_a_number(name, _) | :out_of_range(name, _, _) | :leading_zero(name, _) =
-    reason else return false
+  :bad_value(name, _, _) = reason else return false
   regions = screens.flat_map(screen => screen.hidden)
   screens.any(screen => screen.is_covered) or quotable.any(field => {
     field.name == name and regions.any(region => {

@@ -190,9 +190,16 @@ pub fn Field.value(self, shown: Grid) -> Text? {
 pub fn Field.value_refusal(self, range: Range, value: Str) -> Refusal? {
   claim (result is none) == @takes_value(range, value)
 
-  number = numbers.parse(value) else return :not_a_number(@name, value)
-  if numbers.has_leading_zero(value) and not @is_zero_padded { return :leading_zero(@name, value) }
-  if range.low <= number <= range.high { none } else { :out_of_range(@name, value, range) }
+  number = numbers.parse(value) else return :bad_value(@name, value, :not_a_number)
+  if numbers.has_leading_zero(value) and not @is_zero_padded {
+    return :bad_value(@name, value, :leading_zero)
+  }
+
+  if range.low <= number <= range.high {
+    none
+  } else {
+    :bad_value(@name, value, :out_of_range(range))
+  }
 }
 
 // Returns why what the field shows mustn't be submitted.
@@ -221,7 +228,7 @@ fn Field.typing_refusal(self, shown: Grid, cursor: Position, char: Char, range: 
   cells = shown.chars(cursor.row, @column, @width)
   offset = Int(cursor.column) - @column
   last = cells.size - 1
-  if not numbers.is_number_char(char) { return :not_a_number(@name, "{char}") }
+  if not numbers.is_number_char(char) { return :bad_value(@name, "{char}", :not_a_number) }
 
   // No digit may go, or be pushed, beyond the box, where the program has it and the screen doesn't.
   if offset > last or not (@overtypes or is_padding(cells[last])) { return :full(@name) }

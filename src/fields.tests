@@ -22,11 +22,11 @@ test "both ends of the range may be submitted, however they're padded" {
 }
 
 test "a value that's out of range or isn't a number can't be submitted" {
-  expect heat.submit_refusal(form("T[149 ]")) == :out_of_range("heat", "149", range)
-  expect heat.submit_refusal(form("T[221 ]")) == :out_of_range("heat", "221", range)
-  expect heat.submit_refusal(form("T[-180]")) == :out_of_range("heat", "-180", range)
-  expect heat.submit_refusal(form("T[____]")) == :not_a_number("heat", "")
-  expect heat.submit_refusal(form("T[18_0]")) == :not_a_number("heat", "18 0")
+  expect heat.submit_refusal(form("T[149 ]")) == :bad_value("heat", "149", :out_of_range(range))
+  expect heat.submit_refusal(form("T[221 ]")) == :bad_value("heat", "221", :out_of_range(range))
+  expect heat.submit_refusal(form("T[-180]")) == :bad_value("heat", "-180", :out_of_range(range))
+  expect heat.submit_refusal(form("T[____]")) == :bad_value("heat", "", :not_a_number)
+  expect heat.submit_refusal(form("T[18_0]")) == :bad_value("heat", "18 0", :not_a_number)
 }
 
 test "a number that runs out of its box isn't judged by the part that's inside" {
@@ -37,12 +37,14 @@ test "a number that runs out of its box isn't judged by the part that's inside" 
 test "a value may be out of range while it's being typed" {
   expect heat.edit_refusal(form(each("T[|", "T[9|", "T[99|", "T[|99")), key("9")) is none
   expect heat.edit_refusal(form("T[999|"), key(each("backspace", "left", "home"))) is none
-  expect heat.edit_refusal(form("T[9|"), key("e")) == :not_a_number("heat", "e")
+  expect heat.edit_refusal(form("T[9|"), key("e")) == :bad_value("heat", "e", :not_a_number)
 }
 
 test "the key that fills a field has to leave it in range" {
-  expect heat.edit_refusal(form("T[180|"), key("0")) == :out_of_range("heat", "1800", range)
-  expect heat.edit_refusal(form("T[|180"), key("9")) == :out_of_range("heat", "9180", range)
+  expect heat.edit_refusal(form("T[180|"), key("0"))
+    == :bad_value("heat", "1800", :out_of_range(range))
+  expect heat.edit_refusal(form("T[|180"), key("9"))
+    == :bad_value("heat", "9180", :out_of_range(range))
   expect heat.edit_refusal(form("T[018|"), key("0")) is none
 }
 
@@ -58,7 +60,8 @@ test "no digit can be pushed out of sight" {
 test "a field that overtypes can be changed while it's full" {
   padded = Field { ..heat, overtypes: true }
   expect padded.edit_refusal(form("T[0|180"), key("9")) is none
-  expect padded.edit_refusal(form("T[098|0"), key("5")) == :out_of_range("heat", "0985", range)
+  expect padded.edit_refusal(form("T[098|0"), key("5"))
+    == :bad_value("heat", "0985", :out_of_range(range))
   expect padded.edit_refusal(form("T[0180|"), key("5")) == :full("heat")
 }
 
@@ -75,8 +78,8 @@ test "a locked field can't be edited, and a free one takes anything" {
 
 test "a leading zero is out of range, unless the field is padded with zeros" {
   plain = Field { ..heat, is_zero_padded: false }
-  expect plain.submit_refusal(form("T[0200]")) == :leading_zero("heat", "0200")
-  expect plain.edit_refusal(form("T[020|"), key("0")) == :leading_zero("heat", "0200")
+  expect plain.submit_refusal(form("T[0200]")) == :bad_value("heat", "0200", :leading_zero)
+  expect plain.edit_refusal(form("T[020|"), key("0")) == :bad_value("heat", "0200", :leading_zero)
   expect plain.edit_refusal(form("T[|0200"), key("left")) == :at_edge("heat")
   expect Field { ..heat, overtypes: true }.submit_refusal(form("T[0200]")) is none
   expect Field { ..plain, limit: :free }.line_refusal("007") is none
@@ -84,7 +87,7 @@ test "a leading zero is out of range, unless the field is padded with zeros" {
   small = Field { ..plain, limit: :within(Range { low: -1, high: 1 }) }
   expect small.line_refusal(each("0", "0.5", "-0.5", "0.05")) is none
   value = each("00", "-01", "00.5")
-  expect small.line_refusal(value) == :leading_zero("heat", value)
+  expect small.line_refusal(value) == :bad_value("heat", value, :leading_zero)
 }
 
 // Reads the whole part as C's strtol does when it's left to choose the base.

@@ -317,11 +317,7 @@ pub fn Gate.advance(edit self, station: Station, prompt: Prompt, now: MonotonicT
       and result is :refuse(refused)
       and (old @line?.mode else prompt.mode) is :hidden_lines {
     (refused.typed == "a hidden line" or refused.typed == "unknown input")
-      and if refused.refusal is :not_a_number(_, value)
-          | :out_of_range(_, value, _)
-          | :leading_zero(_, value) {
-            value == "***"
-          }
+      and if refused.refusal is :bad_value(_, value, _) { value == "***" }
   }
 
   if @wait is :pending(sent) { return @review_wait(station, prompt, sent, now) }

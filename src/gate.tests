@@ -159,13 +159,15 @@ test "a hidden line is neither shown nor recorded" {
   var gate = gate_with("x enter")
   expect gate.at("Heat: ", :hidden_lines) == :nothing
   expect gate.echo() == ""
-  expect gate.at("Heat: ", :hidden_lines) == refused("a hidden line", :not_a_number("heat", "***"))
+  expect gate.at("Heat: ", :hidden_lines)
+    == refused("a hidden line", :bad_value("heat", "***", :not_a_number))
 }
 
 test "a hidden line with a leading zero isn't recorded" {
   var gate = gate_with("0 2 0 0 enter")
   for _ in 0..4 { expect gate.at("Heat: ", :hidden_lines) == :nothing }
-  expect gate.at("Heat: ", :hidden_lines) == refused("a hidden line", :leading_zero("heat", "***"))
+  expect gate.at("Heat: ", :hidden_lines)
+    == refused("a hidden line", :bad_value("heat", "***", :leading_zero))
 }
 
 // Advances the gate as far as it will go at one prompt, which is no further than a step or a

@@ -53,17 +53,18 @@ test "a key that submits needs every field in range" {
   station = station_with([oven()])
   expect refusal(station, drawn("Oven\n180\n5"), press("enter")) is none
   expect refusal(station, drawn("Oven\n999\n5"), press("enter"))
-    == :out_of_range("heat", "999", heat_range)
+    == :bad_value("heat", "999", :out_of_range(heat_range))
   expect refusal(station, drawn("Oven\n180\n10"), press("enter"))
-    == :out_of_range("speed", "10", speed_range)
+    == :bad_value("speed", "10", :out_of_range(speed_range))
 }
 
 test "a key that moves needs only the field that it leaves, if that's known" {
   station = station_with([oven()])
   expect refusal(station, drawn("Oven\n999\n5"), press("tab")) is none
-  expect refusal(station, drawn("Oven\n180\n10"), press("tab")) is some(:out_of_range(..))
+  expect refusal(station, drawn("Oven\n180\n10"), press("tab"))
+    is some(:bad_value(_, _, :out_of_range(_)))
   expect refusal(station, drawn(each("Oven\n999\n5\n", "Oven\n999\n5\u{1b}[?25l")), press("tab"))
-    == :out_of_range("heat", "999", heat_range)
+    == :bad_value("heat", "999", :out_of_range(heat_range))
 }
 
 test "a bad value can be edited or canceled" {
@@ -83,7 +84,7 @@ test "a value has to be in the range of every description that matches" {
   station = station_with([oven(), oven(gentle)])
   expect refusal(station, drawn("Oven\n155\n5"), press("enter")) is none
   expect refusal(station, drawn(each("Oven\n120\n5", "Oven\n180\n5")), press("enter"))
-    is some(:out_of_range(..))
+    is some(:bad_value(_, _, :out_of_range(_)))
 }
 
 const prompts = """
@@ -121,9 +122,9 @@ test "outside a field, a line is one allowed key" {
 
 test "in a field, the line is the value, whatever the screen shows" {
   expect answer("Heat: 999\u{1b}[3D", each("150", "220", "q")) is none
-  expect answer("Heat: 180\u{1b}[3D", "1") == :out_of_range("heat", "1", heat_range)
-  expect answer("Heat: 180\u{1b}[3D", "") == :not_a_number("heat", "")
-  expect answer("Heat: ", "q9") == :not_a_number("heat", "q9")
+  expect answer("Heat: 180\u{1b}[3D", "1") == :bad_value("heat", "1", :out_of_range(heat_range))
+  expect answer("Heat: 180\u{1b}[3D", "") == :bad_value("heat", "", :not_a_number)
+  expect answer("Heat: ", "q9") == :bad_value("heat", "q9", :not_a_number)
   expect answer("Heat: ", "00180") == :full("heat")
 }
 
@@ -142,7 +143,8 @@ test "a line can only hold a space if every description's field is read whole" {
   expect refusal(by_words, drawn("Heat: "), :line(line, :enter)) == :has_space("heat")
   expect refusal(both, drawn("Name: "), :line(line, :enter)) == :has_space("name")
   expect refusal(by_lines, drawn("Name: "), :line(line, :enter)) is none
-  expect refusal(by_lines, drawn("Heat: "), :line(line, :enter)) == :not_a_number("heat", line)
+  expect refusal(by_lines, drawn("Heat: "), :line(line, :enter))
+    == :bad_value("heat", line, :not_a_number)
   expect refusal(by_words, drawn("Name: "), press("space")) is none
 }
 
@@ -167,14 +169,16 @@ fn answer_on_form(enter_rule: Str, heat: Str, line: Str) -> Refusal? {
 test "a line that may submit a form needs the other fields in range too" {
   enter_rule = each("allow", "cancel")
   expect answer_on_form(enter_rule, "180", "5") is none
-  expect answer_on_form(enter_rule, "999", "5") == :out_of_range("heat", "999", heat_range)
-  expect answer_on_form(enter_rule, "", "5") == :not_a_number("heat", "")
+  expect answer_on_form(enter_rule, "999", "5")
+    == :bad_value("heat", "999", :out_of_range(heat_range))
+  expect answer_on_form(enter_rule, "", "5") == :bad_value("heat", "", :not_a_number)
   expect answer_on_form(enter_rule, "999", "q") is none
 }
 
 test "a line whose Enter only moves needs just its own value in range" {
   expect answer_on_form("move", "999", "5") is none
-  expect answer_on_form("move", "180", "10") == :out_of_range("speed", "10", speed_range)
+  expect answer_on_form("move", "180", "10")
+    == :bad_value("speed", "10", :out_of_range(speed_range))
 }
 
 test "an empty line whose Enter cancels passes whatever the form holds" {

@@ -1,13 +1,13 @@
 // The reasons to keep typing from the program, in words for the operator and the supervisor.
 import ./numbers { Range }
 
+pub type Fault = not_a_number | out_of_range(Range) | leading_zero
+
 pub type Refusal =
   | unknown_screen
   | not_allowed(screen: Text)
   | locked(field: Text)
-  | not_a_number(field: Text, value: Text)
-  | out_of_range(field: Text, value: Text, range: Range)
-  | leading_zero(field: Text, value: Text)
+  | bad_value(field: Text, value: Text, fault: Fault)  // No other reason may quote a value.
   | offered(reason: Refusal)  // The reason is about the value in a field's `default` cells.
   | has_space(field: Text)
   | unreadable(field: Text)
@@ -27,11 +27,13 @@ pub fn Refusal.explanation(self) -> Text {
     :unknown_screen => "the screen isn't recognized"
     :not_allowed(screen) => "not allowed on {screen}"
     :locked(field) => "{field} can't be changed at this station"
-    :not_a_number(field, value) => "{field} needs a number, not \"{value}\""
-    :out_of_range(field, value, range) => {
-      "{field} {value} is outside {numbers.format(range.low)} to {numbers.format(range.high)}"
+    :bad_value(field, value, fault) => match fault {
+      :not_a_number => "{field} needs a number, not \"{value}\""
+      :out_of_range(range) => {
+        "{field} {value} is outside {numbers.format(range.low)} to {numbers.format(range.high)}"
+      }
+      :leading_zero => "{field} {value} has a leading zero"
     }
-    :leading_zero(field, value) => "{field} {value} has a leading zero"
     :offered(reason) => reason.explanation()
     :has_space(field) => "{field} can't hold a space"
     :unreadable(field) => "{field} can't be read whole"
@@ -51,9 +53,7 @@ pub fn Refusal.explanation(self) -> Text {
 // For a value that the operator mayn't see, or a line that was typed unseen and may be a password.
 pub fn Refusal.without_value(self) -> Refusal {
   match self {
-    :not_a_number(field, _) => :not_a_number(field, "***")
-    :out_of_range(field, _, range) => :out_of_range(field, "***", range)
-    :leading_zero(field, _) => :leading_zero(field, "***")
+    :bad_value(field, _, fault) => :bad_value(field, "***", fault)
     :offered(reason) => :offered(reason.without_value())
     else => self
   }
