@@ -1,7 +1,7 @@
 // Asks the kernel whether the program, which is every process in its session, is waiting for input.
 import codec
 import io
-import ./waits { Thread, Wait }
+import ./sleeps { Thread, Sleep }
 
 pub type Activity =
   | busy       // It isn't asking for input, so a key would go to some later screen.
@@ -95,16 +95,16 @@ fn sleepers(session: Int) -> List<Status>? {
   found
 }
 
-fn activity_of(all: [Wait]) -> Activity {
-  claim (result is :busy) == all.all(wait => wait is :child | :other)
+fn activity_of(all: [Sleep]) -> Activity {
+  claim (result is :busy) == all.all(sleep => sleep is :child | :other)
   claim (result is :waiting)
     == (all.count_of(:only_terminal) == 1
       and not all.has(:terminal_and_more)
       and not all.has(:other))
 
-  if all.all(wait => wait is :child | :other) { return :busy }
-  is_alone = all.all(wait => wait is :only_terminal | :child)
-    and all.count(wait => wait is :only_terminal) == 1
+  if all.all(sleep => sleep is :child | :other) { return :busy }
+  is_alone = all.all(sleep => sleep is :only_terminal | :child)
+    and all.count(sleep => sleep is :only_terminal) == 1
   if is_alone { :waiting } else { :listening }
 }
 
@@ -114,22 +114,22 @@ fn survey(program: Process) -> Activity {
     sleepers.calls.size == 2
       and last sleepers(program.session) returned some(latest)
       and (every sleepers(_) returned listed { listed == latest })
-      and after waits.wait_of(_, _) returned _ { sleepers called }
+      and after sleeps.sleep_of(_, _) returned _ { sleepers called }
   }
 
   // The answer comes from the calls of all those threads.
   claim if succeeds and result is not :busy { last activity_of returned found and found == result }
   claim before activity_of(all) {
     last sleepers returned some(listed) and all.size == listed.size and every at in 0..all.size {
-      any waits.wait_of(thread, terminal) returned wait {
-        thread == listed[at].thread and terminal == program.terminal and wait == all[at]
+      any sleeps.sleep_of(thread, terminal) returned sleep {
+        thread == listed[at].thread and terminal == program.terminal and sleep == all[at]
       }
     }
   }
 
   relatives = family()
   before = sleepers(program.session) else return :busy
-  found = activity_of(before.map(status => waits.wait_of(status.thread, program.terminal)))
+  found = activity_of(before.map(status => sleeps.sleep_of(status.thread, program.terminal)))
 
   // The files are read one by one, so they only describe a single moment if no thread has woken or
   // started in the meantime.

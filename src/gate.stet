@@ -54,20 +54,20 @@ fn Sent.description(self) -> Text {
 type Wait = idle | pending(Sent) | ended
 
 pub type Gate {
-  waiting: Deque<Key?> = Deque(),  // A none stands for input that isn't a key.
+  queue: Deque<Key?> = Deque(),  // A none stands for input that isn't a key.
   line: Line? = none,
   dropping: Dropping? = none,
   escaped_on: List<Text>? = none,  // The screens that got the last key, if that was Esc.
   wait: Wait = :idle,
 }
   // While keys are being dropped, there's nothing left that could be sent.
-  claim if @dropping is not none { @waiting.size == 0 and @line is none }
+  claim if @dropping is not none { @queue.size == 0 and @line is none }
 
   // During a wait, typing is neither dropped nor put into a line, where it would be echoed.
   claim if @wait is :pending(_) { @dropping is none and @line is none }
   claim if @line is some(line) { line.mode is not :keys }
 
-spec fn Gate.queue(self) -> [Key?] { range_list(0, @waiting.size).map(at => @waiting[at]) }
+spec fn Gate.queued(self) -> [Key?] { range_list(0, @queue.size).map(at => @queue[at]) }
 
 spec fn Gate.line_so_far(self) -> [u8] {
   if @line is some(line) { line.text.bytes } else { [] }
@@ -75,7 +75,7 @@ spec fn Gate.line_so_far(self) -> [u8] {
 
 pub fn Gate.new() -> Gate { Gate {} }
 
-pub fn Gate.has_keys(self) -> Bool { not @waiting.is_empty() }
+pub fn Gate.has_keys(self) -> Bool { not @queue.is_empty() }
 
 pub fn Gate.awaits_screen(self) -> Bool { @wait is :pending(_) }
 
@@ -105,20 +105,20 @@ pub fn Gate.press(edit self, key: Key?, now: MonotonicTime) {
       and dropping.count == earlier.count + 1
       and dropping.until == now + 500ms
   } else {
-    @dropping is none and @queue() == (old self).queue() + [key]
+    @dropping is none and @queued() == (old self).queued() + [key]
   }
 
   if edit @dropping is some(dropping) {
     dropping.count += 1
     dropping.until = now + typing_pause
   } else {
-    @waiting.push_back(key)
+    @queue.push_back(key)
   }
 }
 
 // Time in which nobody was reading the keyboard is no sign that the typing has stopped.
 pub fn Gate.discount(edit self, time: Duration) {
-  claim @dropping?.count == old @dropping?.count and @queue() == (old self).queue()
+  claim @dropping?.count == old @dropping?.count and @queued() == (old self).queued()
   claim @wait == old @wait
 
   if edit @dropping is some(dropping) { dropping.until += time }
@@ -126,7 +126,7 @@ pub fn Gate.discount(edit self, time: Duration) {
 
 // Takes keys again, and returns a record of any that were dropped.
 pub fn Gate.end_dropping(edit self) -> Refused? {
-  claim @dropping is none and @queue() == (old self).queue() and @wait == old @wait
+  claim @dropping is none and @queued() == (old self).queued() and @wait == old @wait
   claim (result is not none) == (old @dropping is some(dropping) and dropping.count > 0)
   claim if result is some(dropped) and old @dropping is some(dropping) {
     dropped.typed == dropping.count.with_noun("more key", "more keys")
@@ -140,8 +140,8 @@ pub fn Gate.end_dropping(edit self) -> Refused? {
 fn Gate.refuse(edit self, typed: Str, refusal: Refusal, now: MonotonicTime) -> Outcome {
   proved require @wait is not :pending(_)
 
-  @dropping = Dropping { count: @waiting.size, until: now + typing_pause }
-  @waiting.clear()
+  @dropping = Dropping { count: @queue.size, until: now + typing_pause }
+  @queue.clear()
   @line = none
   :refuse(Refused { typed, refusal })
 }
@@ -245,15 +245,15 @@ pub fn Gate.advance(edit self, station: Station, prompt: Prompt, now: MonotonicT
 
   // What's released is what was typed, in order.
   claim if result is :release(step) {
-    old @waiting.size > 0 and match step {
-      :key(key) => old @waiting[0] == key
-      :line(line, _) => old @waiting[0] == keys.enter and line.bytes == (old self).line_so_far()
+    old @queue.size > 0 and match step {
+      :key(key) => old @queue[0] == key
+      :line(line, _) => old @queue[0] == keys.enter and line.bytes == (old self).line_so_far()
     }
   }
 
   spec was_held = old @wait is :pending(_)
-  claim if result is not :refuse(_) and old @waiting.size > 0 {
-    @queue() == if was_held { (old self).queue() } else { (old self).queue()[1..] }
+  claim if result is not :refuse(_) and old @queue.size > 0 {
+    @queued() == if was_held { (old self).queued() } else { (old self).queued()[1..] }
   }
 
   // A step starts a wait exactly if it has `leads`, and nothing else starts one.
@@ -280,29 +280,29 @@ pub fn Gate.advance(edit self, station: Station, prompt: Prompt, now: MonotonicT
 
   // A refusal drops the keys behind it, and counts them.
   claim if result is :refuse(refused) {
-    behind = old @waiting.size - if was_held or refused.refusal is :screen_changed { 0 } else { 1 }
+    behind = old @queue.size - if was_held or refused.refusal is :screen_changed { 0 } else { 1 }
     @dropping is some(dropping) and dropping.count == behind and dropping.until == now + 500ms
   }
 
   // An allowed key gets through, and any other is refused, unless it's skipped at a field's edge.
-  claim if not was_held and prompt.mode is :keys and old @line is none and old @waiting.size > 0 {
-    if old @waiting[0] is some(key) and policy.permits(station, prompt.shown, :key(key)) {
+  claim if not was_held and prompt.mode is :keys and old @line is none and old @queue.size > 0 {
+    if old @queue[0] is some(key) and policy.permits(station, prompt.shown, :key(key)) {
       result is :release(_) or (old @escaped_on is not none and key.key is :char('[' | 'O'))
     } else {
       result is :refuse(_)
-        or (old @waiting[0] is some(key) and policy.may_skip(station, prompt.shown, key))
+        or (old @queue[0] is some(key) and policy.may_skip(station, prompt.shown, key))
     }
   }
 
   // A finished line is sent if it's allowed, would arrive whole and its screen is still up. It's
   // otherwise refused.
-  claim if prompt.mode is not :keys and old @waiting.size > 0 and old @waiting[0] == keys.enter {
+  claim if prompt.mode is not :keys and old @queue.size > 0 and old @queue[0] == keys.enter {
     was_held or result is not :nothing
   }
 
   claim if old @line is some(line) and result is :refuse(refused) and prompt.mode is not :keys {
     refused.refusal is :screen_changed
-      or old @waiting[0] != keys.enter
+      or old @queue[0] != keys.enter
       or not policy.permits(station, prompt.shown, :line(line.text, :enter))
       or not arrives_whole(line.text, prompt)
   }
@@ -326,7 +326,7 @@ pub fn Gate.advance(edit self, station: Station, prompt: Prompt, now: MonotonicT
     return @refuse(line.description(), :screen_changed, now)
   }
 
-  input = @waiting.pop_front() else return :nothing
+  input = @queue.pop_front() else return :nothing
   key = input else return @refuse("unknown input", :not_a_key, now)
   outcome = match prompt.mode {
     :keys => @offer_key(station, prompt, key, now)

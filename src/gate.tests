@@ -173,7 +173,7 @@ test "a hidden line with a leading zero isn't recorded" {
 // Advances the gate as far as it will go at one prompt, which is no further than a step or a
 // refusal.
 fn Gate.drain_at(edit self, station: Station, prompt: Prompt) -> Outcome {
-  for _ in 0..=@waiting.size {
+  for _ in 0..=@queue.size {
     outcome = @advance(station, prompt, Clock.monotonic())
     if outcome is not :nothing { return outcome }
   }

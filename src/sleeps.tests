@@ -22,10 +22,10 @@ FakeInspect is Inspect {
 
 with Inspect = FakeInspect {}, Fs, Disk, FileInfo, FileControl = FakeDisk.new()
 
-fn waiting_in(call: Str, memory: [u8] = []) -> Wait {
+fn waiting_in(call: Str, memory: [u8] = []) -> Sleep {
   Fs.files["/proc/7/syscall"] = copy "{call} 0x0 0x0 0x0 0x0 0x0 0x0\n".bytes
   Inspect.bytes = copy memory
-  wait_of(Thread { id: 7, descriptor_slots: 64, catches_alarm: false }, terminal)
+  sleep_of(Thread { id: 7, descriptor_slots: 64, catches_alarm: false }, terminal)
 }
 
 fn pollfd(descriptor: u8, events: u8) -> List<u8> { [descriptor, 0, 0, 0, events, 0, 0, 0] }

@@ -3,7 +3,7 @@ import codec
 import io
 import ./inspect { Inspect }
 
-pub type Wait =
+pub type Sleep =
   | only_terminal      // Nothing but input will end the call.
   | terminal_and_more  // A timer or another descriptor may end it too.
   | child              // It's waiting for another process to end.
@@ -110,7 +110,7 @@ fn watch_of(thread: Thread, call: Call, arguments: [u64]) -> Watch? {
 }
 
 // `terminal` is the device number of the thread's controlling terminal.
-pub fn wait_of(thread: Thread, terminal: Int) -> Wait {
+pub fn sleep_of(thread: Thread, terminal: Int) -> Sleep {
   // A process of another user's, such as su, doesn't show its calls.
   found = current_call(thread) catch io.Error { reason: :denied, .. } { none }
   (call, arguments) = found else return :other
