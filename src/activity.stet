@@ -1,4 +1,9 @@
 // Asks the kernel whether the program, which is every process in its session, is waiting for input.
+//
+// /proc is read one file at a time while the program may run, which leaves two races.
+// - A thread may wake or start between two reads. `has_stirred` catches that.
+// - A process may end between the reading of its parent's children and of its own. Its children
+//   are then in neither list, since they've just been adopted. `may_have_missed_one` catches that.
 import codec
 import io
 import ./sleeps { Thread, Sleep }
@@ -54,32 +59,34 @@ fn parse_status(id: Int, status: [u8]) -> Status? {
 
 fn ids_in(folder: Path) -> List<Int> { io.list_names(folder).filter_map(name => name.to_int()) }
 
-fn children_of(folder: Path) -> List<Int> {
+fn children_of(folder: Path) -> List<Int>? {
   ids_in("{folder}/task").flat_map(thread => {
     io.read("{folder}/task/{thread}/children").words().filter_map(word => word.to_int())
-  })
+  }) catch _ {
+    return none
+  }
 }
 
 // Lists the processes below this one. It adopts orphans, so those include all of the program.
-fn descendants() -> List<Int> {
-  var found = children_of("/proc/self"), visited = 0
+// Returns none if the kernel doesn't list children, or a process has just ended or is hidden.
+fn list_family() -> List<Int>? {
+  var found = try children_of("/proc/self"), visited = 0
   while visited < found.size {
-    found += children_of("/proc/{found[visited]}")
+    found += try children_of("/proc/{found[visited]}")
     visited += 1
   }
 
   found
 }
 
-// Returns none if the kernel doesn't list children, or a process has just ended or is hidden.
-fn family() -> List<Int>? {
-  descendants() catch _ { return none }
-}
+// An orphan that was missed, or the end of its parent, shows in a later list. So this has to come
+// after everything else that's read of the family.
+fn may_have_missed_one(family: List<Int>?) -> Bool { list_family() != family }
 
 // Lists the session's live threads, or returns none if one of them isn't asleep.
-fn sleepers(session: Int) -> List<Status>? {
+fn sleepers(session: Int, family: List<Int>?) -> List<Status>? {
   // Searching the whole machine is a last resort, as a thread that polls may never sleep that long.
-  members = (family() else ids_in("/proc")).filter(id => process(id)?.session == session)
+  members = (family else ids_in("/proc")).filter(id => process(id)?.session == session)
   var found = List<Status>()
   for member in members {
     for id in ids_in("/proc/{member}/task") {
@@ -108,12 +115,18 @@ fn activity_of(all: [Sleep]) -> Activity {
   if is_alone { :waiting } else { :listening }
 }
 
+// Whether the threads are no longer in just those sleeps. The family is listed afresh, to take in
+// any new process.
+fn has_stirred(session: Int, asleep: List<Status>) -> Bool {
+  sleepers(session, list_family()) != asleep
+}
+
 fn survey(program: Process) -> Activity {
   // The same threads were found asleep before and after their calls were read.
   claim if succeeds and result is not :busy {
     sleepers.calls.size == 2
-      and last sleepers(program.session) returned some(latest)
-      and (every sleepers(_) returned listed { listed == latest })
+      and last sleepers(program.session, _) returned some(latest)
+      and (every sleepers(_, _) returned listed { listed == latest })
       and after sleeps.sleep_of(_, _) returned _ { sleepers called }
   }
 
@@ -127,16 +140,11 @@ fn survey(program: Process) -> Activity {
     }
   }
 
-  relatives = family()
-  before = sleepers(program.session) else return :busy
-  found = activity_of(before.map(status => sleeps.sleep_of(status.thread, program.terminal)))
-
-  // The files are read one by one, so they only describe a single moment if no thread has woken or
-  // started in the meantime.
-  if found is :busy or sleepers(program.session) != before { return :busy }
-
-  // A new process that forked and exited just as it was listed has left an orphan unexamined.
-  if family() == relatives { found } else { :busy }
+  family = list_family()
+  asleep = sleepers(program.session, family) else return :busy
+  found = activity_of(asleep.map(status => sleeps.sleep_of(status.thread, program.terminal)))
+  if found is :busy or has_stirred(program.session, asleep) { return :busy }
+  if may_have_missed_one(family) { :busy } else { found }
 }
 
 // A file in /proc fails in several ways as its thread ends. None of them shows that the program is
@@ -149,9 +157,8 @@ pub fn observe(program: Process) -> Activity {
 
 // Whether any of the program may still be there.
 pub fn remains(program: Process) -> Bool {
-  relatives = family()
-  listed = sleepers(program.session) catch _ { return true }
-
-  // An orphan that was being adopted just then may have been in neither parent's list.
-  not (listed is some(threads) and threads.is_empty() and family() == relatives)
+  family = list_family()
+  listed = sleepers(program.session, family) catch _ { return true }
+  asleep = listed else return true
+  not asleep.is_empty() or may_have_missed_one(family)
 }

@@ -8,7 +8,7 @@ import unix { FakeTerminal }
 import ../activity { Activity }
 import ../inspect { Inspect }
 import ../machine { FakeInspect, FakePty, Pty, PtyStreams, set_activity }
-import ./harness { draw, hiding_rules, menu_rules, pause, seen, with_session }
+import ./harness { bells_rung, draw, hiding_rules, menu_rules, pause, seen, with_session }
 
 with Exec, Scripts = FakeExec.new(), Pty = FakePty {}, Net = PtyStreams {}
 with Inspect = FakeInspect {}, Fs, Disk, FileInfo, FileControl = FakeDisk.new()
@@ -16,6 +16,13 @@ with Stdin = FakeStdin.new([]), Stdout, Console = FakeStdout.new()
 with Terminal = FakeTerminal.new(), Signals = FakeSignals.new()
 
 type Gap = Int where 0 <= it <= 450
+
+// The beep comes as the stall ends. Half a second's output is then skipped, and the next sample is
+// shown half a second late.
+fn outlast_stall() {
+  while bells_rung() == 0 and tasks.sleep(10ms) is :woke {}
+  pause(1100ms)
+}
 
 // Draws and erases a screen in pieces. Its secret is a §, which nothing else draws. At `stall`,
 // a key is refused, and the session waits a second for the log.
@@ -42,10 +49,13 @@ fn shows_secret(
     _lock = io.open_appender("log")
     set_activity(if is_listening { :listening } else { :busy })
     _ = tasks.race(
-      () => for (output, ms) in pieces {
-        Pty.put(:output, output)
-        pause(1ms * ms)
-      },
+      () => tasks.all(
+        () => for (output, ms) in pieces {
+          Pty.put(:output, output)
+          pause(1ms * ms)
+        },
+        () => if stall is not none { outlast_stall() },
+      ),
       () => for tick in 0..100 {
         if has_clock { Pty.put(:output, "\u{1b}[1;12H{tick % 10}") }
         pause(70ms)
