@@ -204,7 +204,7 @@ pub fn step_of_line(station: Station, shown: Grid, line: Str) -> Step {
 
   is_one_key = station.screens.any(screen => screen.is_one_key and screen.matches(shown))
   is_in_field =
-    station.screens.any(screen => { screen.matches(shown) and screen.has_cursor_in_field(shown) })
+    station.screens.any(screen => screen.matches(shown) and screen.has_cursor_in_field(shown))
 
   if is_one_key and not is_in_field and not line.is_empty() {
     :line(line, :bare)

@@ -6,7 +6,7 @@ import ./grid { Grid }
 import ./keys { Key }
 import ./numbers
 import ./stations { Lead, Screen, Station }
-import ./steps { Step }
+import ./steps { Ending, Step }
 
 spec fn plain(char: Char) -> Key { Key { key: :char(char), mods: :plain } }
 
@@ -244,12 +244,12 @@ pub proof fn no_locked_value_is_changed(
   station: Station,
   shown: Grid,
   line: Str,
+  ending: Ending,
   screen: Screen,
   field: Field,
 ) {
-  require permits(station, shown, :line(line, :enter)),
-    station.screens.has(screen),
-    screen.describes(shown)
+  require permits(station, shown, :line(line, ending))
+  require station.screens.has(screen), screen.describes(shown)
   require screen.fields.has(field), field.is_entered(shown), field.limit is :locked
   claim (key_of_line(line) is some(key) and screen.cancel_keys.has(key))
     or (line.size == 0 and field.offered(shown) is not none)
